@@ -1,0 +1,155 @@
+// Reads the one-line shorthand for a form. README.md describes it.
+import scan { Scanner }
+import unicode
+import ./form { Count, Item, Playing }
+
+const digits = ascii_set("0123456789")
+
+fn is_name_char(c: Char) -> Bool { unicode.is_letter(c) or c.is_digit() or c is '_' | '\'' }
+
+// Reads a section's name, which begins with a letter.
+pub fn read_name(edit input: Scanner) -> Text {
+  if not (input.peek() is some(first) and unicode.is_letter(first)) {
+    fail input.error("expected a section's name, which begins with a letter")
+  }
+
+  input.eat_chars_while(is_name_char)
+}
+
+// Reads a whole number from 1 up. `what` names it in the error.
+pub fn read_count(edit input: Scanner, what: Str) -> Count {
+  start = input.offset()
+  written = input.eat_while(digits)
+  wanted = "expected {what}, as a whole number from 1 up"
+  if written.is_empty() { fail input.error(wanted) }
+  number = written.to_int() else fail input.error_at(start, "that number is too large")
+  Count.of(number) else fail input.error_at(start, wanted)
+}
+
+// Reads a key shift such as +2 or -3, if one comes next.
+fn read_shift(edit input: Scanner) -> Int? {
+  start = input.offset()
+  if not (input.eat("+") or input.eat("-")) { return none }
+  input.skip_while(digits)
+  shift = input.text_since(start).to_int()
+    else fail input.error_at(start, "expected a number of semitones, such as +2 or -3")
+  shift
+}
+
+// Reads `Verse+2`, or `Verse`, which is in the given key.
+pub fn read_playing(edit input: Scanner, key: Int) -> Playing {
+  section = read_name(edit input)
+  shift = read_shift(edit input)
+  if input.peek() is some(next) and is_name_char(next) {
+    fail input.error("expected a space after the key shift")
+  }
+
+  Playing { section, key: shift else key }
+}
+
+// `key` is what the last key mark to the left said.
+type Reader { input: Scanner, key: Int = 0 }
+
+// What a run of items is directly inside.
+table Enclosure | closer: Str {
+  line          | ""
+  repeat        | ":|"
+  ending        | "]"
+}
+
+// Reads items up to the end of their enclosure, which began at `start`.
+fn Reader.items(edit self, enclosure: Enclosure, start: Size) -> List<Item> {
+  max_depth 500  // This keeps a damaged line from overflowing the stack.
+
+  var items = List<Item>()
+  while @input.skip_to_token() is not none {
+    at = @input.offset()
+    if enclosure != :line and @input.eat(enclosure.closer) { return items }
+
+    if @input.eat("|:") {
+      body = @items(:repeat, at)
+      items.push(@finish_repeat(body, at))
+    } else if @input.eat("[") {
+      if enclosure != :repeat {
+        fail @input.error_at(at, "an ending goes inside a repeat, as in |: A [1 B] [2 C] :|")
+      }
+
+      passes = @passes()
+      body = @items(:ending, at)
+      if not always_plays(body) { fail @input.error_at(at, "this ending has no sections") }
+      items.push(:ending(passes, body))
+    } else if @input.eat("(") {
+      @key_mark(at)
+    } else if @input.eat(":|") or @input.eat("]") {
+      if enclosure != :line { break }
+      fail @input.error_at(at, "this {@input.text_since(at)} closes nothing")
+    } else {
+      items.push(:section(read_playing(edit @input, @key)))
+    }
+  }
+
+  if enclosure != :line {
+    fail @input.error_at(start, "this {enclosure.name} isn't closed with {enclosure.closer}")
+  }
+
+  items
+}
+
+// Reads an ending's numbers, such as 1,3.
+fn Reader.passes(edit self) -> List<Count> {
+  var passes = List<Count>()
+  loop {
+    _ = @input.skip_to_token()
+    passes.push(read_count(edit @input, "the ending's pass"))
+    if not @input.eat_token(",") { return passes }
+  }
+}
+
+// Reads the count that may follow `:|`, and checks the endings against it.
+fn Reader.finish_repeat(edit self, take body: List<Item>, start: Size) -> Item {
+  var numbered = Set<Count>(), highest: Count = 1
+  for item in body {
+    :ending(passes, _) = item else continue
+    for pass in passes {
+      numbered.add(pass)
+      highest = max(highest, pass)
+    }
+  }
+
+  times: Count = if @input.eat("x") { read_count(edit @input, "a count") } else { max(highest, 2) }
+  if highest > times {
+    fail @input.error_at(start, "this repeat is played x{times}, but has an ending {highest}")
+  }
+
+  if not always_plays(body) and numbered.size < times {
+    fail @input.error_at(start, "this repeat has a pass with no sections")
+  }
+
+  :repeat(times, body)
+}
+
+// Reads the rest of a mark such as (key +2).
+fn Reader.key_mark(edit self, start: Size) {
+  if not @input.eat_token("key") { fail @input.error_at(start, "expected (key +N)") }
+  _ = @input.skip_to_token()
+  @key = if @input.eat("0") {
+    0
+  } else {
+    read_shift(edit @input) else fail @input.error("expected a key, such as +2, -3 or 0")
+  }
+
+  @input.expect_token(")")
+}
+
+// Whether the items play something on every pass.
+fn always_plays(items: [Item]) -> Bool { items.any(item => item is :section(_) | :repeat(_, _)) }
+
+pub fn read_form(line: Str) -> List<Item> {
+  var reader = Reader { input: scan.new(line) }
+  items = reader.items(:line, 0) catch TooDeep(_) {
+    fail reader.input.error("the repeats are nested too deeply")
+  }
+
+  if not always_plays(items) { fail reader.input.error_at(0, "the form has no sections") }
+  items
+}

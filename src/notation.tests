@@ -1,0 +1,52 @@
+import ./form
+
+fn played(line: Str) -> Text {
+  form.unfold(read_form(line)).map(playing => "{playing}").join(" ")
+}
+
+// The column and the message of the line's mistake.
+fn mistake(line: Str) -> Text {
+  _ = read_form(line) catch e { return "{e.column}: {e.message}" }
+  "no mistake"
+}
+
+test "repeats are played twice unless they have a count, and may be nested" {
+  expect played("Intro |: A B :| Tag") == "Intro A B A B Tag"
+  expect played("|:A:|x3 |: B :|x1") == "A A A B"
+  expect played("|: |: A :| B :|") == "A A B A A B"
+  expect played("Café A' jam_2") == "Café A' jam_2"
+}
+
+test "an ending is played on its own passes" {
+  expect played("|: A [1 B] [2 C] :|") == "A B A C"
+  expect played("|: A [1,3 B] [2 C] [4 D] :|") == "A B A C A B A D"
+  expect played("|: A [1 B] :|x3") == "A B A A"
+  expect played("|: A [2 Fill] B :|") == "A B A Fill B"
+  expect played("|: [2 B] [1 A] :|") == "A B"
+  expect played("|: A [1 |: B [2 C] :|] [2 D] :|") == "A B B C A D"
+}
+
+test "a key mark holds for all that's written to its right, and a suffix overrides it" {
+  expect played("A A+2 A-3 A") == "A A+2 A-3 A"
+  expect played("A (key +2) B C+5 D+0 E (key -1) F (key 0) G") == "A B+2 C+5 D E+2 F-1 G"
+  expect played("|: A (key +2) B :| C") == "A B+2 A B+2 C+2"
+}
+
+test "a mistake is reported with its column" {
+  expect mistake("") == "1: the form has no sections"
+  expect mistake("A |: B") == "3: this repeat isn't closed with :|"
+  expect mistake("|: A [1 B :|") == "6: this ending isn't closed with ]"
+  expect mistake("A :|") == "3: this :| closes nothing"
+  expect mistake("A [1 B]") == "3: an ending goes inside a repeat, as in |: A [1 B] [2 C] :|"
+  expect mistake("|: A [B] :|") == "7: expected the ending's pass, as a whole number from 1 up"
+  expect mistake("|: A [1] :|") == "6: this ending has no sections"
+  expect mistake("|: A [3 B] :|x2") == "1: this repeat is played x2, but has an ending 3"
+  expect mistake("|: [1 A] :|") == "1: this repeat has a pass with no sections"
+  expect mistake("|: A :|x0") == "9: expected a count, as a whole number from 1 up"
+  expect mistake("|: A :|x99999999999999999999") == "9: that number is too large"
+  expect mistake("A+") == "2: expected a number of semitones, such as +2 or -3"
+  expect mistake("A+2B") == "4: expected a space after the key shift"
+  expect mistake("A +2") == "3: expected a section's name, which begins with a letter"
+  expect mistake("(key 2) A") == "6: expected a key, such as +2, -3 or 0"
+  expect mistake("|:".repeat(600)).ends_with("the repeats are nested too deeply")
+}
