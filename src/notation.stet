@@ -1,9 +1,18 @@
 // Reads the one-line shorthand for a form. README.md describes it.
-import scan { Scanner }
+import scan { ParseError, Scanner }
 import unicode
 import ./form { Count, Item, Playing }
 
 const digits = ascii_set("0123456789")
+
+// Reads each line of a file that isn't blank or a comment, and gives a mistake its line's number.
+pub fn each_line(text: Str, read_line: fn(edit Scanner) fails ParseError) {
+  for index, line in text.lines() {
+    var input = scan.new(line)
+    if input.skip_to_token() is none | some('#') { continue }
+    read_line(edit input) catch e { fail ParseError { ..e, line: index + 1 } }
+  }
+}
 
 fn is_name_char(c: Char) -> Bool { unicode.is_letter(c) or c.is_digit() or c is '_' | '\'' }
 
@@ -144,12 +153,17 @@ fn Reader.key_mark(edit self, start: Size) {
 // Whether the items play something on every pass.
 fn always_plays(items: [Item]) -> Bool { items.any(item => item is :section(_) | :repeat(_, _)) }
 
-pub fn read_form(line: Str) -> List<Item> {
-  var reader = Reader { input: scan.new(line) }
-  items = reader.items(:line, 0) catch TooDeep(_) {
+// Reads the rest of a line as a form.
+pub fn read_form(take input: Scanner) -> List<Item> {
+  start = input.offset()
+  var reader = Reader { input }
+  items = reader.items(:line, start) catch TooDeep(_) {
     fail reader.input.error("the repeats are nested too deeply")
   }
 
-  if not always_plays(items) { fail reader.input.error_at(0, "the form has no sections") }
+  if not always_plays(items) {
+    fail reader.input.error_at(start, "the form has no sections")
+  }
+
   items
 }

@@ -1,12 +1,12 @@
 import ./form
 
 fn played(line: Str) -> Text {
-  form.unfold(read_form(line)).map(playing => "{playing}").join(" ")
+  form.unfold(read_form(scan.new(line))).map(playing => "{playing}").join(" ")
 }
 
 // The column and the message of the line's mistake.
 fn mistake(line: Str) -> Text {
-  _ = read_form(line) catch e { return "{e.column}: {e.message}" }
+  _ = read_form(scan.new(line)) catch e { return "{e.column}: {e.message}" }
   "no mistake"
 }
 
