@@ -1,0 +1,39 @@
+import ./form
+
+fn timeline_of(text: Str) -> Timeline {
+  tune = piece.read(text)
+  lay_out(form.unfold(tune.form else panic("the test has no form")), tune.sections)
+}
+
+fn length_of(text: Str) -> Text {
+  timeline = timeline_of(text)
+  timeline.clock(timeline.length())
+}
+
+test "bars and times run on through changes of meter and tempo" {
+  timeline = timeline_of("A 8 4 120\nB 4 3 90\nform: A B+2 A")
+  expect timeline.rows.map(row => "{row.first_bar}-{row.last_bar} {timeline.clock(row.start)}")
+    == ["1-8 0:00.0", "9-12 0:16.0", "13-20 0:24.0"]
+  expect timeline.bars() == 20
+}
+
+test "times are rounded up, but only when they're printed" {
+  expect length_of("A 8 4 144\nform: A") == "0:13.4"
+  expect length_of("A 8 4 144\nform: |: A :|x36") == "8:00.0"
+  expect length_of("A 1199 1 1200\nform: A") == "1:00.0"
+}
+
+test "many different tempos are still timed exactly" {
+  var text = "", line = "form:"
+  for tempo in 100..160 {
+    text.add("S{tempo} {tempo} 1 {tempo}\n")
+    line.add(" S{tempo}")
+  }
+
+  expect length_of(text + line) == "60:00.0"
+}
+
+test "an unknown section, or more bars than can be numbered, is refused" {
+  expect timeline_of("A 1 1 1\nform: A B") fails UnknownSection { name: "B" }
+  expect timeline_of("A 9223372036854775807 1 1\nform: A A") fails TooManyBars {}
+}
