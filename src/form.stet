@@ -15,26 +15,162 @@ pub fn signed(key: Int) -> Text {
   if key < 0 { "{key}" } else { "+{key}" }
 }
 
+// A sign marks a place for a jump, and does nothing until the band has gone back.
+pub table Sign | mark: Str {
+  segno        | "segno"
+  to_coda      | "to coda"
+  fine         | "fine"
+}
+
+pub table Origin | mark: Str {
+  start          | "D.C."
+  segno          | "D.S."
+}
+
+pub table Goal | mark: Str {
+  onward       | ""
+  coda         | " al coda"
+  fine         | " al fine"
+}
+
+pub data Jump { from: Origin, until: Goal }
+
+pub fn Jump.mark(self) -> Text { "{@from.mark}{@until.mark}" }
+
 pub type Item =
   | section(Playing)
   | repeat(times: Count, body: List<Item>)
   | ending(passes: List<Count>, body: List<Item>)  // played on these passes of the nearest repeat
+  | sign(Sign)
+  | jump(Jump)  // never inside a repeat
 
-// Adds what the items play on this pass of the repeat that they're in.
-fn play(items: [Item], pass: Count, edit order: List<Playing>) {
-  for item in items {
-    match item {
-      :section(playing) => order.push(playing)
-      :repeat(times, body) => for number in 1..=times { play(body, number, edit order) }
-      :ending(passes, body) => if passes.has(pass) { play(body, pass, edit order) }
+pub table Problem | message: Str {
+  no_segno        | "a D.S. needs a (segno) before it"
+  no_to_coda      | "each jump al coda needs a (to coda) of its own before it"
+  no_fine         | "a jump al fine needs a (fine) before it"
+  unused_segno    | "no D.S. goes back to a (segno)"
+  unused_to_coda  | "no jump al coda uses a (to coda)"
+  unused_fine     | "no jump al fine uses a (fine)"
+  hidden_sign     | "a sign is in an earlier ending, which is skipped after a jump"
+  empty_return    | "a jump goes back, but has no sections to play there"
+  no_coda         | "a jump al coda needs a coda after it"
+  after_fine      | "nothing can follow a jump al fine, since the piece has ended"
+}
+
+// Whether the items play something on every pass.
+pub fn always_plays(items: [Item]) -> Bool {
+  items.any(item => item is :section(_) | :repeat(_, _))
+}
+
+// Adds what the item plays on this pass of the repeat that it's in.
+fn play(item: Item, pass: Count, edit order: List<Playing>) {
+  match item {
+    :section(playing) => order.push(playing)
+    :repeat(times, body) => for number in 1..=times {
+      for inner in body { play(inner, number, edit order) }
+    }
+    :ending(passes, body) => if passes.has(pass) {
+      for inner in body { play(inner, pass, edit order) }
+    }
+    :sign(_) | :jump(_) => {}
+  }
+}
+
+fn has_sign(item: Item) -> Bool {
+  match item {
+    :sign(_) => true
+    :repeat(_, body) | :ending(_, body) => body.any(inner => has_sign(inner))
+    :section(_) | :jump(_) => false
+  }
+}
+
+// The music so far, as the band plays it after going back: each repeat has only its last pass, and
+// there are no jumps, so going back can't lead to going back again. The signs are positions in it.
+pub type WayBack {
+  pub readonly order: List<Playing> = [],
+  segno: Size? = none,
+  is_segno_waiting: Bool = false,
+  to_coda: Size? = none,
+  fine: Size? = none,
+}
+
+pub fn WayBack.new() -> WayBack { WayBack {} }
+
+// Adds the next written item. `last_pass` is the count of the repeat that it's in.
+pub fn WayBack.add(edit self, item: Item, last_pass: Count = 1) {
+  match item {
+    :section(playing) => @order.push(playing)
+    :repeat(times, body) => for inner in body { @add(inner, times) }
+    :ending(passes, body) if passes.has(last_pass) => for inner in body { @add(inner, last_pass) }
+    :ending(_, _) => if has_sign(item) { fail Problem.hidden_sign }
+    :sign(sign) => @place(sign)
+    :jump(_) => {}
+  }
+}
+
+fn WayBack.place(edit self, sign: Sign) {
+  match sign {
+    :segno => {
+      if @is_segno_waiting { fail Problem.unused_segno }
+      @segno = @order.size
+      @is_segno_waiting = true
+    }
+    :to_coda => {
+      if @to_coda is not none { fail Problem.unused_to_coda }
+      @to_coda = @order.size
+    }
+    :fine => {
+      if @fine is not none { fail Problem.unused_fine }
+      @fine = @order.size
     }
   }
 }
 
-pub fn unfold(form: [Item]) -> List<Playing> {
-  claim terminates
+// Returns what's played between a jump and the music that's written after it. This uses up the
+// (to coda) or the (fine), so that no later jump can take it again.
+fn WayBack.go_back(edit self, jump: Jump) -> List<Playing> {
+  start = match jump.from {
+    :start => 0
+    :segno => @segno else fail Problem.no_segno
+  }
 
-  var order = List<Playing>()
-  play(form, 1, edit order)
+  end = match jump.until {
+    :onward => @order.size
+    :coda => @to_coda.take() else fail Problem.no_to_coda
+    :fine => @fine.take() else fail Problem.no_fine
+  }
+
+  if start >= end { fail Problem.empty_return }
+  if jump.from is :segno { @is_segno_waiting = false }
+  copy @order[start..end]
+}
+
+fn WayBack.expect_signs_used(self) {
+  if @is_segno_waiting { fail Problem.unused_segno }
+  if @to_coda is not none { fail Problem.unused_to_coda }
+  if @fine is not none { fail Problem.unused_fine }
+}
+
+pub fn unfold(form: [Item]) -> List<Playing> {
+  // Every form ends, and the band goes back once for each jump that's written.
+  claim terminates
+  claim if succeeds {
+    WayBack.go_back.calls.size == form.count(item => item is :jump(_))
+  }
+
+  var order = List<Playing>(), way_back = WayBack.new()
+  for at, item in form {
+    if item is :jump(jump) {
+      order.append(way_back.go_back(jump))
+      rest = form[at + 1..]
+      if jump.until is :coda and not always_plays(rest) { fail Problem.no_coda }
+      if jump.until is :fine and not rest.is_empty() { fail Problem.after_fine }
+    } else {
+      play(item, 1, edit order)
+      way_back.add(item)
+    }
+  }
+
+  way_back.expect_signs_used()
   order
 }

@@ -64,6 +64,7 @@ fn main() -> u8 {
     return match failure {
       io.Error(e) => report_error(2, "{e}")
       BadInput(e) => report_error(2, e.message)
+      form.Problem(problem) => report_error(2, problem.message)
       timing.UnknownSection(e) => report_error(2, "the piece lists no section called {e.name}")
       timing.TooManyBars(_) => report_error(2, "there are too many bars to number")
     }

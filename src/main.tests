@@ -46,6 +46,8 @@ test "input that can't be used is refused with the reason" with scenarios {
       == refuses("-:2:4: expected the beats in a bar, as a whole number from 1 up")
     expect run_command("play tune --form 'Intro :|'")
       == refuses("--form:1:7: this :| closes nothing")
+    expect run_command("play tune --form 'Intro (D.S.)'")
+      == refuses("a D.S. needs a (segno) before it")
     expect run_command("play tune --form Jam") == refuses("the piece lists no section called Jam")
   })
 }

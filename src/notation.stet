@@ -1,7 +1,7 @@
 // Reads the one-line shorthand for a form. README.md describes it.
 import scan { ParseError, Scanner }
 import unicode
-import ./form { Count, Item, Playing }
+import ./form { Count, Goal, Item, Jump, Origin, Playing, Sign, always_plays }
 
 const digits = ascii_set("0123456789")
 
@@ -88,7 +88,12 @@ fn Reader.items(edit self, enclosure: Enclosure, start: Size) -> List<Item> {
       if not always_plays(body) { fail @input.error_at(at, "this ending has no sections") }
       items.push(:ending(passes, body))
     } else if @input.eat("(") {
-      @key_mark(at)
+      item = @mark(at) else continue
+      if item is :jump(_) and enclosure != :line {
+        fail @input.error_at(at, "a jump can't be inside a repeat")
+      }
+
+      items.push(item)
     } else if @input.eat(":|") or @input.eat("]") {
       if enclosure != :line { break }
       fail @input.error_at(at, "this {@input.text_since(at)} closes nothing")
@@ -137,21 +142,38 @@ fn Reader.finish_repeat(edit self, take body: List<Item>, start: Size) -> Item {
   :repeat(times, body)
 }
 
-// Reads the rest of a mark such as (key +2).
-fn Reader.key_mark(edit self, start: Size) {
-  if not @input.eat_token("key") { fail @input.error_at(start, "expected (key +N)") }
-  _ = @input.skip_to_token()
-  @key = if @input.eat("0") {
-    0
-  } else {
-    read_shift(edit @input) else fail @input.error("expected a key, such as +2, -3 or 0")
+// Reads the rest of a mark in parentheses. A key mark changes `key`, and isn't an item.
+fn Reader.mark(edit self, start: Size) -> Item? {
+  words = @input.eat_until(')').lower_ascii().words().list().join(" ")
+  if not @input.eat(")") { fail @input.error_at(start, "this mark isn't closed with )") }
+
+  if words.strip_prefix("key") is some(rest) {
+    @key = rest.trim().to_int()
+      else fail @input.error_at(start, "expected a key in semitones, such as (key +2) or (key 0)")
+    return none
   }
 
-  @input.expect_token(")")
-}
+  for sign in Sign.all {
+    if words == sign.mark { return :sign(sign) }
+  }
 
-// Whether the items play something on every pass.
-fn always_plays(items: [Item]) -> Bool { items.any(item => item is :section(_) | :repeat(_, _)) }
+  for from in Origin.all {
+    for until in Goal.all {
+      jump = Jump { from, until }
+      if words != jump.mark().lower_ascii() { continue }
+
+      // The coda is whatever follows the jump, so its own mark is optional.
+      if until is :coda { _ = @input.eat_token("(coda)") or @input.eat_token("(Coda)") }
+      return :jump(jump)
+    }
+  }
+
+  if words == "coda" {
+    fail @input.error_at(start, "(coda) goes right after a jump al coda")
+  }
+
+  fail @input.error_at(start, "expected a mark such as (segno), (to coda) or (D.S. al coda)")
+}
 
 // Reads the rest of a line as a form.
 pub fn read_form(take input: Scanner) -> List<Item> {

@@ -47,6 +47,10 @@ test "a mistake is reported with its column" {
   expect mistake("A+") == "2: expected a number of semitones, such as +2 or -3"
   expect mistake("A+2B") == "4: expected a space after the key shift"
   expect mistake("A +2") == "3: expected a section's name, which begins with a letter"
-  expect mistake("(key 2) A") == "6: expected a key, such as +2, -3 or 0"
+  expect mistake("(key G) A") == "1: expected a key in semitones, such as (key +2) or (key 0)"
+  expect mistake("A (segno") == "3: this mark isn't closed with )"
+  expect mistake("A (DS)") == "3: expected a mark such as (segno), (to coda) or (D.S. al coda)"
+  expect mistake("A (coda) B") == "3: (coda) goes right after a jump al coda"
+  expect mistake("|: A (D.C.) :|") == "6: a jump can't be inside a repeat"
   expect mistake("|:".repeat(600)).ends_with("the repeats are nested too deeply")
 }
