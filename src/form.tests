@@ -1,5 +1,7 @@
+import random
 import scan
 import ./notation
+import ./samples
 
 fn played(line: Str) -> Text {
   unfold(notation.read_form(scan.new(line))).map(playing => "{playing}").join(" ")
@@ -44,4 +46,60 @@ test "signs and jumps that don't match up are refused" {
   expect played("(D.C.) A") fails Problem.empty_return
   expect played("A (to coda) B (D.C. al coda)") fails Problem.no_coda
   expect played("A (fine) B (D.C. al fine) C") fails Problem.after_fine
+}
+
+// A model: a player who moves a finger along the written line. It handles a single jump.
+fn sight_read(words: [Text]) -> Text {
+  var heard = List<Text>(), at = 0, jump: Size? = none, is_going_back = false
+  var repeats = List<(Int, Int)>()  // where each open repeat begins, and its pass
+  while words.get(at) is some(word) {
+    if word == "|:" {
+      repeats.push((at, if is_going_back { count_of(words[closing(words, at)]) } else { 1 }))
+    } else if word.starts_with(":|") {
+      (start, pass) = repeats.pop() else panic("no repeat is open")
+      if pass < count_of(word) {
+        repeats.push((start, pass + 1))
+        at = start
+      }
+    } else if word.starts_with("[") {
+      if word != "[{repeats[repeats.size - 1].1}" {
+        while words[at] != "]" { at += 1 }
+      }
+    } else if word.starts_with("(D.") {
+      is_going_back = jump is none
+      if is_going_back {
+        jump = at
+        at = words.find("(segno)") else -1
+      }
+    } else if word == "(fine)" and is_going_back {
+      break
+    } else if word == "(to coda)" and is_going_back {
+      at = jump else panic("there was no jump")
+      is_going_back = false
+    } else if word[0].is_letter() {
+      heard.push(word)
+    }
+
+    at += 1
+  }
+
+  heard.join(" ")
+}
+
+fn count_of(close: Str) -> Int { close[3..].to_int() else panic("the repeat has no count") }
+
+fn closing(words: [Text], open: Int) -> Int {
+  var at = open + 1
+  while not words[at].starts_with(":|") {
+    if words[at] == "|:" { at = closing(words, at) }
+    at += 1
+  }
+
+  at
+}
+
+test "a form unfolds as a player would read it" (seed: u64) {
+  var rng = random.new(seed)
+  words = samples.form_words(edit rng, 3)
+  expect played(words.join(" ")) == sight_read(words)
 }
