@@ -12,7 +12,7 @@ test "each kind of jump is taken once" {
   expect played("A (segno) B (D.S.) C") == "A B B C"
   expect played("A (fine) B (D.C. al fine)") == "A B A"
   expect played("A (segno) B (to coda) C (D.S. al coda) D") == "A B C B D"
-  expect played("A (Segno) B (To  Coda) C (D.S. al Coda) (Coda) D") == "A B C B D"
+  expect played("A (Segno) B (To  Coda) C (D.S. al Coda) (key 0) (CODA) D") == "A B C B D"
 }
 
 test "on the way back a repeat has only its last pass, but the coda's repeats are all played" {

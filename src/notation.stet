@@ -88,7 +88,8 @@ fn Reader.items(edit self, enclosure: Enclosure, start: Size) -> List<Item> {
       if not always_plays(body) { fail @input.error_at(at, "this ending has no sections") }
       items.push(:ending(passes, body))
     } else if @input.eat("(") {
-      item = @mark(at) else continue
+      is_at_coda = items.last() is some(:jump(jump)) and jump.until is :coda
+      item = @mark(at, is_at_coda) else continue
       if item is :jump(_) and enclosure != :line {
         fail @input.error_at(at, "a jump can't be inside a repeat")
       }
@@ -143,7 +144,7 @@ fn Reader.finish_repeat(edit self, take body: List<Item>, start: Size) -> Item {
 }
 
 // Reads the rest of a mark in parentheses. A key mark changes `key`, and isn't an item.
-fn Reader.mark(edit self, start: Size) -> Item? {
+fn Reader.mark(edit self, start: Size, is_at_coda: Bool) -> Item? {
   words = @input.eat_until(')').lower_ascii().words().list().join(" ")
   if not @input.eat(")") { fail @input.error_at(start, "this mark isn't closed with )") }
 
@@ -160,15 +161,13 @@ fn Reader.mark(edit self, start: Size) -> Item? {
   for from in Origin.all {
     for until in Goal.all {
       jump = Jump { from, until }
-      if words != jump.mark().lower_ascii() { continue }
-
-      // The coda is whatever follows the jump, so its own mark is optional.
-      if until is :coda { _ = @input.eat_token("(coda)") or @input.eat_token("(Coda)") }
-      return :jump(jump)
+      if words == jump.mark().lower_ascii() { return :jump(jump) }
     }
   }
 
+  // The coda is whatever follows its jump, so this mark is only for the reader's eye.
   if words == "coda" {
+    if is_at_coda { return none }
     fail @input.error_at(start, "(coda) goes right after a jump al coda")
   }
 
