@@ -16,6 +16,18 @@ test "repeats and endings are found" {
   expect folded("A B C D A") == "A B C D A"
 }
 
+test "a jump is found, with its signs inside a repeat if they have to be" {
+  line = each(
+    "|: A B :| |: C D :| |: E F :| (D.C.) G",
+    "A B (fine) C D E F (D.C. al fine)",
+    "A (segno) B C (to coda) D E F G (D.S. al coda) |: H :|",
+    "A (segno) |: B [1 C] [2 D] :| |: E F :| G (D.S.) H",
+    "|: A (segno) B C D (to coda) E :| F G H I J (D.S. al coda) K",
+  )
+
+  expect folded(line) == line
+}
+
 test "a section in another key isn't a repeat" {
   expect folded("A A+2") == "A A+2"
   expect folded("A B A B A+2 B+2 A+2 B+2 C+2") == "|: A B :| (key +2) |: A B :| C"

@@ -3,8 +3,10 @@ import cli
 import io
 import scan
 import system
+import ./fold
 import ./form { Item }
 import ./notation
+import ./order
 import ./piece { Piece }
 import ./report
 import ./timing
@@ -12,6 +14,7 @@ import ./timing
 // Works out the road map of a steelband arrangement. A file named - is standard input.
 type Command =
   | play(piece: cli.FileOrDash, Play)  // print the playing order, with bar numbers and times
+  | fold(order: cli.FileOrDash)        // write a playing order as one line of shorthand
 
 data Play {
   form: Text?,  // use this line in place of the piece's own form
@@ -44,13 +47,23 @@ fn chosen_form(tune: Piece, other_line: Text?) -> List<Item> {
   tune.form else fail BadInput { message: "the piece has no line that begins with form:" }
 }
 
+fn run_play(file: cli.FileOrDash, options: Play) -> Text {
+  tune = read_piece(file)
+  played = form.unfold(chosen_form(tune, options.form))
+  report.road_map(timing.lay_out(played, tune.sections))
+}
+
+fn run_fold(file: cli.FileOrDash) -> Text {
+  text = read_text(file)
+  played = order.read(text) catch e { fail mistake_in(file.text(), e) }
+  if played.is_empty() { fail BadInput { message: "the order has no sections" } }
+  "{fold.line_for(played)}\n"
+}
+
 fn run(command: Command) -> Text {
   match command {
-    :play(file, options) => {
-      tune = read_piece(file)
-      order = form.unfold(chosen_form(tune, options.form))
-      report.road_map(timing.lay_out(order, tune.sections))
-    }
+    :play(file, options) => run_play(file, options)
+    :fold(file) => run_fold(file)
   }
 }
 

@@ -36,6 +36,19 @@ test "play prints the order with running bar numbers and times" with scenarios {
   })
 }
 
+test "fold reads what play prints, edited or not" with scenarios {
+  with_tool(() => {
+    road_map = run_command("play tune").stdout
+    expect run_command("fold -", input: road_map)
+      == prints("Intro |: Verse [1 Turn] [2 Lift] :| Verse+2")
+    expect run_command("fold -", input: road_map.replace("Lift", "Turn") + "Verse+2")
+      == prints("Intro |: Verse Turn :| |: Verse+2 :|")
+    expect run_command("fold -", input: "# Nothing") == refuses("the order has no sections")
+    expect run_command("fold -", input: "A\nB 2")
+      == refuses("-:2:3: expected a section's name, bars such as 5-12 or a time")
+  })
+}
+
 test "input that can't be used is refused with the reason" with scenarios {
   with_tool(() => {
     expect run_command("play x") == refuses("\"x\": no such file or folder")

@@ -12,3 +12,6 @@ END
 
 "$PROGRAM" play tune > order
 test "$(tail -n 1 order)" = '# 46 bars, 1:32.0'
+
+line=$("$PROGRAM" fold order)
+"$PROGRAM" play tune --form "$line" | diff - order
