@@ -12,7 +12,7 @@ const window = 500
 const jump_cost = section_cost + 2
 
 fn unfolds_to(line: Str, order: [Playing]) -> Bool {
-  (form.unfold(notation.read_form(scan.new(line))) == order) catch _ { false }
+  (form.unfold(notation.read_form(scan.new(line))).order == order) catch _ { false }
 }
 
 fn way_back_through(items: [Item], last_pass: Count = 1) -> List<Playing> {

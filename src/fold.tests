@@ -1,7 +1,7 @@
 import random
 import ./samples
 
-fn order_of(line: Str) -> List<Playing> { form.unfold(notation.read_form(scan.new(line))) }
+fn order_of(line: Str) -> List<Playing> { form.unfold(notation.read_form(scan.new(line))).order }
 
 fn folded(line: Str) -> Text { line_for(order_of(line)) }
 

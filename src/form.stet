@@ -57,20 +57,31 @@ pub table Problem | message: Str {
   after_fine      | "nothing can follow a jump al fine, since the piece has ended"
 }
 
+// Pass `number` of a repeat that's played `times` times. It's `order[start..end]`.
+pub data Pass { start: Size, end: Size, number: Count, times: Count }
+
+// `spare_passes` are those that a cut may drop. A repeat's last pass isn't one, since it leads on
+// to what follows, and it's the one that's played again after a jump.
+pub data Performance { order: List<Playing> = [], spare_passes: List<Pass> = [] }
+
 // Whether the items play something on every pass.
 pub fn always_plays(items: [Item]) -> Bool {
   items.any(item => item is :section(_) | :repeat(_, _))
 }
 
 // Adds what the item plays on this pass of the repeat that it's in.
-fn play(item: Item, pass: Count, edit order: List<Playing>) {
+fn Performance.play(edit self, item: Item, pass: Count) {
   match item {
-    :section(playing) => order.push(playing)
+    :section(playing) => @order.push(playing)
     :repeat(times, body) => for number in 1..=times {
-      for inner in body { play(inner, number, edit order) }
+      start = @order.size
+      for inner in body { @play(inner, number) }
+      if number < times {
+        @spare_passes.push(Pass { start, end: @order.size, number, times })
+      }
     }
     :ending(passes, body) => if passes.has(pass) {
-      for inner in body { play(inner, pass, edit order) }
+      for inner in body { @play(inner, pass) }
     }
     :sign(_) | :jump(_) => {}
   }
@@ -151,26 +162,26 @@ fn WayBack.expect_signs_used(self) {
   if @fine is not none { fail Problem.unused_fine }
 }
 
-pub fn unfold(form: [Item]) -> List<Playing> {
+pub fn unfold(form: [Item]) -> Performance {
   // Every form ends, and the band goes back once for each jump that's written.
   claim terminates
   claim if succeeds {
     WayBack.go_back.calls.size == form.count(item => item is :jump(_))
   }
 
-  var order = List<Playing>(), way_back = WayBack.new()
+  var performance = Performance {}, way_back = WayBack.new()
   for at, item in form {
     if item is :jump(jump) {
-      order.append(way_back.go_back(jump))
+      performance.order.append(way_back.go_back(jump))
       rest = form[at + 1..]
       if jump.until is :coda and not always_plays(rest) { fail Problem.no_coda }
       if jump.until is :fine and not rest.is_empty() { fail Problem.after_fine }
     } else {
-      play(item, 1, edit order)
+      performance.play(item, 1)
       way_back.add(item)
     }
   }
 
   way_back.expect_signs_used()
-  order
+  performance
 }

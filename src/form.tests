@@ -4,7 +4,7 @@ import ./notation
 import ./samples
 
 fn played(line: Str) -> Text {
-  unfold(notation.read_form(scan.new(line))).map(playing => "{playing}").join(" ")
+  unfold(notation.read_form(scan.new(line))).order.map(playing => "{playing}").join(" ")
 }
 
 test "each kind of jump is taken once" {
@@ -46,6 +46,11 @@ test "signs and jumps that don't match up are refused" {
   expect played("(D.C.) A") fails Problem.empty_return
   expect played("A (to coda) B (D.C. al coda)") fails Problem.no_coda
   expect played("A (fine) B (D.C. al fine) C") fails Problem.after_fine
+}
+
+test "every pass but a repeat's last is spare, and none on the way back" {
+  performance = unfold(notation.read_form(scan.new("A |: |: B :| [1 C] :| (D.C.)")))
+  expect performance.spare_passes.map(pass => (pass.start, pass.end)) == [(1, 2), (1, 4), (4, 5)]
 }
 
 // A model: a player who moves a finger along the written line. It handles a single jump.

@@ -49,7 +49,7 @@ fn chosen_form(tune: Piece, other_line: Text?) -> List<Item> {
 
 fn run_play(file: cli.FileOrDash, options: Play) -> Text {
   tune = read_piece(file)
-  played = form.unfold(chosen_form(tune, options.form))
+  played = form.unfold(chosen_form(tune, options.form)).order
   report.road_map(timing.lay_out(played, tune.sections))
 }
 

@@ -1,7 +1,7 @@
 import ./form
 
 fn played(line: Str) -> Text {
-  form.unfold(read_form(scan.new(line))).map(playing => "{playing}").join(" ")
+  form.unfold(read_form(scan.new(line))).order.map(playing => "{playing}").join(" ")
 }
 
 // The column and the message of the line's mistake.

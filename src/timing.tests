@@ -2,7 +2,7 @@ import ./form
 
 fn timeline_of(text: Str) -> Timeline {
   tune = piece.read(text)
-  lay_out(form.unfold(tune.form else panic("the test has no form")), tune.sections)
+  lay_out(form.unfold(tune.form else panic("the test has no form")).order, tune.sections)
 }
 
 fn length_of(text: Str) -> Text {
