@@ -4,10 +4,13 @@
 // whole number of them. So nothing is rounded until it's printed. A few unusual tempos are enough
 // to outgrow an Int.
 import big { Nat }
-import ./form { Count, Playing }
+import ./form { Count, Pass, Playing }
 import ./piece { Section }
 
 const tenths_per_minute = 600
+
+// A time limit, in tenths of a second.
+pub type Tenths = Count
 
 pub type UnknownSection { pub name: Text }
 pub type TooManyBars {}
@@ -54,6 +57,18 @@ pub fn Timeline.bars(self) -> Int {
 
 pub fn Timeline.length(self) -> Nat {
   if @rows.last() is some(row) { row.end } else { Nat.zero() }
+}
+
+pub fn Timeline.length_of(self, pass: Pass) -> Nat {
+  @rows[pass.end - 1].end.checked_sub(@rows[pass.start].start) else panic("time runs forward")
+}
+
+pub fn Timeline.ticks_in(self, time: Tenths) -> Nat { @ticks_per_tenth.mul(nat(time)) }
+
+// Returns by how many ticks the piece is too long, or none if it fits.
+pub fn Timeline.excess_over(self, limit: Tenths) -> Nat? {
+  excess = try @length().checked_sub(@ticks_in(limit))
+  if excess.is_zero() { none } else { excess }
 }
 
 // Writes a time as m:ss.t. It's rounded up, so that a piece that's over a limit never looks as if
