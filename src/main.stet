@@ -3,6 +3,7 @@ import cli
 import io
 import scan
 import system
+import ./cut
 import ./fold
 import ./form { Item }
 import ./notation
@@ -15,13 +16,20 @@ import ./timing
 type Command =
   | play(piece: cli.FileOrDash, Play)  // print the playing order, with bar numbers and times
   | fold(order: cli.FileOrDash)        // write a playing order as one line of shorthand
+  | cut(piece: cli.FileOrDash, Cut)    // suggest which repeats to drop for a time limit
 
 data Play {
   form: Text?,  // use this line in place of the piece's own form
 }
 
+data Cut {
+  limit: Text,  // the longest that the piece may last, such as 8:00
+  form: Text?,  // use this line in place of the piece's own form
+}
+
 Command is cli.Cli
 Play is cli.Cli { form as "--form LINE" }
+Cut is cli.Cli { limit as "--limit M:SS", form as "--form LINE" }
 
 type BadInput { message: Text }
 
@@ -60,10 +68,19 @@ fn run_fold(file: cli.FileOrDash) -> Text {
   "{fold.line_for(played)}\n"
 }
 
+fn run_cut(file: cli.FileOrDash, options: Cut) -> Text {
+  limit = timing.read_time(options.limit)
+    else fail BadInput { message: "--limit must be a time above zero, such as 8:00 or 7:45.5" }
+  tune = read_piece(file)
+  performance = form.unfold(chosen_form(tune, options.form))
+  report.suggestion(cut.suggest(performance, tune.sections, limit), limit)
+}
+
 fn run(command: Command) -> Text {
   match command {
     :play(file, options) => run_play(file, options)
     :fold(file) => run_fold(file)
+    :cut(file, options) => run_cut(file, options)
   }
 }
 
@@ -75,6 +92,7 @@ fn main() -> u8 {
   command = cli.read<Command>("roadmap") catch e { return cli.report(e) }
   output = run(command) catch failure {
     return match failure {
+      cut.Refusal(reason) => report_error(1, report.refusal(reason))
       io.Error(e) => report_error(2, "{e}")
       BadInput(e) => report_error(2, e.message)
       form.Problem(problem) => report_error(2, problem.message)

@@ -49,6 +49,40 @@ test "fold reads what play prints, edited or not" with scenarios {
   })
 }
 
+test "cut shows which bars to drop, and the form that's left" with scenarios {
+  with_tool(() => {
+    expect run_command("cut tune --limit 1:03.9") == prints("""
+      32 bars, 1:04.0: that's 0:00.1 over 1:03.9.
+
+      Drop bars      At   Saves  Pass    Sections
+           5-14  0:08.0  0:20.0  1 of 2  Verse Turn
+
+      That leaves 22 bars, 0:44.0.
+      No longer heard: Turn
+      form: Intro Verse Lift Verse+2
+      """)
+    expect run_command("cut tune --limit 1:04")
+      == prints("32 bars, 1:04.0: that fits 1:04.0, so nothing needs cutting.")
+  })
+}
+
+test "cut exits with 1 if no cut will do" with scenarios {
+  with_tool(() => {
+    expect run_command("cut tune --limit 0:43.9") == CommandResult {
+      exit_code: 1,
+      stderr: "roadmap: no cut fits: the shortest that keeps every essential section is 22 bars, 0:44.0\n",
+    }
+
+    expect run_command("cut tune --limit 8:00 --form Verse") == CommandResult {
+      exit_code: 1,
+      stderr: "roadmap: Intro is marked essential, but the form never plays it\n",
+    }
+
+    expect run_command("cut tune --limit 8")
+      == refuses("--limit must be a time above zero, such as 8:00 or 7:45.5")
+  })
+}
+
 test "input that can't be used is refused with the reason" with scenarios {
   with_tool(() => {
     expect run_command("play x") == refuses("\"x\": no such file or folder")

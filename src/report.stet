@@ -1,6 +1,13 @@
 // Words what the commands print.
 import unicode
-import ./timing { Timeline }
+import ./cut { Cut }
+import ./fold
+import ./form { Pass }
+import ./timing { Tenths, Timeline }
+
+fn total(timeline: Timeline) -> Text {
+  "{timeline.bars().with_noun("bar", "bars")}, {timeline.clock(timeline.length())}"
+}
 
 // The heading and the total are comments, so that the table can be edited and read as an order.
 pub fn road_map(timeline: Timeline) -> Text {
@@ -11,5 +18,46 @@ pub fn road_map(timeline: Timeline) -> Text {
   }
 
   columns = unicode.format_table(rows, [:left, :right, :right, :right])
-  "{columns}# {timeline.bars().with_noun("bar", "bars")}, {timeline.clock(timeline.length())}\n"
+  "{columns}# {total(timeline)}\n"
+}
+
+fn dropped_row(pass: Pass, timeline: Timeline) -> List<Text> {
+  rows = timeline.rows[pass.start..pass.end]
+  [
+    "{rows[0].first_bar}-{rows[rows.size - 1].last_bar}",
+    timeline.clock(rows[0].start),
+    timeline.clock(timeline.length_of(pass)),
+    "{pass.number} of {pass.times}",
+    rows.map(row => "{row.playing}").join(" "),
+  ]
+}
+
+fn names_in(timeline: Timeline) -> Set<Text> {
+  Set.of(timeline.rows.map(row => row.playing.section))
+}
+
+pub fn suggestion(found: Cut, limit: Tenths) -> Text {
+  before = found.before
+  allowed = before.clock(before.ticks_in(limit))
+  excess = before.excess_over(limit)
+    else return "{total(before)}: that fits {allowed}, so nothing needs cutting.\n"
+
+  var rows: List<List<Text>> = [["Drop bars", "At", "Saves", "Pass", "Sections"]]
+  for pass in found.dropped { rows.push(dropped_row(pass, before)) }
+
+  var text = "{total(before)}: that's {before.clock(excess)} over {allowed}.\n\n"
+  text.add(unicode.format_table(rows, [:right, :right, :right, :left, :left]))
+  text.add("\nThat leaves {total(found.after)}.\n")
+
+  lost = names_in(before).difference(names_in(found.after))
+  if not lost.is_empty() { text.add("No longer heard: {lost.keys().join(", ")}\n") }
+  text + "form: {fold.line_for(found.order)}\n"
+}
+
+pub fn refusal(reason: cut.Refusal) -> Text {
+  match reason {
+    :never_played(name) => "{name} is marked essential, but the form never plays it"
+    :too_long(shortest) =>
+      "no cut fits: the shortest that keeps every essential section is {total(shortest)}"
+  }
 }

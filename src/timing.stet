@@ -71,6 +71,19 @@ pub fn Timeline.excess_over(self, limit: Tenths) -> Nat? {
   if excess.is_zero() { none } else { excess }
 }
 
+// Reads a time such as 8:00 or 7:45.5.
+pub fn read_time(text: Str) -> Tenths? {
+  (minutes, rest) = text.cut(':')
+  (seconds, fraction) = (try rest).cut('.')
+  tenths = fraction else "0"
+  if seconds.size != 2 or tenths.size != 1 { return none }
+
+  in_minute = (try seconds.parse_digits(10)) * 10 + try tenths.parse_digits(10)
+  if in_minute >= tenths_per_minute { return none }
+  whole = try (try minutes.parse_digits(10)).checked_mul(tenths_per_minute)
+  Tenths.of(try whole.checked_add(in_minute))
+}
+
 // Writes a time as m:ss.t. It's rounded up, so that a piece that's over a limit never looks as if
 // it fits.
 pub fn Timeline.clock(self, ticks: Nat) -> Text {

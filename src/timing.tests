@@ -33,6 +33,14 @@ test "many different tempos are still timed exactly" {
   expect length_of(text + line) == "60:00.0"
 }
 
+test "a time is minutes and seconds, with an optional tenth" {
+  expect read_time("8:00") == 4800 and read_time("0:07.5") == 75 and read_time("90:59") == 54590
+  expect read_time(
+    each("", "8", "8:0", "8:60", ":30", "-1:00", "1:00.", "1:00.25", "1:00:00", "0:00")
+  ) is none
+  expect read_time("99999999999999999:00") is none
+}
+
 test "an unknown section, or more bars than can be numbered, is refused" {
   expect timeline_of("A 1 1 1\nform: A B") fails UnknownSection { name: "B" }
   expect timeline_of("A 9223372036854775807 1 1\nform: A A") fails TooManyBars {}
