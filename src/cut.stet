@@ -30,6 +30,23 @@ fn without(order: [Playing], passes: [Pass]) -> List<Playing> {
 }
 
 pub fn suggest(performance: Performance, sections: Map<Text, Section>, limit: Tenths) -> Cut {
+  // What's left meets the limit, by its sections' own bars, beats and tempos.
+  claim if succeeds {
+    ticks_per_tenth = result.after.ticks_per_tenth.value()
+    timing.is_exact(ticks_per_tenth, sections)
+      and every playing in result.order { sections.has(playing.section) }
+      and timing.ticks_to_play(result.order, sections, ticks_per_tenth) <= limit * ticks_per_tenth
+  }
+
+  // Every essential section is still played.
+  claim if succeeds {
+    every name, section in sections {
+      if section.is_essential {
+        any playing in result.order { playing.section == name }
+      }
+    }
+  }
+
   before = timing.lay_out(performance.order, sections)
   essential = essential_names(sections)
   if first_missing(essential, performance.order) is some(name) { fail Refusal.never_played(name) }

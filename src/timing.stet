@@ -19,11 +19,46 @@ pub data Row { playing: Playing, first_bar: Int, last_bar: Int, start: Nat, end:
 
 pub type Timeline { pub readonly rows: List<Row>, pub readonly ticks_per_tenth: Nat }
 
+// Whether a tenth of a second with this many ticks leaves no beat with a part of a tick.
+pub spec fn is_exact(ticks_per_tenth: Int, sections: Map<Text, Section>) -> Bool {
+  ticks_per_tenth > 0 and every _, section in sections { ticks_per_tenth % section.tempo == 0 }
+}
+
+spec fn true_ticks(section: Section, ticks_per_tenth: Int) -> Int {
+  section.bars * section.beats * 60 * 10 * (ticks_per_tenth / section.tempo)
+}
+
+pub spec fn ticks_to_play(
+  order: [Playing],
+  sections: Map<Text, Section>,
+  ticks_per_tenth: Int,
+) -> Int {
+  order.sum(playing => {
+    if sections.get(playing.section) is some(section) {
+      true_ticks(section, ticks_per_tenth)
+    } else {
+      0
+    }
+  })
+}
+
+spec fn bars_to_play(order: [Playing], sections: Map<Text, Section>) -> Int {
+  order.sum(playing => if sections.get(playing.section) is some(section) {
+    section.bars
+  } else {
+    0
+  })
+}
+
 fn nat(count: Count) -> Nat { Nat.from_u64(u64(count)) }
 
 fn common_multiple(tempos: [Count]) -> Nat {
+  claim result.value() > 0 and every tempo in tempos { result.value() % tempo == 0 }
+
   var multiple = nat(1)
-  for tempo in tempos {
+  for at, tempo in tempos {
+    invariant multiple.value() > 0 and every done in tempos[..at] { multiple.value() % done == 0 }
+
     division = multiple.div_rem(nat(tempo)) else panic("a tempo is at least 1")
     if not division.remainder.is_zero() { multiple = multiple.mul(nat(tempo)) }
   }
@@ -32,14 +67,51 @@ fn common_multiple(tempos: [Count]) -> Nat {
 }
 
 fn ticks_of(section: Section, ticks_per_tenth: Nat) -> Nat {
+  claim result.value() == true_ticks(section, ticks_per_tenth.value())
+
   division = ticks_per_tenth.div_rem(nat(section.tempo)) else panic("a tempo is at least 1")
   division.quotient.mul(nat(tenths_per_minute)).mul(nat(section.beats)).mul(nat(section.bars))
 }
 
+spec fn is_row_for(
+  row: Row,
+  order: [Playing],
+  at: Int,
+  sections: Map<Text, Section>,
+  ticks_per_tenth: Int,
+) -> Bool {
+  0 <= at < order.size
+    and row.playing == order[at]
+    and row.first_bar == bars_to_play(order[..at], sections) + 1
+    and row.last_bar == bars_to_play(order[..at + 1], sections)
+    and row.start.value() == ticks_to_play(order[..at], sections, ticks_per_tenth)
+    and row.end.value() == ticks_to_play(order[..at + 1], sections, ticks_per_tenth)
+}
+
 pub fn lay_out(order: [Playing], sections: Map<Text, Section>) -> Timeline {
+  claim if succeeds {
+    every playing in order { sections.has(playing.section) }
+  }
+
+  claim if succeeds { is_exact(result.ticks_per_tenth.value(), sections) }
+
+  // Each row begins right after all that's played before it, and lasts as long as its section.
+  claim if succeeds {
+    result.rows.size == order.size and every at, row in result.rows {
+      is_row_for(row, order, at, sections, result.ticks_per_tenth.value())
+    }
+  }
+
   ticks_per_tenth = common_multiple(sections.values().map(section => section.tempo))
   var rows = List<Row>(), bars = 0, start = Nat.zero()
-  for playing in order {
+  for at, playing in order {
+    invariant every done in order[..at] { sections.has(done.section) }
+    invariant bars == bars_to_play(order[..at], sections)
+    invariant start.value() == ticks_to_play(order[..at], sections, ticks_per_tenth.value())
+    invariant rows.size == at and every done, row in rows {
+      is_row_for(row, order, done, sections, ticks_per_tenth.value())
+    }
+
     section = sections.get(playing.section) else fail UnknownSection { name: playing.section }
     last_bar = bars.checked_add(section.bars) else fail TooManyBars {}
     end = start.add(ticks_of(section, ticks_per_tenth))
