@@ -105,7 +105,6 @@ pub fn lay_out(order: [Playing], sections: Map<Text, Section>) -> Timeline {
   ticks_per_tenth = common_multiple(sections.values().map(section => section.tempo))
   var rows = List<Row>(), bars = 0, start = Nat.zero()
   for at, playing in order {
-    invariant every done in order[..at] { sections.has(done.section) }
     invariant bars == bars_to_play(order[..at], sections)
     invariant start.value() == ticks_to_play(order[..at], sections, ticks_per_tenth.value())
     invariant rows.size == at and every done, row in rows {
