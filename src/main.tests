@@ -1,5 +1,7 @@
 // These tests run the real main on a simulated machine.
+import random
 import server/scenarios { CommandResult, run_command, start_command }
+import ./samples
 
 const tune = """
   Intro  4 4 120 essential
@@ -105,4 +107,38 @@ test "a reader that goes away ends the tool with 141" with scenarios {
     process.close_output()
     expect process.wait_for_exit(1m) == 141
   })
+}
+
+const stray_words: List<Text> = [
+  "|:", ":|", ":|x1", "[1", "[2,3", "]", "(segno)", "(to coda)", "(coda)", "(fine)", "(D.C.)",
+  "(D.S.)", "(D.S. al coda)", "(D.C. al fine)", "(key -1)", "(", "A-", "B-9223372036854775808", "é",
+]
+
+test "a damaged form is refused, or else can be played, folded and cut" (seed: u64) {
+  var rng = random.new(seed)
+  sections = Map.of(samples.names, name => (name, piece.Section { bars: 1, beats: 4, tempo: 240 }))
+  for _ in 0..10 {
+    var words = samples.form_words(edit rng, 1)
+    for _ in 0..=rng.below(3) {
+      words.insert(rng.below(words.size + 1), stray_words[rng.below(stray_words.size)])
+      if rng.below(2) == 0 { _ = words.remove(rng.below(words.size)) }
+    }
+
+    performance = form.unfold(notation.read_form(scan.new(words.join(" ")))) catch _ { continue }
+    timeline = timing.lay_out(performance.order, sections) catch timing.UnknownSection(_) {
+      continue
+    }
+
+    expect order.read(report.road_map(timeline)) == performance.order
+    line = fold.line_for(performance.order)
+    expect form.unfold(notation.read_form(scan.new(line))).order == performance.order
+
+    // Each section lasts a second, so this limit takes one drop if there's a pass to spare.
+    limit = max(performance.order.size * 10 - 1, 1)
+    if performance.spare_passes.is_empty() {
+      expect cut.suggest(performance, sections, limit) fails cut.Refusal.too_long(_)
+    } else {
+      expect cut.suggest(performance, sections, limit).dropped.size == 1
+    }
+  }
 }

@@ -1,0 +1,20 @@
+#!/bin/sh
+# Runs each command of the built program, $PROGRAM, on far more music than any band would play.
+set -eu
+
+printf 'A 8 4 144\nB 4 3 97\nform: |: |: A :| B+2 :|x10000\n' > long
+"$PROGRAM" play long > order
+test "$(tail -n 1 order)" = '# 200,000 bars, 5681:33.5'
+"$PROGRAM" play long --form "$("$PROGRAM" fold order)" | cmp - order
+
+# There are 4^60 ways to play these repeats, and each has a tempo of its own.
+line='form:'
+for n in $(seq 100 159); do
+  echo "S$n $((n % 7 + 2)) 4 $n essential"
+  line="$line |: S$n :|x4"
+done > varied
+echo "$line" >> varied
+line=$("$PROGRAM" cut varied --limit 20:00 | sed -n 's/^form: //p')
+"$PROGRAM" play varied --form "$line" > order
+tail -n 1 order | grep -Eq ', (19:59\.9|20:00\.0)$'
+test "$(grep -v '^#' order | cut -d ' ' -f 1 | sort -u | wc -l)" -eq 60
