@@ -14,3 +14,26 @@
 4. A suggested cut keeps every section marked essential.
 5. A cut drops only whole passes of repeats, and I'm never told that nothing fits when a cut does.
 6. Bar numbers and times run on from one section to the next, with no gap, overlap or drift.
+
+## Other rules
+- A name begins with a letter, and goes on with letters, digits, `_` or `'`. Case matters in names,
+  but not in marks.
+- Bars, beats and tempo are whole numbers from 1 up. A section needn't be used in the form.
+- A key mark works like a key signature: it holds for what's written to its right, so going back
+  also goes back to the earlier key. Marks and suffixes don't add up: each counts from the section's
+  own key, and a suffix wins. `A+12` isn't the same as `A`.
+- A repeat with no count is played twice, or as often as its highest ending says. A pass needn't have
+  an ending, but has to play something. Repeats and endings can be nested about 500 deep.
+- A form may have several jumps, but none inside a repeat. A D.S. goes to the nearest segno to its
+  left. On the way back, other jumps are passed by, and only the sign that the jump names is obeyed.
+- The coda is whatever follows a jump al coda, with or without a `(coda)` mark, and its repeats are
+  played in full.
+- A sign that no jump uses, or one in an ending that the last pass skips, is refused.
+- Printed times are rounded up to a tenth of a second. A piece that's exactly at the limit fits.
+- A cut never drops a repeat's last pass. It may drop an inner repeat on just one pass of an outer
+  one. Of two cuts that save the same time, it takes the one with fewer drops.
+- A cut's bar numbers and times are those of the uncut piece. Its new line is folded afresh, so it
+  may be written differently from the old one.
+- `cut` refuses a form that never plays an essential section, even if it fits. `play` doesn't mind.
+- `fold` writes at most one jump, and no earlier ending that's over one section longer than what's
+  repeated. An order of over 500 sections is folded 500 at a time, with no jump.
