@@ -59,12 +59,12 @@ played once, with its last ending. NOTES.md has the finer rules.
 - Unfolding any form ends, and goes back exactly as many times as there are jumps written.
 - Each section's bar numbers and times are the exact totals of what's played before it and of its
   own bars, beats and tempo. Rounding and printing them is only tested.
-- The order that a cut leaves lasts no longer than the limit, with nothing rounded.
 
 **Checked on every call,** with a proof that the check can't be skipped
 - A folded line, including the one that `cut` prints, unfolds to exactly the same sections in the
   same keys.
-- A cut keeps every essential section.
+- The order that a cut leaves lasts no longer than the limit, by those exact times.
+- That order has every essential section.
 
 **Only tested**
 - Reading a piece, an order and a limit, and wording the output.
