@@ -6,6 +6,8 @@
 - **Are repeats played again after a D.C. or D.S.?** We follow the usual convention: on the way back
   each repeat is played once, with its last ending.
 - **May a cut drop a D.C. or D.S.?** We say no, since the spec speaks only of dropping repeats.
+- **How long may a piece be?** The spec gives no limit, but a mistyped count can ask for more than
+  any memory holds. We refuse a form or an order that plays over 1,000,000 sections.
 
 ## Rules that must always hold
 1. A folded line unfolds to exactly the same sections in the same keys.

@@ -112,7 +112,7 @@ fn form_in_windows(order: [Playing]) -> List<Item> {
 }
 
 pub fn line_for(order: [Playing]) -> Text {
-  require not order.is_empty()
+  require 1 <= order.size <= form.max_sections
 
   // The line unfolds to exactly the same sections in the same keys.
   claim unfolds_to(result, order)

@@ -2,6 +2,9 @@
 
 pub type Count = Int where it >= 1
 
+// A short line can ask for any number of sections, and the whole order is held in memory.
+pub const max_sections = 1_000_000
+
 // One playing of a section. `key` is in semitones above the key that the section is written in.
 pub data Playing { section: Text, key: Int = 0 }
 
@@ -55,6 +58,7 @@ pub table Problem | message: Str {
   empty_return    | "a jump goes back, but has no sections to play there"
   no_coda         | "a jump al coda needs a coda after it"
   after_fine      | "nothing can follow a jump al fine, since the piece has ended"
+  too_long        | "that's more than 1,000,000 sections to play"
 }
 
 // Pass `number` of a repeat that's played `times` times. It's `order[start..end]`.
@@ -69,10 +73,15 @@ pub fn always_plays(items: [Item]) -> Bool {
   items.any(item => item is :section(_) | :repeat(_, _))
 }
 
+fn Performance.extend(edit self, playings: [Playing]) {
+  if @order.size + playings.size > max_sections { fail Problem.too_long }
+  @order.extend(playings)
+}
+
 // Adds what the item plays on this pass of the repeat that it's in.
 fn Performance.play(edit self, item: Item, pass: Count) {
   match item {
-    :section(playing) => @order.push(playing)
+    :section(playing) => @extend([playing])
     :repeat(times, body) => for number in 1..=times {
       start = @order.size
       for inner in body { @play(inner, number) }
@@ -172,7 +181,7 @@ pub fn unfold(form: [Item]) -> Performance {
   var performance = Performance {}, way_back = WayBack.new()
   for at, item in form {
     if item is :jump(jump) {
-      performance.order.append(way_back.go_back(jump))
+      performance.extend(way_back.go_back(jump))
       rest = form[at + 1..]
       if jump.until is :coda and not always_plays(rest) { fail Problem.no_coda }
       if jump.until is :fine and not rest.is_empty() { fail Problem.after_fine }

@@ -48,6 +48,12 @@ test "signs and jumps that don't match up are refused" {
   expect played("A (fine) B (D.C. al fine) C") fails Problem.after_fine
 }
 
+test "an order may be as long as the limit, and no longer" {
+  var performance = Performance { order: List.filled(999_999, Playing { section: "" }) }
+  performance.extend([Playing { section: "A" }])
+  expect performance.extend([Playing { section: "A" }]) fails Problem.too_long
+}
+
 test "every pass but a repeat's last is spare, and none on the way back" {
   performance = unfold(notation.read_form(scan.new("A |: |: B :| [1 C] :| (D.C.)")))
   expect performance.spare_passes.map(pass => (pass.start, pass.end)) == [(1, 2), (1, 4), (4, 5)]

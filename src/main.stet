@@ -65,6 +65,7 @@ fn run_fold(file: cli.FileOrDash) -> Text {
   text = read_text(file)
   played = order.read(text) catch e { fail mistake_in(file.text(), e) }
   if played.is_empty() { fail BadInput { message: "the order has no sections" } }
+  if played.size > form.max_sections { fail form.Problem.too_long }
   "{fold.line_for(played)}\n"
 }
 
