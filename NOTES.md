@@ -28,6 +28,7 @@
   an ending, but has to play something. Repeats and endings can be nested about 500 deep.
 - A form may have several jumps, but none inside a repeat. A D.S. goes to the nearest segno to its
   left. On the way back, other jumps are passed by, and only the sign that the jump names is obeyed.
+  Each jump al coda uses up a `(to coda)`, and the next one has to be written after that jump.
 - The coda is whatever follows a jump al coda, with or without a `(coda)` mark, and its repeats are
   played in full.
 - A sign that no jump uses, or one in an ending that the last pass skips, is refused.

@@ -1,6 +1,7 @@
 import random
 import scan
 import ./notation
+import ./player { Reading }
 import ./samples
 
 fn played(line: Str) -> Text {
@@ -30,6 +31,8 @@ test "a jump that has been taken is passed by on a later way back" {
   expect played("(segno) A (to coda) B (D.S. al coda) C (D.S.)") == "A B A C A B C"
   expect played("(segno) A (D.S.) (segno) B (D.S.)") == "A A B B"
   expect played("A (to coda) B (D.C.) (D.C. al coda) C") == "A B A B A C"
+  expect played("A (to coda) B (D.C. al coda) C (to coda) D (D.C. al coda) E")
+    == "A B A C D A B C E"
 }
 
 test "signs and jumps that don't match up are refused" {
@@ -59,58 +62,40 @@ test "every pass but a repeat's last is spare, and none on the way back" {
   expect performance.spare_passes.map(pass => (pass.start, pass.end)) == [(1, 2), (1, 4), (4, 5)]
 }
 
-// A model: a player who moves a finger along the written line. It handles a single jump.
-fn sight_read(words: [Text]) -> Text {
-  var heard = List<Text>(), at = 0, jump: Size? = none, is_going_back = false
-  var repeats = List<(Int, Int)>()  // where each open repeat begins, and its pass
-  while words.get(at) is some(word) {
-    if word == "|:" {
-      repeats.push((at, if is_going_back { count_of(words[closing(words, at)]) } else { 1 }))
-    } else if word.starts_with(":|") {
-      (start, pass) = repeats.pop() else panic("no repeat is open")
-      if pass < count_of(word) {
-        repeats.push((start, pass + 1))
-        at = start
-      }
-    } else if word.starts_with("[") {
-      if word != "[{repeats[repeats.size - 1].1}" {
-        while words[at] != "]" { at += 1 }
-      }
-    } else if word.starts_with("(D.") {
-      is_going_back = jump is none
-      if is_going_back {
-        jump = at
-        at = words.find("(segno)") else -1
-      }
-    } else if word == "(fine)" and is_going_back {
-      break
-    } else if word == "(to coda)" and is_going_back {
-      at = jump else panic("there was no jump")
-      is_going_back = false
-    } else if word[0].is_letter() {
-      heard.push(word)
-    }
-
-    at += 1
-  }
-
-  heard.join(" ")
+fn reading_of(words: [Text]) -> Reading? {
+  items = notation.read_form(scan.new(words.join(" ")))
+  performance = unfold(items) catch _ { return none }
+  Reading { order: performance.order, spare_passes: performance.spare_passes }
 }
 
-fn count_of(close: Str) -> Int { close[3..].to_int() else panic("the repeat has no count") }
-
-fn closing(words: [Text], open: Int) -> Int {
-  var at = open + 1
-  while not words[at].starts_with(":|") {
-    if words[at] == "|:" { at = closing(words, at) }
-    at += 1
-  }
-
-  at
-}
-
-test "a form unfolds as a player would read it" (seed: u64) {
+test "a form unfolds as a player would read it, with the same passes to spare" (seed: u64) {
   var rng = random.new(seed)
   words = samples.form_words(edit rng, 3)
-  expect played(words.join(" ")) == sight_read(words)
+  expect reading_of(words) == player.sight_read(words)
+}
+
+test "a form is refused just when a player couldn't follow its signs" (seed: u64) {
+  var rng = random.new(seed)
+  for _ in 0..4 {
+    jumps = samples.some_jumps(edit rng)
+    words = samples.draft_words(edit rng, 2, jumps)
+    expect reading_of(words) == player.sight_read(words)
+  }
+}
+
+test "every short run of signs and jumps is followed or refused as a player would" {
+  marks = [
+    "(segno)", "(to coda)", "(fine)", "(D.C.)", "(D.S.)", "(D.C. al coda)", "(D.S. al coda)",
+    "(D.C. al fine)", "(D.S. al fine)", "(key +2)",
+  ]
+
+  for code in 0..marks.size.pow(4) {
+    var words = List<Text>()
+    for place in 0..4 {
+      words += [samples.names[place], marks[code / marks.size.pow(place) % marks.size]]
+    }
+
+    if not words[7].ends_with("al fine)") { words.push("E") }
+    expect reading_of(words) == player.sight_read(words)
+  }
 }
