@@ -34,7 +34,8 @@
 - A sign that no jump uses, or one in an ending that the last pass skips, is refused.
 - Printed times are rounded up to a tenth of a second. A piece that's exactly at the limit fits.
 - A cut never drops a repeat's last pass. It may drop an inner repeat on just one pass of an outer
-  one. Of two cuts that save the same time, it takes the one with fewer drops.
+  one. Of two cuts that save the same time, it takes the one with fewer drops. It may also take
+  fewer drops over a closer fit, if the time that it prints is still exactly the limit.
 - A cut's bar numbers and times are those of the uncut piece. Its new line is folded afresh, so it
   may be written differently from the old one.
 - `cut` refuses a form that never plays an essential section, even if it fits. `play` doesn't mind.

@@ -1,6 +1,7 @@
 import random
 import scan
 import ./notation
+import ./player { Reading }
 import ./samples
 
 fn performance_of(line: Str) -> Performance { form.unfold(notation.read_form(scan.new(line))) }
@@ -27,6 +28,15 @@ test "of two cuts that save the same time, the one with fewer drops is chosen" {
   expect cut_to(10, "|: C :|x3 |: B :|") == "C C C B"
 }
 
+// Dropping Mid and Long saves 18 seconds, and so does dropping three Riffs.
+test "a tie goes to fewer drops, even if other repeats are almost as long as one of them" {
+  tune =
+    piece.read("Slow 2 4 119\nFast 2 4 121\nMid 2 4 120\nLong 7 4 120\nRiff 3 4 120\nTag 1 4 110")
+  performance = performance_of("|: Slow :| |: Fast :| |: Mid :| |: Long :| |: Riff :|x4 Tag")
+  cut = suggest(performance, tune.sections, 602)
+  expect cut.dropped.size == 2 and cut.after.clock(cut.after.length()) == "1:00.2"
+}
+
 test "the last ending, the keys and the jump stay" {
   expect cut_to(13, "|: B+2 [1 C] [2 D] :| (D.C.) D") == "B+2 D B+2 D D"
 }
@@ -42,6 +52,7 @@ test "an essential section is left in at least once, in any key" {
 
 // In the model, a second has this many ticks, so that a beat at each tempo is a whole number.
 const model_second = 7 * 11 * 13 * 60
+const model_tenth = model_second / 10
 const model_tempos = [60, 77, 91, 143, 3300]  // The last has beats short enough to be thinned.
 
 fn model_length(order: [Playing], sections: Map<Text, Section>) -> Int {
@@ -51,42 +62,72 @@ fn model_length(order: [Playing], sections: Map<Text, Section>) -> Int {
   })
 }
 
-// Every order that some choice of spare passes leaves, if it has all the essential sections.
-fn model_cuts(performance: Performance, sections: Map<Text, Section>) -> List<List<Playing>> {
-  passes = performance.spare_passes
-  var orders = List<List<Playing>>()
+data ModelCut { dropped: List<Pass>, order: List<Playing>, length: Int }
+
+// Every choice of the player's spare passes that don't overlap, if it leaves the essential
+// sections.
+fn model_cuts(reading: Reading, sections: Map<Text, Section>) -> List<ModelCut> {
+  passes = reading.spare_passes.sorted_by(pass => pass.start)
+  var cuts = List<ModelCut>()
   for choice in 0..2.pow(passes.size) {
-    var is_kept = List.filled(performance.order.size, true), order = List<Playing>()
+    var drops_at = List.filled(reading.order.size, 0), dropped = List<Pass>()
     for index, pass in passes {
-      if choice / 2.pow(index) % 2 == 1 {
-        for at in pass.start..pass.end { is_kept[at] = false }
-      }
+      if choice / 2.pow(index) % 2 == 0 { continue }
+      dropped.push(pass)
+      for at in pass.start..pass.end { drops_at[at] += 1 }
     }
 
-    for at, playing in performance.order {
-      if is_kept[at] { order.push(playing) }
+    if drops_at.any(drops => drops > 1) { continue }
+    var order = List<Playing>()
+    for at, playing in reading.order {
+      if drops_at[at] == 0 { order.push(playing) }
     }
 
     heard = Set.of(order.map(playing => playing.section))
     if sections.all((name, section) => heard.has(name) or not section.is_essential) {
-      orders.push(order)
+      cuts.push(ModelCut { dropped, length: model_length(order, sections), order })
     }
   }
 
-  orders
+  cuts
+}
+
+fn expect_best_of(
+  cuts: [ModelCut],
+  performance: Performance,
+  sections: Map<Text, Section>,
+  limit: Tenths,
+) {
+  best = cuts.map(each => each.length).filter(length => length <= limit * model_tenth).max()
+  cut = suggest(performance, sections, limit) catch Refusal.too_long(shortest) {
+    expect best is none
+    expect model_length(shortest.rows.map(row => row.playing), sections)
+      == cuts.map(each => each.length).min()
+    return
+  }
+
+  length = model_length(cut.order, sections)
+  expect cuts.has(ModelCut { dropped: cut.dropped, order: cut.order, length })
+  expect best is some(longest) and longest - model_tenth <= length <= longest
+  expect cuts.filter(each => each.length == length).map(each => each.dropped.size).min()
+    == cut.dropped.size
 }
 
 test "the cut is as good as the best of every choice, and is refused only if none fits" (
   seed: u64,
 ) {
-  var rng = random.new(seed), performance = Performance {}
-  while not (1 <= performance.spare_passes.size <= 9) {
-    performance = performance_of(samples.form_words(edit rng, 2).join(" "))
+  var rng = random.new(seed), words = List<Text>(), reading = Reading {}
+  while not (1 <= reading.spare_passes.size <= 9) {
+    words = samples.form_words(edit rng, 2)
+    reading = player.sight_read(words) else panic("the form is valid")
   }
+
+  var performance = performance_of(words.join(" "))
+  expect performance.order == reading.order
 
   // Rare sections are the ones that a cut might lose.
   var sections = Map<Text, Section>()
-  for edit playing in performance.order {
+  for edit playing in reading.order {
     playing.section += "{rng.below(3)}"
     sections[playing.section] = Section {
       bars: 1 + rng.below(3),
@@ -96,18 +137,27 @@ test "the cut is as good as the best of every choice, and is refused only if non
     }
   }
 
-  tenth = model_second / 10
-  orders = model_cuts(performance, sections)
-  lengths = orders.map(order => model_length(order, sections))
-  limit = max(1, lengths[rng.below(lengths.size)] / tenth + rng.below(3) - 1)
-  best = lengths.filter(length => length <= limit * tenth).max()
+  performance.order = reading.order
+  cuts = model_cuts(reading, sections)
+  shortest = cuts.map(each => each.length).min() else panic("dropping nothing is a choice")
+  for length in [shortest, cuts[rng.below(cuts.size)].length] {
+    for nudge in -1..=1 {
+      expect_best_of(cuts, performance, sections, max(1, length / model_tenth + nudge))
+    }
+  }
+}
 
-  cut = suggest(performance, sections, limit) catch Refusal.too_long(shortest) {
-    expect best is none
-    expect model_length(shortest.rows.map(row => row.playing), sections) == lengths.min()
-    return
+// Lengths are in sixtieths of a second here, so many cuts tie, and many more are thinned out.
+test "among cuts that are very close in length, a tie still goes to fewer drops" (seed: u64) {
+  var rng = random.new(seed), words = List<Text>(), sections = Map<Text, Section>()
+  for number in 0..7 {
+    sections["S{number}"] = Section { bars: 1 + rng.below(15), beats: 1, tempo: 3600 }
+    words += ["|:", "S{number}", ":|"]
   }
 
-  expect orders.has(cut.order)
-  expect best is some(length) and length - tenth <= model_length(cut.order, sections) <= length
+  cuts = model_cuts(player.sight_read(words) else panic("the form is valid"), sections)
+  performance = performance_of(words.join(" "))
+  for limit in 1..=cuts[0].length / model_tenth + 1 {
+    expect_best_of(cuts, performance, sections, limit)
+  }
 }

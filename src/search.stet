@@ -2,7 +2,7 @@
 //
 // It goes through the order once, and at each place keeps the ways of having got there, by playing
 // or dropping the passes so far. Ways that save almost the same time are thinned out, so there are
-// at most two for each tenth of a second that has to be saved.
+// only a few for each tenth of a second that has to be saved.
 import big { Nat }
 import ./form { Pass, Performance }
 import ./timing { Timeline }
@@ -26,20 +26,30 @@ fn Way.dropping(self, pass: Pass, ticks: Nat) -> Way {
   Way { saved: @saved.add(ticks), count: @count + 1, drops: Frozen.of(:after(pass, @drops)) }
 }
 
-// Sorts the ways, and leaves out those that save more than the first that's enough. It also leaves
-// out one whose neighbors are within the slack of each other. Both neighbors have to stay, or the
-// error would add up from one repeat to the next.
+fn Aim.is_met_by(self, way: Way) -> Bool { way.saved.compare(@excess) >= 0 }
+
+// Whether the way between two others can be left out. Both have to stay, or the error would add up
+// from one repeat to the next. Neither may have more drops, or a later tie could go to more drops.
+fn Aim.can_spare(self, below: Way, between: Way, above: Way) -> Bool {
+  between.count >= max(below.count, above.count)
+    and above.saved.compare(below.saved.add(@slack)) <= 0
+}
+
+// Sorts the ways, and leaves out those that their neighbors can stand in for. After the first that
+// saves enough, it only keeps one that has fewer drops and is still within the slack of the aim.
 fn thinned(take ways: List<Way>, aim: Aim) -> List<Way> {
   ways.sort_with((a, b) => a.is_before(b))
   var kept = List<Way>()
   for way in take ways {
     if kept.last() is some(last) {
-      if last.saved.compare(aim.excess) >= 0 { break }
       if last.saved == way.saved { continue }
+      if aim.is_met_by(last) {
+        if way.saved.compare(aim.excess.add(aim.slack)) >= 0 { break }
+        if way.count >= last.count { continue }
+      }
     }
 
-    if kept.get(kept.size - 2) is some(below)
-        and way.saved.compare(below.saved.add(aim.slack)) <= 0 {
+    while kept.size >= 2 and aim.can_spare(kept[kept.size - 2], kept[kept.size - 1], way) {
       _ = kept.pop()
     }
 
