@@ -2,7 +2,7 @@
 //
 // It goes through the order once, and at each place keeps the ways of having got there, by playing
 // or dropping the passes so far. Ways that save almost the same time are thinned out, so there are
-// only a few for each tenth of a second that has to be saved.
+// only a few for each tenth of a second in the limit, or in the time to be saved if that's less.
 import big { Nat }
 import ./form { Pass, Performance }
 import ./timing { Timeline }
@@ -59,6 +59,14 @@ fn thinned(take ways: List<Way>, aim: Aim) -> List<Way> {
   kept
 }
 
+// Leaves out the ways that have already played more than the limit, given the ticks that are still
+// to come. The one that saves most always stays, since a refusal names the shortest cut.
+fn give_up_late(edit ways: List<Way>, to_come: Nat, aim: Aim) {
+  late =
+    ways[..ways.size - 1].partition_point(way => way.saved.add(to_come).compare(aim.excess) < 0)
+  ways.remove_range(0, late)
+}
+
 fn arrive(edit place: Map<Owed, List<Way>>, owed: Owed, take ways: List<Way>, aim: Aim) {
   edit there = place.get_or_insert(owed, [])
   there = if there.is_empty() { ways } else { thinned(replace(edit there, []) + ways, aim) }
@@ -111,7 +119,9 @@ pub fn passes_to_drop(
 
   for at, playing in performance.order {
     var here = replace(edit places[at], Map())
+    to_come = timeline.length_from(at)
     for owed, edit ways in here {
+      give_up_late(edit ways, to_come, aim)
       for pass in starting[at] {
         if owed.any(name => last_chance[name] < pass.end) { continue }
         ticks = timeline.length_of(pass)

@@ -134,6 +134,10 @@ pub fn Timeline.length_of(self, pass: Pass) -> Nat {
   @rows[pass.end - 1].end.checked_sub(@rows[pass.start].start) else panic("time runs forward")
 }
 
+pub fn Timeline.length_from(self, row: Size) -> Nat {
+  @length().checked_sub(@rows[row].start) else panic("time runs forward")
+}
+
 pub fn Timeline.ticks_in(self, time: Tenths) -> Nat { @ticks_per_tenth.mul(nat(time)) }
 
 // Returns by how many ticks the piece is too long, or none if it fits.
