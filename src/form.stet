@@ -1,4 +1,5 @@
 // A musical form as it's written, and how it unfolds into playing order.
+import ./meaning
 
 pub type Count = Int where it >= 1
 
@@ -68,6 +69,8 @@ pub data Pass { start: Size, end: Size, number: Count, times: Count }
 // to what follows, and it's the one that's played again after a jump.
 pub data Performance { order: List<Playing> = [], spare_passes: List<Pass> = [] }
 
+pub spec fn Performance.spares(self, pass: Pass) -> Bool { @spare_passes.has(pass) }
+
 // Whether the items play something on every pass.
 pub fn always_plays(items: [Item]) -> Bool {
   items.any(item => item is :section(_) | :repeat(_, _))
@@ -78,20 +81,69 @@ fn Performance.extend(edit self, playings: [Playing]) {
   @order.extend(playings)
 }
 
-// Adds what the item plays on this pass of the repeat that it's in.
+// Adds what the items play on this pass of the repeat that they're in.
+fn Performance.play_run(edit self, items: [Item], pass: Count) {
+  claim if succeeds { @order == old @order + meaning.run(items, pass) }
+  claim if succeeds {
+    every found: Pass {
+      @spares(found)
+        == ((old self).spares(found)
+          or meaning.is_spare_in_run(found, items, items.size, pass, old @order.size))
+    }
+  }
+
+  claim if fails {
+    old @order.size + meaning.run(items, pass).size > max_sections
+  }
+
+  claim if old @order.size <= max_sections { @order.size <= max_sections }
+
+  for at, item in items {
+    invariant @order == old @order + meaning.run(items[..at], pass)
+    invariant every found: Pass {
+      @spares(found)
+        == ((old self).spares(found)
+          or meaning.is_spare_in_run(found, items, at, pass, old @order.size))
+    }
+
+    @play(item, pass)
+  }
+}
+
 fn Performance.play(edit self, item: Item, pass: Count) {
+  claim if succeeds { @order == old @order + meaning.heard(item, pass) }
+  claim if succeeds {
+    every found: Pass {
+      @spares(found)
+        == ((old self).spares(found) or meaning.is_spare_in(found, item, pass, old @order.size))
+    }
+  }
+
+  claim if fails {
+    old @order.size + meaning.heard(item, pass).size > max_sections
+  }
+
+  claim if old @order.size <= max_sections { @order.size <= max_sections }
+
   match item {
     :section(playing) => @extend([playing])
-    :repeat(times, body) => for number in 1..=times {
+    :repeat(times, body) => for done in 0..times {
+      invariant @order == old @order + meaning.first_passes(body, done)
+      invariant every found: Pass {
+        @spares(found)
+          == ((old self).spares(found)
+            or meaning.is_spare_in_passes(found, body, done, times, old @order.size))
+      }
+
+      number: Count = done + 1
       start = @order.size
-      for inner in body { @play(inner, number) }
+      proof meaning.passes_add_up(body, number, times)
+      @play_run(body, number)
       if number < times {
         @spare_passes.push(Pass { start, end: @order.size, number, times })
       }
     }
-    :ending(passes, body) => if passes.has(pass) {
-      for inner in body { @play(inner, pass) }
-    }
+    :ending(passes, body) => if passes.has(pass) { @play_run(body, pass) }
     :sign(_) | :jump(_) => {}
   }
 }
@@ -112,14 +164,25 @@ pub type WayBack {
   is_segno_waiting: Bool = false,
   to_coda: Size? = none,
   fine: Size? = none,
+  met: ProofOnly<List<Item>> = proof_only([]),
 }
+  claim @order == meaning.sections_in(@met)
+  claim if @segno is some(place) { meaning.place_of(:segno, @met) == place }
+  claim if @to_coda is some(place) { meaning.place_of(:to_coda, @met) == place }
+  claim if @fine is some(place) { meaning.place_of(:fine, @met) == place }
 
 pub fn WayBack.new() -> WayBack { WayBack {} }
 
 // Adds the next written item. `last_pass` is the count of the repeat that it's in.
 pub fn WayBack.add(edit self, item: Item, last_pass: Count = 1) {
+  claim if succeeds { @met == old @met + meaning.met_again(item, last_pass) }
+  claim never (fails Problem.too_long)
+
   match item {
-    :section(playing) => @order.push(playing)
+    :section(playing) => {
+      @order.push(playing)
+      @met = proof_only(@met + [item])
+    }
     :repeat(times, body) => for inner in body { @add(inner, times) }
     :ending(passes, body) if passes.has(last_pass) => for inner in body { @add(inner, last_pass) }
     :ending(_, _) => if has_sign(item) { fail Problem.hidden_sign }
@@ -144,11 +207,16 @@ fn WayBack.place(edit self, sign: Sign) {
       @fine = @order.size
     }
   }
+
+  @met = proof_only(@met + [Item.sign(sign)])
 }
 
 // Returns what's played between a jump and the music that's written after it. This uses up the
 // (to coda) or the (fine), so that no later jump can take it again.
 fn WayBack.go_back(edit self, jump: Jump) -> List<Playing> {
+  claim if succeeds { result == meaning.played_again(jump, @met) }
+  claim @met == old @met
+
   start = match jump.from {
     :start => 0
     :segno => @segno else fail Problem.no_segno
@@ -178,8 +246,29 @@ pub fn unfold(form: [Item]) -> Performance {
     WayBack.go_back.calls.size == form.count(item => item is :jump(_))
   }
 
+  // The order is the one that the form means.
+  claim if succeeds { result.order == meaning.playing_order(form) }
+
+  // The spare passes are all the whole passes of its repeats but their last, and nothing else.
+  claim if succeeds {
+    every found: Pass {
+      result.spare_passes.has(found) == meaning.is_spare(found, form)
+    }
+  }
+
+  // It's refused as too long only if it really is.
+  claim if succeeds { result.order.size <= 1_000_000 }
+  claim if fails Problem.too_long { meaning.playing_order(form).size > 1_000_000 }
+
   var performance = Performance {}, way_back = WayBack.new()
   for at, item in form {
+    invariant performance.order == meaning.playing_order(form[..at])
+    invariant way_back.met == form[..at].flat_map(done => meaning.met_again(done, 1))
+    invariant every found: Pass {
+      performance.spare_passes.has(found) == meaning.is_spare(found, form[..at])
+    }
+
+    proof meaning.items_add_up(form, at + 1)
     if item is :jump(jump) {
       performance.extend(way_back.go_back(jump))
       rest = form[at + 1..]
