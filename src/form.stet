@@ -63,7 +63,7 @@ pub table Problem | message: Str {
 }
 
 // Pass `number` of a repeat that's played `times` times. It's `order[start..end]`.
-pub data Pass { start: Size, end: Size, number: Count, times: Count }
+pub data Pass { start: Size, end: Size, number: Count, times: Count } where start < end
 
 // `spare_passes` are those that a cut may drop. A repeat's last pass isn't one, since it leads on
 // to what follows, and it's the one that's played again after a jump.

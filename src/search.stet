@@ -3,8 +3,11 @@
 // It goes through the order once, and at each place keeps the ways of having got there, by playing
 // or dropping the passes so far. Ways that save almost the same time are thinned out, so there are
 // only a few for each tenth of a second in the limit, or in the time to be saved if that's less.
+part proofs/search
+
 import big { Nat }
-import ./form { Pass, Performance }
+import ./choice { is_choice, is_cut, less, plays }
+import ./form { Pass, Performance, Playing }
 import ./timing { Timeline }
 
 // The passes that have been dropped, latest first. Many ways share their earlier drops.
@@ -17,6 +20,27 @@ type Owed = List<Text>
 
 // Both are in ticks. Ways that save within `slack` of each other are about as good.
 data Aim { excess: Nat, slack: Nat }
+
+// The ways of getting to one place in the order, by what they owe.
+type Place = Map<Owed, List<Way>>
+
+// What stays the same throughout a search.
+type Search {
+  order: [Playing],
+  spare: [Pass],
+  timeline: read Timeline,
+  aim: Aim,
+  at_risk: Owed,
+  starting: List<List<Pass>>,   // the spare passes that start at each place
+  last_chance: Map<Text, Int>,  // where each section is last played
+}
+  claim @starting.size == @order.size and @timeline.rows.size == @order.size
+  claim every at, passes in @starting {
+    every pass: Pass { passes.has(pass) == (@spare.has(pass) and pass.start == at) }
+  }
+  claim every at, playing in @order {
+    @last_chance.get(playing.section) is some(last) and last >= at
+  }
 
 fn Way.is_before(self, other: Way) -> Bool {
   (@saved.compare(other.saved), @count) < (0, other.count)
@@ -38,9 +62,25 @@ fn Aim.can_spare(self, below: Way, between: Way, above: Way) -> Bool {
 // Sorts the ways, and leaves out those that their neighbors can stand in for. After the first that
 // saves enough, it only keeps one that has fewer drops and is still within the slack of the aim.
 fn thinned(take ways: List<Way>, aim: Aim) -> List<Way> {
+  claim every way in result { (old ways).has(way) }
+  claim if (old ways).size > 0 { ends_with_most(result) }
+  claim every way in old ways { most(result) >= min(way.saved.value(), aim.excess.value()) }
+
   ways.sort_with((a, b) => a.is_before(b))
+  spec sorted = ways
+  prove every j in 0..sorted.size {
+    every i in 0..j { sorted[i].saved.value() <= sorted[j].saved.value() }
+  }
+
   var kept = List<Way>()
-  for way in take ways {
+  for at, way in take ways {
+    invariant every each in kept { sorted[..at].has(each) }
+    invariant at == 0 or ends_with_most(kept)
+    invariant every each in sorted[at..] { most(kept) <= each.saved.value() }
+    invariant every each in sorted[..at] {
+      most(kept) >= min(each.saved.value(), aim.excess.value())
+    }
+
     if kept.last() is some(last) {
       if last.saved == way.saved { continue }
       if aim.is_met_by(last) {
@@ -50,6 +90,10 @@ fn thinned(take ways: List<Way>, aim: Aim) -> List<Way> {
     }
 
     while kept.size >= 2 and aim.can_spare(kept[kept.size - 2], kept[kept.size - 1], way) {
+      invariant every each in kept {
+        sorted[..at].has(each) and each.saved.value() <= way.saved.value()
+      }
+
       _ = kept.pop()
     }
 
@@ -62,25 +106,32 @@ fn thinned(take ways: List<Way>, aim: Aim) -> List<Way> {
 // Leaves out the ways that have already played more than the limit, given the ticks that are still
 // to come. The one that saves most always stays, since a refusal names the shortest cut.
 fn give_up_late(edit ways: List<Way>, to_come: Nat, aim: Aim) {
+  claim ways.size > 0 and most(ways) == most(old ways) and every way in ways { (old ways).has(way) }
+
   late =
     ways[..ways.size - 1].partition_point(way => way.saved.add(to_come).compare(aim.excess) < 0)
   ways.remove_range(0, late)
 }
 
-fn arrive(edit place: Map<Owed, List<Way>>, owed: Owed, take ways: List<Way>, aim: Aim) {
-  edit there = place.get_or_insert(owed, [])
-  there = if there.is_empty() { ways } else { thinned(replace(edit there, []) + ways, aim) }
-}
-
 // Leaves out the essential sections that are played somewhere that no cut can reach.
 fn at_risk(performance: Performance, essential: [Text]) -> Owed {
+  claim every name in result { essential.has(name) }
+  claim every name in essential { result.has(name) or is_safe(name, performance) }
+
   var spare_until = List.filled(performance.order.size, 0)
-  for pass in performance.spare_passes {
+  for done, pass in performance.spare_passes {
+    invariant every each in performance.spare_passes[..done] {
+      each.start < spare_until.size and spare_until[each.start] >= each.end
+    }
+
     spare_until[pass.start] = max(spare_until[pass.start], pass.end)
   }
 
   var safe = Set<Text>(), reach = 0
   for at, playing in performance.order {
+    invariant every pass in performance.spare_passes { pass.start >= at or pass.end <= reach }
+    invariant every name in safe { is_safe(name, performance) }
+
     reach = max(reach, spare_until[at])
     if at >= reach { safe.add(playing.section) }
   }
@@ -89,8 +140,12 @@ fn at_risk(performance: Performance, essential: [Text]) -> Owed {
 }
 
 fn passes_of(drops: Frozen<Drops>) -> List<Pass> {
+  claim result == listed(drops)
+
   var passes = List<Pass>(), rest = drops
   while rest is :after(pass, earlier) {
+    invariant listed(rest) + passes.reversed() == listed(drops)
+
     passes.push(pass)
     rest = earlier
   }
@@ -98,42 +153,161 @@ fn passes_of(drops: Frozen<Drops>) -> List<Pass> {
   passes.reversed()
 }
 
+fn Search.new(
+  performance: Performance,
+  timeline: Timeline,
+  take owed: Owed,
+  excess: Nat,
+) -> Search {
+  proved require timeline.rows.size == performance.order.size
+
+  (order, spare) = (performance.order[..], performance.spare_passes[..])
+  var last_chance = Map<Text, Int>(), starting = List.filled(order.size, List<Pass>())
+  for at, playing in order {
+    invariant every done in 0..at {
+      last_chance.get(order[done].section) is some(last) and last >= done
+    }
+
+    last_chance[playing.section] = at
+  }
+
+  for done, pass in spare {
+    invariant every at, passes in starting {
+      every each: Pass {
+        passes.has(each) == (spare[..done].has(each) and each.start == at)
+      }
+    }
+
+    starting[pass.start].push(pass)
+  }
+
+  aim = Aim { excess, slack: timeline.ticks_per_tenth }
+  Search { order, spare, timeline, aim, at_risk: owed, starting, last_chance }
+}
+
+fn Search.arrive(self, edit places: List<Place>, at: Size, owed: Owed, take ways: List<Way>) {
+  proved require @are_real(places) and @are_real_ways(ways, owed, at)
+  claim @are_real(places) and @loses_nothing(old places, places, 0)
+  claim @best(places, at, owed) >= min(most(old ways), @aim.excess.value())
+
+  edit there = places[at].get_or_insert(owed, [])
+  there = if there.is_empty() { ways } else { thinned(replace(edit there, []) + ways, @aim) }
+}
+
+// Carries some ways on by dropping a pass, unless it has the last chance to play what they owe.
+fn Search.drop(self, edit places: List<Place>, pass: Pass, owed: Owed, ways: [Way]) {
+  proved require @are_real(places) and @are_real_ways(ways, owed, pass.start) and @spare.has(pass)
+  claim @are_real(places) and @loses_nothing(old places, places, 0)
+  claim @has_dropped(places, owed, most(ways), pass)
+
+  if owed.any(name => @last_chance[name] < pass.end) { return }
+  ticks = @timeline.length_of(pass)
+  shorter = ways.map(way => way.dropping(pass, ticks))
+  prove every i in 0..ways.size { @is_real(shorter[i], owed, pass.end) } by {
+    dropping_pays_nothing(self, listed(ways[i].drops), pass)
+  }
+
+  @arrive(edit places, pass.end, owed, shorter)
+}
+
+// Carries some ways on by playing the section at `at`, and by dropping each pass that starts there.
+fn Search.go_on(self, edit places: List<Place>, at: Size, owed: Owed, take ways: List<Way>) {
+  proved require @are_real(places) and @are_real_ways(ways, owed, at)
+  claim @are_real(places) and @loses_nothing(old places, places, 0)
+  claim @has_gone_on(places, at, owed, most(old ways))
+
+  give_up_late(edit ways, @timeline.length_from(at), @aim)
+  for done, pass in @starting[at] {
+    invariant @are_real(places) and @loses_nothing(old places, places, 0)
+    invariant every each in @starting[at][..done] { @has_dropped(places, owed, most(ways), each) }
+
+    @drop(edit places, pass, owed, ways)
+  }
+
+  still_owed = owed.filter(name => name != @order[at].section)
+  prove every way in ways { @is_real(way, still_owed, at + 1) } by {
+    playing_pays(self, listed(way.drops), at)
+  }
+
+  @arrive(edit places, at + 1, still_owed, ways)
+}
+
+// Carries on all the ways to one place, and frees them.
+fn Search.leave(self, edit places: List<Place>, at: Size) {
+  proved require @are_real(places) and at < @order.size
+  claim @are_real(places) and @loses_nothing(old places, places, at + 1)
+  claim every owed, ways in (old places)[at] { @has_gone_on(places, at, owed, most(ways)) }
+
+  var here = replace(edit places[at], Map())
+  for owed, edit ways in here {
+    invariant @are_real(places) and @loses_nothing(old places, places, at + 1)
+    invariant every key, each in (old places)[at] {
+      _rest.has(key) or @has_gone_on(places, at, key, most(each))
+    }
+
+    @go_on(edit places, at, owed, replace(edit ways, []))
+  }
+}
+
+// The ways through the whole order that owe nothing.
+fn Search.finished_ways(self) -> List<Way> {
+  proved require every name in @at_risk { plays(@order, name) }
+  claim @are_real_ways(result, [], @order.size)
+  claim every passes: List<Pass> {
+    if is_choice(passes, @spare, @order.size) and @owed_at(passes, @order.size) == [] {
+      most(result) >= min(@timeline.saved_by(passes), @aim.excess.value())
+    }
+  }
+
+  var places = List.filled(@order.size + 1, Map<Owed, List<Way>>())
+  places[0][@at_risk] = [Way { saved: Nat.zero(), count: 0, drops: Frozen.of(:nothing) }]
+  for at in 0..@order.size {
+    invariant @are_real(places)
+    invariant every passes: List<Pass> { @matches(places, at, passes) }
+
+    spec earlier = places
+    @leave(edit places, at)
+    prove every passes: List<Pass> { @matches(places, at + 1, passes) } by {
+      still_matches(self, earlier, places, at, passes)
+    }
+  }
+
+  // Dropping nothing is a choice, so there's always a way, and the panic can't happen.
+  prove places[@order.size].has(List<Text>()) by {
+    prove @matches(places, @order.size, [])
+    prove @owed_at([], @order.size) == []
+  }
+
+  places[@order.size].get(List<Text>()) else panic("the uncut order is always a way")
+}
+
 // Returns the passes that save the least time that's at least `excess`, to within a tenth of a
-// second. If no choice saves that much, returns the one that saves most. Either way, each essential
-// section is left in at least once. The performance has to play them all.
+// second. If no choice saves that much, returns the one that saves most.
 pub fn passes_to_drop(
   performance: Performance,
   timeline: Timeline,
   essential: [Text],
   excess: Nat,
 ) -> List<Pass> {
-  aim = Aim { excess, slack: timeline.ticks_per_tenth }
-  size = performance.order.size
-  var last_chance = Map<Text, Int>(), starting = List.filled(size, List<Pass>())
-  for at, playing in performance.order { last_chance[playing.section] = at }
-  for pass in performance.spare_passes { starting[pass.start].push(pass) }
+  proved require timeline.rows.size == performance.order.size
+  proved require every name in essential { plays(performance.order, name) }
 
-  var places = List.filled(size + 1, Map<Owed, List<Way>>())
-  uncut = Way { saved: Nat.zero(), count: 0, drops: Frozen.of(:nothing) }
-  places[0][at_risk(performance, essential)] = [uncut]
+  // They're whole spare passes, and each essential section is left in at least once.
+  claim is_cut(result, performance, essential)
 
-  for at, playing in performance.order {
-    var here = replace(edit places[at], Map())
-    to_come = timeline.length_from(at)
-    for owed, edit ways in here {
-      give_up_late(edit ways, to_come, aim)
-      for pass in starting[at] {
-        if owed.any(name => last_chance[name] < pass.end) { continue }
-        ticks = timeline.length_of(pass)
-        arrive(edit places[pass.end], owed, ways.map(way => way.dropping(pass, ticks)), aim)
-      }
-
-      still_owed = owed.filter(name => name != playing.section)
-      arrive(edit places[at + 1], still_owed, replace(edit ways, []), aim)
+  // They save enough if any such passes do, and otherwise no others save more.
+  claim every other: List<Pass> {
+    if is_cut(other, performance, essential) {
+      timeline.saved_by(result) >= min(timeline.saved_by(other), excess.value())
     }
   }
 
-  finished = places[size].get(List<Text>()) else panic("an essential section is never played")
-  best = thinned(finished, aim).last() else panic("the uncut order is always a way")
-  passes_of(best.drops)
+  search = Search.new(performance, timeline, at_risk(performance, essential), excess)
+  ways = thinned(search.finished_ways(), search.aim)
+  passes = passes_of(ways[ways.size - 1].drops)
+  prove every name in essential { plays(less(performance.order, passes), name) } by {
+    safe_is_kept(name, performance, passes)
+  }
+
+  passes
 }

@@ -130,7 +130,20 @@ pub fn Timeline.length(self) -> Nat {
   if @rows.last() is some(row) { row.end } else { Nat.zero() }
 }
 
+pub spec fn Timeline.span(self, pass: Pass) -> Int {
+  if pass.end > @rows.size { return 0 }
+  max(@rows[pass.end - 1].end.value() - @rows[pass.start].start.value(), 0)
+}
+
+pub spec fn Timeline.saved_by(self, passes: [Pass]) -> Int {
+  claim result >= 0
+
+  passes.sum(pass => @span(pass))
+}
+
 pub fn Timeline.length_of(self, pass: Pass) -> Nat {
+  claim pass.end <= @rows.size and result.value() == @span(pass)
+
   @rows[pass.end - 1].end.checked_sub(@rows[pass.start].start) else panic("time runs forward")
 }
 
