@@ -34,3 +34,39 @@ pub proof fn keeps_the_rest(order: [Playing], passes: [Pass], spare: [Pass], at:
     keeps_the_rest(order[..last.start], passes[..passes.size - 1], spare, at)
   }
 }
+
+// `less` leaves just the playings that are in none of the passes, in their order and their keys.
+pub proof fn leaves_what_is_outside(order: [Playing], passes: [Pass], spare: [Pass], end: Int) {
+  require is_choice(passes, spare, end), 0 <= end <= order.size
+  claim less(order[..end], passes) == outside(order, passes, end)
+
+  if passes.last() is some(last) {
+    leaves_what_is_outside(order, passes[..passes.size - 1], spare, last.start)
+    ends_by(passes[..passes.size - 1], spare, last.start)
+    one_more_pass(order, passes[..passes.size - 1], last, end)
+  } else {
+    prove every n in 0..=order.size { outside(order, [], n) == order[..n] }
+  }
+}
+
+spec fn outside(order: [Playing], passes: [Pass], end: Int) -> [Playing] {
+  at = end - 1
+  playing = order.get(at) else return []
+  is_dropped = any pass in passes { pass.start <= at < pass.end }
+  outside(order, passes, at) + if is_dropped { [] } else { [playing] }
+}
+
+pub proof fn ends_by(passes: [Pass], spare: [Pass], end: Int) {
+  require is_choice(passes, spare, end)
+  claim every pass in passes { pass.end <= end }
+
+  if passes.last() is some(last) { ends_by(passes[..passes.size - 1], spare, last.start) }
+}
+
+proof fn one_more_pass(order: [Playing], passes: [Pass], last: Pass, end: Int) {
+  require 0 <= end <= order.size, every pass in passes { pass.end <= last.start }
+  claim outside(order, passes + [last], end)
+    == outside(order, passes, min(end, last.start)) + order[min(end, last.end)..end]
+
+  if end > 0 { one_more_pass(order, passes, last, end - 1) }
+}

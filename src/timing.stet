@@ -88,21 +88,38 @@ spec fn is_row_for(
     and row.end.value() == ticks_to_play(order[..at + 1], sections, ticks_per_tenth)
 }
 
-pub fn lay_out(order: [Playing], sections: Map<Text, Section>) -> Timeline {
-  claim if succeeds {
-    every playing in order { sections.has(playing.section) }
-  }
-
-  claim if succeeds { is_exact(result.ticks_per_tenth.value(), sections) }
-
-  // Each row begins right after all that's played before it, and lasts as long as its section.
-  claim if succeeds {
-    result.rows.size == order.size and every at, row in result.rows {
-      is_row_for(row, order, at, sections, result.ticks_per_tenth.value())
+// Each row begins right after all that's played before it, and lasts as long as its section.
+pub spec fn Timeline.is_for(self, order: [Playing], sections: Map<Text, Section>) -> Bool {
+  is_exact(@ticks_per_tenth.value(), sections)
+    and (every playing in order { sections.has(playing.section) })
+    and @rows.size == order.size
+    and every at, row in @rows {
+      is_row_for(row, order, at, sections, @ticks_per_tenth.value())
     }
+}
+
+fn ticks_per_tenth_for(sections: Map<Text, Section>) -> Nat {
+  common_multiple(sections.values().map(section => section.tempo))
+}
+
+pub fn lay_out(order: [Playing], sections: Map<Text, Section>) -> Timeline {
+  claim if succeeds { result.is_for(order, sections) }
+
+  // Any two orders of a piece are timed in the same ticks.
+  claim if succeeds { result.ticks_per_tenth == ticks_per_tenth_for(sections) }
+
+  // The totals are those of the whole order.
+  claim if succeeds {
+    result.bars() == bars_to_play(order, sections)
+      and result.length().value() == ticks_to_play(order, sections, result.ticks_per_tenth.value())
   }
 
-  ticks_per_tenth = common_multiple(sections.values().map(section => section.tempo))
+  claim if fails {
+    (any playing in order { not sections.has(playing.section) })
+      or bars_to_play(order, sections) > Int.max_value()
+  }
+
+  ticks_per_tenth = ticks_per_tenth_for(sections)
   var rows = List<Row>(), bars = 0, start = Nat.zero()
   for at, playing in order {
     invariant bars == bars_to_play(order[..at], sections)
