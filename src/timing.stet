@@ -176,8 +176,35 @@ pub fn Timeline.excess_over(self, limit: Tenths) -> Nat? {
   if excess.is_zero() { none } else { excess }
 }
 
+spec fn is_digit(byte: u8) -> Bool { '0' <= byte <= '9' }
+
+// The seconds that m:ss stands for.
+spec fn seconds_in(text: [u8]) -> Int? {
+  if text.size < 4 { return none }
+  minutes = text[..text.size - 3]
+  (colon, tens, ones) = (text[text.size - 3], text[text.size - 2], text[text.size - 1])
+  if not every byte in minutes { is_digit(byte) } { return none }
+  if colon != ':' or not ('0' <= tens <= '5') or not is_digit(ones) { return none }
+  value_of_digits(minutes, 10) * 60 + (tens - '0') * 10 + (ones - '0')
+}
+
+// The tenths of a second that m:ss or m:ss.t stands for.
+spec fn tenths_in(text: [u8]) -> Int? {
+  if seconds_in(text) is some(seconds) { return seconds * 10 }
+  if text.size < 2 { return none }
+  (point, tenth) = (text[text.size - 2], text[text.size - 1])
+  if point != '.' or not is_digit(tenth) { return none }
+  whole = try seconds_in(text[..text.size - 2])
+  whole * 10 + (tenth - '0')
+}
+
 // Reads a time such as 8:00 or 7:45.5.
 pub fn read_time(text: Str) -> Tenths? {
+  // A limit is read as just the time that's written, and any above zero that fits in an Int is
+  // read.
+  claim if result is some(limit) { tenths_in(text) == limit }
+  claim if tenths_in(text) is some(time) and 0 < time <= Int.max_value() { result is not none }
+
   (minutes, rest) = text.cut(':')
   (seconds, fraction) = (try rest).cut('.')
   tenths = fraction else "0"
@@ -192,9 +219,25 @@ pub fn read_time(text: Str) -> Tenths? {
 // Writes a time as m:ss.t. It's rounded up, so that a piece that's over a limit never looks as if
 // it fits.
 pub fn Timeline.clock(self, ticks: Nat) -> Text {
+  // What's printed is never less than the exact time, and is less than a tenth of a second more.
+  claim tenths_in(result) is some(shown)
+    and (shown - 1) * @ticks_per_tenth.value() < ticks.value() <= shown * @ticks_per_tenth.value()
+
+  // So a time looks as if it meets a limit just when it does.
+  claim every limit: Tenths {
+    tenths_in(result) is some(shown)
+      and (shown <= limit) == (ticks.value() <= limit * @ticks_per_tenth.value())
+  }
+
   exact = ticks.div_rem(@ticks_per_tenth) else panic("a tenth has at least one tick")
-  tenths = if exact.remainder.is_zero() { exact.quotient } else { exact.quotient.add(nat(1)) }
+  time_text(if exact.remainder.is_zero() { exact.quotient } else { exact.quotient.add(nat(1)) })
+}
+
+fn time_text(tenths: Nat) -> Text {
+  claim tenths_in(result) == tenths.value()
+
   minutes = tenths.div_rem(nat(tenths_per_minute)) else panic("a minute isn't zero")
   rest = minutes.remainder.to_u64() else panic("a remainder is less than its divisor")
-  "{minutes.quotient}:{(rest / 10).zero_pad(2)}.{rest % 10}"
+  proof decimal_back(minutes.quotient.value())
+  "{minutes.quotient.decimal()}:{(rest / 10).zero_pad(2)}.{rest % 10}"
 }

@@ -41,6 +41,16 @@ test "a time is minutes and seconds, with an optional tenth" {
   expect read_time("99999999999999999:00") is none
 }
 
+test "each limit up to eleven minutes is printed as it was typed, and a tick more looks over it" {
+  timeline = timeline_of("A 1 1 97\nform: A")
+  for limit in 1..6600 {
+    typed = "{limit / 600}:{limit / 100 % 6}{limit / 10 % 10}.{limit % 10}"
+    expect read_time(typed) == limit
+    expect timeline.clock(timeline.ticks_in(limit)) == typed
+    expect read_time(timeline.clock(timeline.ticks_in(limit).add(nat(1)))) == limit + 1
+  }
+}
+
 test "an unknown section, or more bars than can be numbered, is refused" {
   expect timeline_of("A 1 1 1\nform: A B") fails UnknownSection { name: "B" }
   expect timeline_of("A 9223372036854775807 1 1\nform: A A") fails TooManyBars {}
