@@ -1,6 +1,7 @@
 // These tests run the real main on a simulated machine.
 import random
 import server/scenarios { CommandResult, run_command, start_command }
+import ./player
 import ./samples
 
 const tune = """
@@ -65,6 +66,25 @@ test "cut shows which bars to drop, and the form that's left" with scenarios {
       """)
     expect run_command("cut tune --limit 1:04")
       == prints("32 bars, 1:04.0: that fits 1:04.0, so nothing needs cutting.")
+  })
+}
+
+test "cut lists each drop where it is in the uncut piece" with scenarios {
+  with_tool(() => {
+    line = "|: |: Turn :| [1 Intro] :| (D.C.) (key +2) |: Verse [1,3 Lift] [4 Turn] :|"
+    expect run_command("cut tune --limit 0:56 --form '{line}'") == prints("""
+      52 bars, 1:44.0: that's 0:48.0 over 0:56.0.
+
+      Drop bars      At   Saves  Pass    Sections
+            1-2  0:00.0  0:04.0  1 of 2  Turn
+           9-10  0:16.0  0:04.0  1 of 2  Turn
+          15-24  0:28.0  0:20.0  1 of 4  Verse+2 Lift+2
+          33-42  1:04.0  0:20.0  3 of 4  Verse+2 Lift+2
+
+      That leaves 28 bars, 0:56.0.
+      No longer heard: Lift
+      form: |: Turn [1 Intro] :|x3 |: Verse+2 :| Turn+2
+      """)
   })
 }
 
@@ -141,4 +161,142 @@ test "a damaged form is refused, or else can be played, folded and cut" (seed: u
       expect cut.suggest(performance, sections, limit).dropped.size == 1
     }
   }
+}
+
+// A random piece, as its file and as the model player reads it. Its sums are the tests' own.
+data Sample { text: Text, sections: Map<Text, piece.Section>, reading: player.Reading }
+
+const sample_tempos = [77, 91, 120, 143]
+
+// A beat at each of those tempos is a whole number of these ticks.
+const sample_tenth = 7 * 11 * 13
+
+fn Sample.new(edit rng: random.Rng) -> Sample {
+  words = samples.form_words(edit rng, 2)
+  reading = player.sight_read(words) else panic("the form is valid")
+  var text = "form: {words.join(" ")}", sections = Map<Text, piece.Section>()
+  for name in samples.names {
+    (bars, beats, tempo) = (1 + rng.below(8), 1 + rng.below(5), sample_tempos[rng.below(4)])
+    is_essential = rng.below(2) == 0 and reading.order.any(playing => playing.section == name)
+    sections[name] = piece.Section { bars, beats, tempo, is_essential }
+    text += "\n{name} {bars} {beats} {tempo}" + if is_essential { " essential" } else { "" }
+  }
+
+  Sample { text, sections, reading }
+}
+
+fn Sample.bars(self, played: [form.Playing]) -> Int {
+  played.sum(playing => Int(@sections[playing.section].bars))
+}
+
+fn Sample.ticks(self, played: [form.Playing]) -> Int {
+  played.sum(playing => {
+    section = @sections[playing.section]
+    section.bars * section.beats * 600 * sample_tenth / section.tempo
+  })
+}
+
+fn shown(ticks: Int) -> Text {
+  tenths = ticks.ceil_div(sample_tenth)
+  "{tenths / 600}:{tenths / 100 % 6}{tenths / 10 % 10}.{tenths % 10}"
+}
+
+fn Sample.total(self, played: [form.Playing]) -> Text {
+  "{@bars(played).with_noun("bar", "bars")}, {shown(@ticks(played))}"
+}
+
+// The bars of a stretch of the order, and the time when it starts.
+fn Sample.place(self, start: Int, end: Int) -> Text {
+  played = @reading.order
+  "{@bars(played[..start]) + 1}-{@bars(played[..end])} {shown(@ticks(played[..start]))}"
+}
+
+// Leaves out the padding between columns.
+fn lines_of(output: Str) -> List<Text> { output.lines().map(line => line.words().list().join(" ")) }
+
+test "play prints the player's order, bars and times" (seed: u64) with scenarios {
+  var rng = random.new(seed)
+  sample = Sample.new(edit rng)
+  played = sample.reading.order
+  var expected: List<Text> = ["# Section Bars Start End"]
+  for at, playing in played {
+    name = playing.section + if playing.key > 0 { "+" } else { "" }
+    key = if playing.key == 0 { "" } else { "{playing.key}" }
+    expected.push("{name}{key} {sample.place(at, at + 1)} {shown(sample.ticks(played[..at + 1]))}")
+  }
+
+  expected.push("# {sample.total(played)}")
+  with_tool(() => {
+    expect lines_of(run_command("play -", input: sample.text).stdout) == expected
+  })
+}
+
+fn Sample.row_for(self, pass: form.Pass) -> Text {
+  dropped = @reading.order[pass.start..pass.end]
+  names = dropped.map(playing => "{playing}").join(" ")
+  "{@place(pass.start, pass.end)} {shown(@ticks(dropped))} {pass.number} of {pass.times} {names}"
+}
+
+// Does what an arranger would: strikes out the passes in the table, and adds up what's left.
+fn Sample.expect_sound_cut(self, lines: [Text], limit: Int) {
+  played = @reading.order
+  excess = shown(@ticks(played) - limit)
+  expect lines[..3] == [
+    "{@total(played)}: that's {excess} over {shown(limit)}.",
+    "",
+    "Drop bars At Saves Pass Sections",
+  ]
+
+  var left = List<form.Playing>(), at = 0, row = 3
+  while lines[row] != "" {
+    pass = @reading.spare_passes.first_where(spare => @row_for(spare) == lines[row])
+      else panic("no spare pass has the row {lines[row]}")
+    expect at <= pass.start
+    left.extend(played[at..pass.start])
+    at = pass.end
+    row += 1
+  }
+
+  left.extend(played[at..])
+  expect @ticks(left) <= limit
+
+  var lost = List<Text>(), closing: List<Text> = ["That leaves {@total(left)}."]
+  for playing in played {
+    if not left.any(kept => kept.section == playing.section) { lost.push_unique(playing.section) }
+  }
+
+  expect not lost.any(name => @sections[name].is_essential)
+  if not lost.is_empty() { closing.push("No longer heard: {lost.join(", ")}") }
+  expect lines[row + 1..lines.size - 1] == closing
+  expect piece.read(lines[lines.size - 1]).form is some(items) and form.unfold(items).order == left
+}
+
+test "striking out the bars that cut lists leaves its total and its line" (seed: u64)
+    with scenarios {
+  var rng = random.new(seed)
+  var sample = Sample.new(edit rng)
+  while sample.reading.spare_passes.size < 3 { sample = Sample.new(edit rng) }
+  length = sample.ticks(sample.reading.order)
+
+  with_tool(() => {
+    // The time in a refusal has to be the lowest limit that gets an answer.
+    refusal = run_command("cut - --limit 0:00.1", input: sample.text).stderr
+    shortest = timing.read_time(refusal.words().last() else "") else panic("no time in {refusal}")
+    too_short = shown((shortest - 1) * sample_tenth)
+    expect run_command("cut - --limit {too_short}", input: sample.text)
+      == CommandResult { exit_code: 1, stderr: refusal }
+
+    whole = length.ceil_div(sample_tenth)
+    for tenths in [shortest, (shortest + whole) / 2, max(shortest, whole - 1), whole] {
+      limit = tenths * sample_tenth
+      answer = run_command("cut - --limit {shown(limit)}", input: sample.text)
+      if length <= limit {
+        total = sample.total(sample.reading.order)
+        expect answer == prints("{total}: that fits {shown(limit)}, so nothing needs cutting.")
+      } else {
+        expect answer.exit_code == 0
+        sample.expect_sound_cut(lines_of(answer.stdout), limit)
+      }
+    }
+  })
 }
