@@ -1,4 +1,5 @@
 import random
+import ./player
 import ./samples
 
 fn order_of(line: Str) -> List<Playing> { form.unfold(notation.read_form(scan.new(line))).order }
@@ -61,6 +62,81 @@ test "an edited order folds and comes back" (seed: u64) {
   var order = order_of(samples.form_words(edit rng, 2).join(" "))
   for _ in 0..rng.below(3) { order.swap(rng.below(order.size), rng.below(order.size)) }
   expect order_of(line_for(order)) == order
+}
+
+// `line_for` checks its line with the program's own reader, so these tests give it to the model.
+fn expect_player_follows(order: [Playing]) {
+  spaced = line_for(order).replace("]", " ]")
+  var words = List<Text>()
+  for word in spaced.words() {
+    if words.last() is some(mark) and mark.starts_with("(") and not mark.ends_with(")") {
+      words[words.size - 1] += " {word}"
+    } else {
+      words.push(word)
+    }
+  }
+
+  expect player.sight_read(words) is some(reading) and reading.order == order
+}
+
+// Tries each way to go on, with one of the `used` sections or with a new one.
+fn fold_every_pattern(edit order: List<Playing>, used: Int, more: Int) {
+  expect_player_follows(order)
+  if more == 0 { return }
+  for next in 0..=used {
+    order.push(Playing { section: "S{next / 2}", key: next % 2 })
+    fold_every_pattern(edit order, max(used, next + 1), more - 1)
+    _ = order.pop()
+  }
+}
+
+test "every pattern of up to eight sections gets a line that a player can follow" {
+  var order: List<Playing> = [Playing { section: "S0" }]
+  fold_every_pattern(edit order, 1, 7)
+}
+
+test "an order gets such a line after stretches are copied, deleted or transposed" (seed: u64) {
+  var rng = random.new(seed)
+  var order = order_of(samples.form_words(edit rng, 1).join(" "))
+  for _ in 0..4 {
+    expect_player_follows(order)
+    start = rng.below(order.size)
+    end = start + rng.below(order.size - start)
+    match rng.below(3) {
+      0 => order += copy order[start..end]
+      1 => order.remove_range(start, end)
+      else => for edit playing in order[start..end] { playing.key += 2 }
+    }
+  }
+}
+
+test "a return to any stretch of the music gets such a line, wherever its signs have to go" {
+  music = "A |: B C [1 D] [2 E |: F G :| H] :| |: I+2 J+2 [1,3 K+2 L] [2 M] :| N"
+  once = order_of(music)
+  way_back = order_of("{music} (D.C.)")[once.size..]
+  for start in 0..way_back.size {
+    for end in start + 1..=way_back.size {
+      expect_player_follows(once + way_back[start..end])
+      expect_player_follows(once + way_back[start..end] + order_of("|: Z :|"))
+    }
+  }
+}
+
+test "names that look like marks, and the furthest keys, fold and come back" {
+  name = each("x", "x3", "key", "coda", "form", "essential", "É'_1")
+  key = each(0, Int.min_value(), Int.max_value())
+  odd = Playing { section: name, key }
+  order =
+    order_of("A A {odd} B {odd} {odd} C {odd} D {odd} E{form.signed(key)} F{form.signed(key)}")
+  expect order_of(line_for(order)) == order
+}
+
+test "an order that's about as long as a window gets a line that a player can follow" {
+  set_time_limit(120s)
+  var rng = random.new(1), order = List<Playing>()
+  while order.size <= window { order += order_of(samples.form_words(edit rng, 2).join(" ")) }
+  expect_player_follows(order[..window])
+  expect_player_follows(order[..window + 1])
 }
 
 test "a long order is folded a window at a time" {
