@@ -41,6 +41,7 @@ fn without(performance: Performance, passes: [Pass]) -> List<Playing> {
   proof choice.ends_by(passes, performance.spare_passes, order.size)
   var kept = List<Playing>(), at = 0
   for done, pass in passes {
+    // All that comes before `at` has been cut.
     invariant 0 <= at <= order.size and kept == less(order[..at], passes[..done])
     invariant at == if done == 0 { 0 } else { passes[done - 1].end }
 

@@ -100,11 +100,6 @@ fn Performance.play_run(edit self, items: [Item], pass: Count) {
 
   for at, item in items {
     invariant @order == old @order + meaning.run(items[..at], pass)
-    invariant every found: Pass {
-      @spares(found)
-        == ((old self).spares(found)
-          or meaning.is_spare_in_run(found, items, at, pass, old @order.size))
-    }
 
     @play(item, pass)
   }
@@ -264,9 +259,6 @@ pub fn unfold(form: [Item]) -> Performance {
   for at, item in form {
     invariant performance.order == meaning.playing_order(form[..at])
     invariant way_back.met == form[..at].flat_map(done => meaning.met_again(done, 1))
-    invariant every found: Pass {
-      performance.spare_passes.has(found) == meaning.is_spare(found, form[..at])
-    }
 
     proof meaning.items_add_up(form, at + 1)
     if item is :jump(jump) {

@@ -75,8 +75,8 @@ fn thinned(take ways: List<Way>, aim: Aim) -> List<Way> {
   var kept = List<Way>()
   for at, way in take ways {
     invariant every each in kept { sorted[..at].has(each) }
-    invariant at == 0 or ends_with_most(kept)
-    invariant every each in sorted[at..] { most(kept) <= each.saved.value() }
+
+    // Whatever has been left out, the last way that's kept saves as much, or else enough.
     invariant every each in sorted[..at] {
       most(kept) >= min(each.saved.value(), aim.excess.value())
     }
@@ -90,10 +90,6 @@ fn thinned(take ways: List<Way>, aim: Aim) -> List<Way> {
     }
 
     while kept.size >= 2 and aim.can_spare(kept[kept.size - 2], kept[kept.size - 1], way) {
-      invariant every each in kept {
-        sorted[..at].has(each) and each.saved.value() <= way.saved.value()
-      }
-
       _ = kept.pop()
     }
 
@@ -163,23 +159,9 @@ fn Search.new(
 
   (order, spare) = (performance.order[..], performance.spare_passes[..])
   var last_chance = Map<Text, Int>(), starting = List.filled(order.size, List<Pass>())
-  for at, playing in order {
-    invariant every done in 0..at {
-      last_chance.get(order[done].section) is some(last) and last >= done
-    }
+  for at, playing in order { last_chance[playing.section] = at }
 
-    last_chance[playing.section] = at
-  }
-
-  for done, pass in spare {
-    invariant every at, passes in starting {
-      every each: Pass {
-        passes.has(each) == (spare[..done].has(each) and each.start == at)
-      }
-    }
-
-    starting[pass.start].push(pass)
-  }
+  for pass in spare { starting[pass.start].push(pass) }
 
   aim = Aim { excess, slack: timeline.ticks_per_tenth }
   Search { order, spare, timeline, aim, at_risk: owed, starting, last_chance }

@@ -96,9 +96,6 @@ proof fn playing_pays(search: Search, passes: [Pass], at: Int) {
   claim search.owed_at(passes, at + 1)
     == search.owed_at(passes, at).filter(name => name != search.order[at].section)
 
-  prove less(search.order[..at + 1], passes)
-    == less(search.order[..at], passes) + [search.order[at]]
-
   one_more_played(search.at_risk, less(search.order[..at], passes), search.order[at])
 }
 
@@ -106,17 +103,12 @@ proof fn one_more_played(names: [Text], order: [Playing], next: Playing) {
   claim unplayed(names, order + [next])
     == unplayed(names, order).filter(name => name != next.section)
 
-  if names.last() is some(last) {
-    one_more_played(names[..names.size - 1], order, next)
-    prove plays(order + [next], last) == (plays(order, last) or last == next.section)
-  }
+  if names.last() is some(last) { one_more_played(names[..names.size - 1], order, next) }
 }
 
 proof fn dropping_pays_nothing(search: Search, passes: [Pass], pass: Pass) {
   require pass.end <= search.order.size
   claim search.owed_at(passes + [pass], pass.end) == search.owed_at(passes, pass.start)
-
-  prove less(search.order[..pass.end], passes + [pass]) == less(search.order[..pass.start], passes)
 }
 
 proof fn still_matches(
