@@ -115,6 +115,10 @@ pub fn suggest(performance: Performance, sections: Map<Text, Section>, limit: Te
       and not plays(performance.order, name)
   }
 
+  // There's no other way to go without an answer, if the piece can be played at all.
+  claim if timing.can_lay_out(performance.order, sections) { succeeds or fails Refusal }
+  claim terminates
+
   before = timing.lay_out(performance.order, sections)
   essential = essential_names(sections)
   if first_missing(essential, performance.order) is some(name) { fail Refusal.never_played(name) }
@@ -125,6 +129,7 @@ pub fn suggest(performance: Performance, sections: Map<Text, Section>, limit: Te
   }
 
   order = without(performance, dropped)
+  proof only_takes_away(performance.order, dropped, sections)
   after = timing.lay_out(order, sections)
   proof saves_its_passes(before, performance, sections, dropped, performance.order.size)
   prove after.ticks_per_tenth == before.ticks_per_tenth

@@ -118,6 +118,8 @@ test "input that can't be used is refused with the reason" with scenarios {
     expect run_command("play tune --form 'Intro (D.S.)'")
       == refuses("a D.S. needs a (segno) before it")
     expect run_command("play tune --form Jam") == refuses("the piece lists no section called Jam")
+    expect run_command("cut - --limit 8:00", input: "A 9223372036854775807 1 1\nform: |: A :|")
+      == refuses("there are too many bars to number")
   })
 }
 

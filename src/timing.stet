@@ -42,7 +42,7 @@ pub spec fn ticks_to_play(
   })
 }
 
-spec fn bars_to_play(order: [Playing], sections: Map<Text, Section>) -> Int {
+pub spec fn bars_to_play(order: [Playing], sections: Map<Text, Section>) -> Int {
   order.sum(playing => if sections.get(playing.section) is some(section) {
     section.bars
   } else {
@@ -98,6 +98,12 @@ pub spec fn Timeline.is_for(self, order: [Playing], sections: Map<Text, Section>
     }
 }
 
+// Whether the piece lists every section in the order, and its bars can be numbered.
+pub spec fn can_lay_out(order: [Playing], sections: Map<Text, Section>) -> Bool {
+  (every playing in order { sections.has(playing.section) })
+    and bars_to_play(order, sections) <= Int.max_value()
+}
+
 fn ticks_per_tenth_for(sections: Map<Text, Section>) -> Nat {
   common_multiple(sections.values().map(section => section.tempo))
 }
@@ -114,10 +120,7 @@ pub fn lay_out(order: [Playing], sections: Map<Text, Section>) -> Timeline {
       and result.length().value() == ticks_to_play(order, sections, result.ticks_per_tenth.value())
   }
 
-  claim if fails {
-    (any playing in order { not sections.has(playing.section) })
-      or bars_to_play(order, sections) > Int.max_value()
-  }
+  claim fails == not can_lay_out(order, sections)
 
   ticks_per_tenth = ticks_per_tenth_for(sections)
   var rows = List<Row>(), bars = 0, start = Nat.zero()

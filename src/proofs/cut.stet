@@ -19,3 +19,12 @@ proof fn saves_its_passes(
     saves_its_passes(timeline, performance, sections, passes[..passes.size - 1], last.start)
   }
 }
+
+proof fn only_takes_away(order: [Playing], passes: [Pass], sections: Map<Text, Section>) {
+  claim every playing in less(order, passes) { order.has(playing) }
+  claim timing.bars_to_play(less(order, passes), sections) <= timing.bars_to_play(order, sections)
+
+  if passes.last() is some(last) and last.end <= order.size {
+    only_takes_away(order[..last.start], passes[..passes.size - 1], sections)
+  }
+}
