@@ -16,6 +16,7 @@
 4. A suggested cut keeps every section marked essential.
 5. A cut drops only whole passes of repeats, and I'm never told that nothing fits when a cut does.
 6. Bar numbers and times run on from one section to the next, with no gap, overlap or drift.
+7. If I strike out just the bars that a cut lists, I'm left with its total and its new line.
 
 ## Other rules
 - A name begins with a letter, and goes on with letters, digits, `_` or `'`. Case matters in names,

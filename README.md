@@ -57,22 +57,44 @@ played once, with its last ending. NOTES.md has the finer rules.
 ## What's proved, and what isn't
 **Proved**
 - Unfolding any form ends, and goes back exactly as many times as there are jumps written.
+- Once a line has been read, the order is the one that src/meaning.stet defines: each pass with its
+  endings, and after each jump the last passes between its signs. The *spare* passes, which a cut
+  may drop, are just the whole passes of its repeats, other than each repeat's last.
+- No form plays over 1,000,000 sections, and none is refused as too long unless it would.
 - Each section's bar numbers and times are the exact totals of what's played before it and of its
-  own bars, beats and tempo. Rounding and printing them is only tested.
+  own bars, beats and tempo.
+- A limit is read as exactly the time that's typed. A time is written as the exact one rounded up to
+  a tenth of a second, so it looks within a limit just when it is.
+- A cut's order is the uncut order less the passes that it lists, which are spare and don't overlap.
+  It meets the limit and has every essential section. A piece that fits is left whole.
+- The search for a cut ends. If it says that no cut fits, then no choice of spare passes that keeps
+  the essential sections does, and it names the shortest of them. It only refuses otherwise if an
+  essential section is never played, a section isn't listed, or there are too many bars to number.
 
-**Checked on every call,** with a proof that the check can't be skipped
+These proofs don't rule out a crash or running out of memory. They begin after a piece has been
+read, and stop before the answer is put into tables and sentences.
+
+**Checked on every call**
 - A folded line, including the one that `cut` prints, unfolds to exactly the same sections in the
-  same keys.
-- The order that a cut leaves lasts no longer than the limit, by those exact times.
-- That order has every essential section.
+  same keys. It's proved that this check can't be skipped. If it failed, the program would crash and
+  print no line.
+- Each spare pass plays at least one section.
 
 **Only tested**
-- Reading a piece, an order and a limit, and wording the output.
-- That the unfolded order is the right one, against a model of a player reading the line.
-- That a cut drops only whole passes, keeps as much music as will fit (to within a tenth of a
-  second), and is refused only if nothing fits, against trying every choice on small forms.
+- Reading a piece, an order and a line with its key marks and counts, and which forms are refused
+  for their signs. Lines are compared with a model of a player who reads them (src/player.tests).
+- That the commands print what was worked out, against that player's own bars and times.
+- That folding passes its check, and so gives a line: for every pattern of up to eight sections, and
+  for longer edited orders. The model player has to be able to follow the line too.
+- That a cut keeps as much music as will fit (to within a tenth of a second), and that a tie goes to
+  fewer drops, against trying every choice on small forms.
 - That a folded line is short. It isn't always the shortest possible.
 
-A real piece takes a few milliseconds. The whole order is held in memory, at about 400 MB for a
-million sections. A cut slows down sharply if more than about 15 essential sections are each played
-several times, but only in passes that it could drop.
+## Size
+A real piece takes a few milliseconds. A form or an order of over 1,000,000 sections is refused. At
+that size, with short names and a few tempos, `play` takes about 400 MB, a cut of one long repeat to
+8:00 takes 2 GB, and `fold` takes a minute or more.
+
+A cut can still be very slow, or run out of memory, on a piece far beyond any real one:
+- if it has around 100,000 spare passes of different lengths, or thousands and a limit of hours;
+- if more than about 15 essential sections are each played several times, but only in spare passes.

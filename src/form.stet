@@ -62,7 +62,8 @@ pub table Problem | message: Str {
   too_long        | "that's more than 1,000,000 sections to play"
 }
 
-// Pass `number` of a repeat that's played `times` times. It's `order[start..end]`.
+// Pass `number` of a repeat that's played `times` times. It's `order[start..end]`. The notation
+// refuses a pass that plays nothing, so `max_sections` also limits the number of passes.
 pub data Pass { start: Size, end: Size, number: Count, times: Count } where start < end
 
 // `spare_passes` are those that a cut may drop. A repeat's last pass isn't one, since it leads on
