@@ -93,7 +93,7 @@ read, and stop before the answer is put into tables and sentences.
 ## Size
 A real piece takes a few milliseconds. A form or an order of over 1,000,000 sections is refused. At
 that size, with short names and a few tempos, `play` takes about 400 MB, a cut of one long repeat to
-8:00 takes 2 GB, and `fold` takes a minute or more.
+8:00 takes 2 GB, and `fold` can take over a minute.
 
 A cut can still be very slow, or run out of memory, on a piece far beyond any real one:
 - if it has around 100,000 spare passes of different lengths, or thousands and a limit of hours;
