@@ -52,6 +52,14 @@ test "fold reads what play prints, edited or not" with scenarios {
   })
 }
 
+test "fold refuses a name or a label that only begins like bars or a time" with scenarios {
+  wanted = "expected a section's name, bars such as 5-12 or a time"
+  with_tool(() => {
+    expect run_command("fold -", input: "Intro 12-bar 16-bar") == refuses("-:1:7: {wanted}")
+    expect run_command("fold -", input: "Verse 1:\nVerse 2:") == refuses("-:1:7: {wanted}")
+  })
+}
+
 test "cut shows which bars to drop, and the form that's left" with scenarios {
   with_tool(() => {
     expect run_command("cut tune --limit 1:03.9") == prints("""
