@@ -21,6 +21,8 @@
 ## Other rules
 - A name begins with a letter, and goes on with letters, digits, `_` or `'`. Case matters in names,
   but not in marks.
+- In an order, a word that begins with a digit is skipped if all of it is bars (`5-12`) or a time
+  (`0:08` or `0:08.0`). Any other, such as `2`, `1:` or `12-bar`, is refused.
 - Bars, beats and tempo are whole numbers from 1 up. A section needn't be used in the form.
 - A key mark works like a key signature: it holds for what's written to its right, so going back
   also goes back to the earlier key. Marks and suffixes don't add up: each counts from the section's

@@ -3,14 +3,27 @@ import scan { Scanner }
 import ./form { Playing }
 import ./notation
 
-const figures = ascii_set("0123456789-:.")
+fn is_number(text: Str) -> Bool {
+  not text.is_empty() and text.bytes.all(byte => byte.is_digit())
+}
+
+fn is_bar_range(word: Str) -> Bool {
+  (first, some(last)) = word.cut('-') else return false
+  is_number(first) and is_number(last)
+}
+
+fn is_time(word: Str) -> Bool {
+  (minutes, some(rest)) = word.cut(':') else return false
+  (seconds, fraction) = rest.cut('.')
+  is_number(minutes) and is_number(seconds) and is_number(fraction else "0")
+}
 
 // Skips bar numbers such as 5-12 or a time such as 0:08.0, which an edit has made stale. Any other
-// number is refused, since it may be a key shift that has lost its sign.
+// word that begins with a digit is refused, since it may be meant as a key shift or a name.
 fn skip_figures(edit input: Scanner) {
   start = input.offset()
-  word = input.eat_while(figures)
-  if not word.has('-') and not word.has(':') {
+  word = input.eat_chars_while(c => not c.is_space())
+  if not is_bar_range(word) and not is_time(word) {
     fail input.error_at(start, "expected a section's name, bars such as 5-12 or a time")
   }
 }
