@@ -77,12 +77,13 @@ read, and stop before the answer is put into tables and sentences.
 **Checked on every call**
 - A folded line, including the one that `cut` prints, unfolds to exactly the same sections in the
   same keys. It's proved that this check can't be skipped. If it failed, the program would crash and
-  print no line.
+  print no line. The check starts from the order as it was read, so it can't catch a misreading.
 - Each spare pass plays at least one section.
 
 **Only tested**
 - Reading a piece, an order and a line with its key marks and counts, and which forms are refused
   for their signs. Lines are compared with a model of a player who reads them (src/player.tests).
+  An order's reader is tried on every short word of letters, digits and signs.
 - That the commands print what was worked out, against that player's own bars and times.
 - That folding passes its check, and so gives a line: for every pattern of up to eight sections, and
   for longer edited orders. The model player has to be able to follow the line too.
@@ -92,8 +93,9 @@ read, and stop before the answer is put into tables and sentences.
 
 ## Size
 A real piece takes a few milliseconds. A form or an order of over 1,000,000 sections is refused. At
-that size, with short names and a few tempos, `play` takes about 400 MB, a cut of one long repeat to
-8:00 takes 2 GB, and `fold` can take over a minute.
+that size, with short names and a few tempos, `play` takes about 400 MB, and `fold` can take over a
+minute. A cut of one long repeat to 8:00 takes 2 GB if a pass lasts 16 seconds, and over 11 GB if it
+lasts 2.
 
 A cut can still be very slow, or run out of memory, on a piece far beyond any real one:
 - if it has around 100,000 spare passes of different lengths, or thousands and a limit of hours;
