@@ -6,8 +6,18 @@
 - **Are repeats played again after a D.C. or D.S.?** We follow the usual convention: on the way back
   each repeat is played once, with its last ending.
 - **May a cut drop a D.C. or D.S.?** We say no, since the spec speaks only of dropping repeats.
+  But `fold` and `cut` may write a repeat as a jump, as they do if its first ending is long. Then a
+  limit that the old line could be cut to may be refused for the new one.
+- **May a cut drop a repeat's last pass?** We say no, since that pass leads on to what follows. So
+  if Solo is essential, `|: Verse [1 Solo] :|` can't be cut, though `Verse Solo` would be shorter.
+- **Should a likely slip in a form be refused?** We play what's written. `|: A (key +2) :|` is A A,
+  and not A A+2. `|: A [1 B] [1 C] :|` is A B C A. Both could be refused, as an unused sign is.
+- **May a name have combining marks?** We refuse them, which rules out most words in Devanagari or
+  Thai, and an `é` that's stored as `e` and an accent. If they were allowed, the two spellings of
+  `é` would have to count as one name.
 - **How long may a piece be?** The spec gives no limit, but a mistyped count can ask for more than
-  any memory holds. We refuse a form or an order that plays over 1,000,000 sections.
+  any memory holds. We refuse a form or an order that plays over 1,000,000 sections. `cut` can
+  still run out of memory below that (see Size in README.md), so a lower limit may suit better.
 
 ## Rules that must always hold
 1. A folded line unfolds to exactly the same sections in the same keys.
