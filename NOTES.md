@@ -1,20 +1,8 @@
 # Notes
 
 ## Open questions
-- **Is an essential section kept if it's heard once?** We say yes, in any key: a cut may drop its
-  repeats, but never its only playing. The stricter reading would protect every playing.
-- **Are repeats played again after a D.C. or D.S.?** We follow the usual convention: on the way back
-  each repeat is played once, with its last ending.
-- **May a cut drop a D.C. or D.S.?** We say no, since the spec speaks only of dropping repeats.
-  But `fold` and `cut` may write a repeat as a jump, as they do if its first ending is long. Then a
-  limit that the old line could be cut to may be refused for the new one.
-- **May a cut drop a repeat's last pass?** We say no, since that pass leads on to what follows. So
-  if Solo is essential, `|: Verse [1 Solo] :|` can't be cut, though `Verse Solo` would be shorter.
 - **Should a likely slip in a form be refused?** We play what's written. `|: A (key +2) :|` is A A,
   and not A A+2. `|: A [1 B] [1 C] :|` is A B C A. Both could be refused, as an unused sign is.
-- **May a name have combining marks?** We refuse them, which rules out most words in Devanagari or
-  Thai, and an `é` that's stored as `e` and an accent. If they were allowed, the two spellings of
-  `é` would have to count as one name.
 - **How long may a piece be?** The spec gives no limit, but a mistyped count can ask for more than
   any memory holds. We refuse a form or an order that plays over 1,000,000 sections. `cut` can
   still run out of memory below that (see Size in README.md), so a lower limit may suit better.
@@ -30,7 +18,7 @@
 
 ## Other rules
 - A name begins with a letter, and goes on with letters, digits, `_` or `'`. Case matters in names,
-  but not in marks.
+  but not in marks. A name with a combining mark is refused.
 - In an order, a word that begins with a digit is skipped if all of it is bars (`5-12`) or a time
   (`0:08` or `0:08.0`). Any other, such as `2`, `1:` or `12-bar`, is refused.
 - Bars, beats and tempo are whole numbers from 1 up. A section needn't be used in the form.
@@ -42,13 +30,16 @@
 - A form may have several jumps, but none inside a repeat. A D.S. goes to the nearest segno to its
   left. On the way back, other jumps are passed by, and only the sign that the jump names is obeyed.
   Each jump al coda uses up a `(to coda)`, and the next one has to be written after that jump.
+- Repeats aren't retaken on the way back from a jump: each is played once, with its last ending.
 - The coda is whatever follows a jump al coda, with or without a `(coda)` mark, and its repeats are
   played in full.
 - A sign that no jump uses, or one in an ending that the last pass skips, is refused.
 - Printed times are rounded up to a tenth of a second. A piece that's exactly at the limit fits.
-- A cut never drops a repeat's last pass. It may drop an inner repeat on just one pass of an outer
-  one. Of two cuts that save the same time, it takes the one with fewer drops. It may also take
-  fewer drops over a closer fit, if the time that it prints is still exactly the limit.
+- An essential section is kept if it's heard once, in any key.
+- A cut drops neither a jump nor a repeat's last pass. It may drop an inner repeat on just one pass
+  of an outer one.
+- Of two cuts that save the same time, `cut` takes the one with fewer drops. It may also take fewer
+  drops over a closer fit, if the time that it prints is still exactly the limit.
 - A cut's bar numbers and times are those of the uncut piece. Its new line is folded afresh, so it
   may be written differently from the old one.
 - `cut` refuses a form that never plays an essential section, even if it fits. `play` doesn't mind.

@@ -38,6 +38,13 @@ For that piece, `play` prints:
 Move, copy or delete its lines, and `fold` will read it, ignoring the old bars and times. It also
 reads plain names with spaces between them, such as `Intro Verse Verse+2`.
 
+An order can't show whether its music came from a repeat. So a folded line may write an old repeat
+out in full or as a jump, and `cut` can't then drop it. The line that `cut` prints is folded too, so
+keep your own line if you may need a deeper cut.
+
+A name with a combining mark is refused. That rules out most words in Devanagari or Thai, and an `é`
+that's stored as `e` and an accent. An `é` that's stored as one character is fine.
+
 ## The form
 
 | Write | To play |

@@ -131,6 +131,21 @@ test "input that can't be used is refused with the reason" with scenarios {
   })
 }
 
+test "a name with a combining mark is refused, wherever it's written" with scenarios {
+  with_tool(() => {
+    expect run_command("fold -", input: "Caf\u{e9}") == prints("Caf\u{e9}")
+
+    // A decomposed é, and a syllable each of Devanagari and Thai.
+    for name in ["e\u{301}", "\u{915}\u{93f}", "\u{e14}\u{e35}"] {
+      wanted = "expected a section's name, which begins with a letter"
+      expect run_command("fold -", input: name) == refuses("-:1:2: {wanted}")
+      expect run_command("play tune --form {name}") == refuses("--form:1:2: {wanted}")
+      expect run_command("play -", input: "{name} 1 4 120")
+        == refuses("-:1:2: expected the bars, as a whole number from 1 up")
+    }
+  })
+}
+
 test "a reader that goes away ends the tool with 141" with scenarios {
   with_tool(() => {
     process = start_command("play tune")
