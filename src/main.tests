@@ -12,6 +12,9 @@ const tune = """
   form: Intro |: Verse [1 Turn] [2 Lift] :| Verse+2
   """
 
+// A piece whose form is on its fourth line. A, B and C last 2, 4 and 6 seconds.
+fn abc(line: Str) -> Text { "A 1 4 120\nB 2 4 120 essential\nC 3 4 120\nform: {line}\n" }
+
 fn with_tool(scene: fn()) {
   scenarios.run(main, autostart: false, files: [("tune", tune)], scene)
 }
@@ -129,6 +132,22 @@ test "input that can't be used is refused with the reason" with scenarios {
     expect run_command("cut - --limit 8:00", input: "A 9223372036854775807 1 1\nform: |: A :|")
       == refuses("there are too many bars to number")
   })
+}
+
+// Both commands have to refuse the line, as the piece's form and as --form.
+fn expect_mistake(line: Str, column: Int, message: Str) {
+  for command in ["play -", "cut - --limit 8:00"] {
+    expect run_command(command, input: abc(line))
+      == refuses("-:4:{"form: ".size + column}: {message}")
+    expect run_command("{command} --form '{line}'", input: abc("A B"))
+      == refuses("--form:1:{column}: {message}")
+  }
+}
+
+test "a key change at the end of a repeat is refused, with what to write instead" with scenarios {
+  message = "this mark won't change the key of the repeat's next pass: "
+    + "write the passes out, as in A A+2, or put the mark after the :|"
+  with_tool(() => expect_mistake("|: A (key +2) :| B", 6, message))
 }
 
 test "a name with a combining mark is refused, wherever it's written" with scenarios {
