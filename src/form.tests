@@ -68,18 +68,34 @@ fn reading_of(words: [Text]) -> Reading? {
   Reading { order: performance.order, spare_passes: performance.spare_passes }
 }
 
+fn mistake_column(words: [Text]) -> Int? {
+  _ = notation.read_form(scan.new(words.join(" "))) catch e { return e.column }
+  none
+}
+
+// A slip has to be refused where it's written, and any other line read as the player reads it.
+fn expect_read_as_player(words: [Text]) {
+  if player.first_slip(words) is some(slip) {
+    expect mistake_column(words) == 1 + words[..slip].sum(word => word.size + 1)
+  } else {
+    expect reading_of(words) == player.sight_read(words)
+  }
+}
+
 test "a form unfolds as a player would read it, with the same passes to spare" (seed: u64) {
   var rng = random.new(seed)
   words = samples.form_words(edit rng, 3)
   expect reading_of(words) == player.sight_read(words)
 }
 
-test "a form is refused just when a player couldn't follow its signs" (seed: u64) {
+test "a form is refused just when it has a slip, or signs that a player couldn't follow" (
+  seed: u64,
+) {
   var rng = random.new(seed)
   for _ in 0..4 {
     jumps = samples.some_jumps(edit rng)
     words = samples.draft_words(edit rng, 2, jumps)
-    expect reading_of(words) == player.sight_read(words)
+    expect_read_as_player(words)
   }
 }
 
@@ -97,5 +113,26 @@ test "every short run of signs and jumps is followed or refused as a player woul
 
     if not words[7].ends_with("al fine)") { words.push("E") }
     expect reading_of(words) == player.sight_read(words)
+  }
+}
+
+test "every short repeat is played as a player would, or refused at its slip" {
+  parts: List<List<Text>> = [
+    ["B"],
+    ["(segno)"],
+    ["(key +2)"],
+    ["(key 0)"],
+    ["[1", "B", "]"],
+    ["[2", "C", "(key 0)", "]"],
+    ["|:", "D", "(key +2)", ":|"],
+    ["[3", "|:", "D", "(key 0)", ":|x1", "]"],
+  ]
+
+  for code in 0..parts.size.pow(4) {
+    var words: List<Text> = ["(key +2)", "|:", "A"]
+    for place in 0..4 { words += parts[code / parts.size.pow(place) % parts.size] }
+    words += [":|", "E"]
+    if words.has("(segno)") { words.push("(D.S.)") }
+    expect_read_as_player(words)
   }
 }

@@ -25,6 +25,15 @@ fn closing(words: [Text], open: Int) -> Int {
   at
 }
 
+// Where the repeat or the ending that's directly around this word begins.
+fn enclosing(words: [Text], at: Int) -> Int? {
+  for open in reverse 0..at {
+    if opens(words[open]) and closing(words, open) > at { return open }
+  }
+
+  none
+}
+
 fn times_of(words: [Text], open: Int) -> Int {
   var at = open + 1, times = 2
   while not words[at].starts_with(":|") {
@@ -39,6 +48,11 @@ fn times_of(words: [Text], open: Int) -> Int {
   if words[at].strip_prefix(":|x") is some(count) { number(count) } else { times }
 }
 
+fn key_at(words: [Text], at: Int) -> Int {
+  mark = words[..at].last_where(earlier => earlier.starts_with("(key ")) else return 0
+  number(mark[5..mark.size - 1])
+}
+
 // A section with no suffix is in the key of the nearest mark to its left.
 fn playing_at(words: [Text], at: Int) -> Playing {
   word = words[at]
@@ -46,9 +60,25 @@ fn playing_at(words: [Text], at: Int) -> Playing {
     return Playing { section: word[..suffix], key: number(word[suffix..]) }
   }
 
-  mark = words[..at].last_where(earlier => earlier.starts_with("(key "))
-    else return Playing { section: word }
-  Playing { section: word, key: number(mark[5..mark.size - 1]) }
+  Playing { section: word, key: key_at(words, at) }
+}
+
+// Whether this mark changes the key for a repeat's next pass, which goes back to its old key.
+fn is_lost_key_change(words: [Text], at: Int) -> Bool {
+  if not words[at].starts_with("(key ") { return false }
+  open = enclosing(words, at) else return false
+  words[open] == "|:"
+    and not words[at..closing(words, open)].any(word => word[0].is_letter())
+    and key_at(words, at + 1) != key_at(words, open)
+}
+
+// The first word that the player would take for a slip of the pen.
+pub fn first_slip(words: [Text]) -> Int? {
+  for at in 0..words.size {
+    if is_lost_key_change(words, at) { return at }
+  }
+
+  none
 }
 
 // Plays the words from `from` up to `until`. Either may be inside a repeat on the way back, so the

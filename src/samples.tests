@@ -88,7 +88,7 @@ pub fn form_words(edit rng: Rng, depth: Int) -> List<Text> {
   jumps = some_jumps(edit rng)
   loop {
     words = draft_words(edit rng, depth, jumps)
-    if player.sight_read(words) is not none { return words }
+    if player.sight_read(words) is not none and player.first_slip(words) is none { return words }
   }
 }
 

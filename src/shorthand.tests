@@ -1,6 +1,7 @@
 import random
 import scan
 import ./notation
+import ./player
 import ./samples
 
 fn rewritten(text: Str) -> Text { line(notation.read_form(scan.new(text))) }
@@ -22,13 +23,15 @@ test "three sections in a row in one key get a key mark" {
 
 test "what's written reads back as the same form" (seed: u64) {
   var rng = random.new(seed)
-  words = samples.form_words(edit rng, 3).flat_map(word => {
+  var words = samples.form_words(edit rng, 3).flat_map(word => {
     if rng.below(6) == 0 and not word.starts_with("[") {
       ["(key {rng.below(3) - 1})", word]
     } else {
       [word]
     }
   })
+
+  while player.first_slip(words) is some(at) { _ = words.remove(at) }
 
   items = notation.read_form(scan.new(words.join(" ")))
   expect notation.read_form(scan.new(line(items))) == items
