@@ -1,8 +1,8 @@
 # Notes
 
 ## Open questions
-- **Should a likely slip in a form be refused?** We play what's written. `|: A (key +2) :|` is A A,
-  and not A A+2. `|: A [1 B] [1 C] :|` is A B C A. Both could be refused, as an unused sign is.
+- **Should a likely slip in a form be refused?** `|: A [1 B] [1 C] :|` is A B C A. It could be
+  refused, as an unused sign is.
 - **How long may a piece be?** The spec gives no limit, but a mistyped count can ask for more than
   any memory holds. We refuse a form or an order that plays over 1,000,000 sections. `cut` can
   still run out of memory below that (see Size in README.md), so a lower limit may suit better.
@@ -25,6 +25,9 @@
 - A key mark works like a key signature: it holds for what's written to its right, so going back
   also goes back to the earlier key. Marks and suffixes don't add up: each counts from the section's
   own key, and a suffix wins. `A+12` isn't the same as `A`.
+- A key mark that's directly inside a repeat, outside its endings, is refused if no section is
+  written between it and the `:|`, unless it names the key in force at the `|:`. Each mark is judged
+  alone, so `|: A (key +2) (key 0) :|` is refused at the first.
 - A repeat with no count is played twice, or as often as its highest ending says. A pass needn't have
   an ending, but has to play something. Repeats and endings can be nested about 500 deep.
 - A form may have several jumps, but none inside a repeat. A D.S. goes to the nearest segno to its

@@ -61,6 +61,9 @@ that's stored as `e` and an accent. An `é` that's stored as one character is fi
 Repeats may be nested, and signs may be inside them. On the way back after a jump, each repeat is
 played once, with its last ending. NOTES.md has the finer rules.
 
+`|: A (key +2) :|` is refused as a slip, since each pass starts in the key of the `|:`. To lift the
+second time through, write `A A+2`. To lift what follows, put the mark after the `:|`.
+
 ## What's proved, and what isn't
 **Proved**
 - Unfolding any form ends, and goes back exactly as many times as there are jumps written.

@@ -150,6 +150,25 @@ test "a key change at the end of a repeat is refused, with what to write instead
   with_tool(() => expect_mistake("|: A (key +2) :| B", 6, message))
 }
 
+test "a key mark may restore a repeat's key, or close an ending" with scenarios {
+  line = "(key +2) |: A (key +5) B (key +2) :| |: A [1 B] [2 C (key +4)] :| A"
+  with_tool(() => {
+    expect run_command("play -", input: abc(line)) == prints("""
+      # Section   Bars   Start     End
+      A+2          1-1  0:00.0  0:02.0
+      B+5          2-3  0:02.0  0:06.0
+      A+2          4-4  0:06.0  0:08.0
+      B+5          5-6  0:08.0  0:12.0
+      A+2          7-7  0:12.0  0:14.0
+      B+2          8-9  0:14.0  0:18.0
+      A+2        10-10  0:18.0  0:20.0
+      C+2        11-13  0:20.0  0:26.0
+      A+4        14-14  0:26.0  0:28.0
+      # 14 bars, 0:28.0
+      """)
+  })
+}
+
 test "a name with a combining mark is refused, wherever it's written" with scenarios {
   with_tool(() => {
     expect run_command("fold -", input: "Caf\u{e9}") == prints("Caf\u{e9}")

@@ -66,18 +66,30 @@ table Enclosure | closer: Str {
   ending        | "]"
 }
 
+const lost_key_change: Text = "this mark won't change the key of the repeat's next pass: "
+  + "write the passes out, as in A A+2, or put the mark after the :|"
+
 // Reads items up to the end of their enclosure, which began at `start`.
 fn Reader.items(edit self, enclosure: Enclosure, start: Size) -> List<Item> {
   max_depth 500  // This keeps a damaged line from overflowing the stack.
 
+  opening_key = @key
   var items = List<Item>()
+  var key_change: Size? = none  // the first mark since the last section that isn't for opening_key
   while @input.skip_to_token() is not none {
     at = @input.offset()
-    if enclosure != :line and @input.eat(enclosure.closer) { return items }
+    if enclosure != :line and @input.eat(enclosure.closer) {
+      if enclosure == :repeat and key_change is some(mark) {
+        fail @input.error_at(mark, lost_key_change)
+      }
+
+      return items
+    }
 
     if @input.eat("|:") {
       body = @items(:repeat, at)
       items.push(@finish_repeat(body, at))
+      key_change = none
     } else if @input.eat("[") {
       if enclosure != :repeat {
         fail @input.error_at(at, "an ending goes inside a repeat, as in |: A [1 B] [2 C] :|")
@@ -87,9 +99,14 @@ fn Reader.items(edit self, enclosure: Enclosure, start: Size) -> List<Item> {
       body = @items(:ending, at)
       if not always_plays(body) { fail @input.error_at(at, "this ending has no sections") }
       items.push(:ending(passes, body))
+      key_change = none
     } else if @input.eat("(") {
       is_at_coda = items.last() is some(:jump(jump)) and jump.until is :coda
-      item = @mark(at, is_at_coda) else continue
+      item = @mark(at, is_at_coda) else {
+        if key_change is none and @key != opening_key { key_change = at }
+        continue
+      }
+
       if item is :jump(_) and enclosure != :line {
         fail @input.error_at(at, "a jump can't be inside a repeat")
       }
@@ -100,6 +117,7 @@ fn Reader.items(edit self, enclosure: Enclosure, start: Size) -> List<Item> {
       fail @input.error_at(at, "this {@input.text_since(at)} closes nothing")
     } else {
       items.push(:section(read_playing(edit @input, @key)))
+      key_change = none
     }
   }
 

@@ -32,6 +32,16 @@ test "a key mark holds for all that's written to its right, and a suffix overrid
   expect played("|: A (key +2) B :| C") == "A B+2 A B+2 C+2"
 }
 
+test "a repeat may end with a key mark only if that restores the key of its start" {
+  expect played("|: A (key +2) B (key 0) :| C") == "A B+2 A B+2 C"
+  expect played("|: A (key +2) [2 B] :| C") == "A A B+2 C+2"
+  expect played("|: A (key +2) |: B (key +2) :| :|x1") == "A B+2 B+2"
+  expect mistake("(key +2) |: A (key 0) :|") == "15: {lost_key_change}"
+  expect mistake("|: (key +2) A (key +2) :|") == "15: {lost_key_change}"
+  expect mistake("|: A (key +2) (key 0) :|") == "6: {lost_key_change}"
+  expect mistake("|: A (key +2) (fine) :| B (D.C. al fine)") == "6: {lost_key_change}"
+}
+
 test "a mistake is reported with its column" {
   expect mistake("") == "1: the form has no sections"
   expect mistake("A |: B") == "3: this repeat isn't closed with :|"
