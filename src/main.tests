@@ -169,6 +169,14 @@ test "a key mark may restore a repeat's key, or close an ending" with scenarios 
   })
 }
 
+test "an ending for the same passes as an earlier one beside it is refused" with scenarios {
+  message = "this ending names the same passes as an earlier one: renumber it, or join the two"
+  with_tool(() => {
+    expect_mistake("|: A [1 B] [1 C] :|", 12, message)
+    expect_mistake("|: A [1,3 B] [2 C] [3,1 C] :|", 20, message)
+  })
+}
+
 test "a name with a combining mark is refused, wherever it's written" with scenarios {
   with_tool(() => {
     expect run_command("fold -", input: "Caf\u{e9}") == prints("Caf\u{e9}")
