@@ -123,7 +123,10 @@ test "every short repeat is played as a player would, or refused at its slip" {
     ["(key +2)"],
     ["(key 0)"],
     ["[1", "B", "]"],
+    ["[1,2", "B", "]"],
+    ["[2,1,2", "C", "]"],
     ["[2", "C", "(key 0)", "]"],
+    ["|:", "[1", "D", "]", ":|x1"],
     ["|:", "D", "(key +2)", ":|"],
     ["[3", "|:", "D", "(key 0)", ":|x1", "]"],
   ]

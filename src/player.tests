@@ -72,10 +72,26 @@ fn is_lost_key_change(words: [Text], at: Int) -> Bool {
     and key_at(words, at + 1) != key_at(words, open)
 }
 
+// Whether an earlier ending has just this one's passes, with only endings and marks between them.
+fn is_doubled_ending(words: [Text], at: Int) -> Bool {
+  if not words[at].starts_with("[") { return false }
+  for earlier, word in words[..at] {
+    if not word.starts_with("[") { continue }
+    var next: Int = earlier
+    while next < at and words[next][0] is '[' | '(' {
+      next = if opens(words[next]) { closing(words, next) + 1 } else { next + 1 }
+    }
+
+    if next == at and Set.of(passes_of(word)) == Set.of(passes_of(words[at])) { return true }
+  }
+
+  false
+}
+
 // The first word that the player would take for a slip of the pen.
 pub fn first_slip(words: [Text]) -> Int? {
   for at in 0..words.size {
-    if is_lost_key_change(words, at) { return at }
+    if is_lost_key_change(words, at) or is_doubled_ending(words, at) { return at }
   }
 
   none
