@@ -1,8 +1,6 @@
 # Notes
 
 ## Open questions
-- **Should a likely slip in a form be refused?** `|: A [1 B] [1 C] :|` is A B C A. It could be
-  refused, as an unused sign is.
 - **How long may a piece be?** The spec gives no limit, but a mistyped count can ask for more than
   any memory holds. We refuse a form or an order that plays over 1,000,000 sections. `cut` can
   still run out of memory below that (see Size in README.md), so a lower limit may suit better.
@@ -30,6 +28,8 @@
   alone, so `|: A (key +2) (key 0) :|` is refused at the first.
 - A repeat with no count is played twice, or as often as its highest ending says. A pass needn't have
   an ending, but has to play something. Repeats and endings can be nested about 500 deep.
+- Two endings of one repeat that name exactly the same passes are refused, unless a section or an
+  inner repeat stands between them, outside the endings. `[1,3`, `[3,1` and `[1,3,3` are the same.
 - A form may have several jumps, but none inside a repeat. A D.S. goes to the nearest segno to its
   left. On the way back, other jumps are passed by, and only the sign that the jump names is obeyed.
   Each jump al coda uses up a `(to coda)`, and the next one has to be written after that jump.

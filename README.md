@@ -63,6 +63,7 @@ played once, with its last ending. NOTES.md has the finer rules.
 
 `|: A (key +2) :|` is refused as a slip, since each pass starts in the key of the `|:`. To lift the
 second time through, write `A A+2`. To lift what follows, put the mark after the `:|`.
+`|: A [1 B] [1 C] :|` is refused too, since two endings side by side name the same passes.
 
 ## What's proved, and what isn't
 **Proved**

@@ -177,6 +177,21 @@ test "an ending for the same passes as an earlier one beside it is refused" with
   })
 }
 
+test "endings may share some passes, or all of them across a section" with scenarios {
+  with_tool(() => {
+    expect run_command("play -", input: abc("|: [1 C] A [1,2 B] [1 C] :|")) == prints("""
+      # Section   Bars   Start     End
+      C            1-3  0:00.0  0:06.0
+      A            4-4  0:06.0  0:08.0
+      B            5-6  0:08.0  0:12.0
+      C            7-9  0:12.0  0:18.0
+      A          10-10  0:18.0  0:20.0
+      B          11-12  0:20.0  0:24.0
+      # 12 bars, 0:24.0
+      """)
+  })
+}
+
 test "a name with a combining mark is refused, wherever it's written" with scenarios {
   with_tool(() => {
     expect run_command("fold -", input: "Caf\u{e9}") == prints("Caf\u{e9}")

@@ -69,6 +69,9 @@ table Enclosure | closer: Str {
 const lost_key_change: Text = "this mark won't change the key of the repeat's next pass: "
   + "write the passes out, as in A A+2, or put the mark after the :|"
 
+const doubled_ending =
+  "this ending names the same passes as an earlier one: renumber it, or join the two"
+
 // Reads items up to the end of their enclosure, which began at `start`.
 fn Reader.items(edit self, enclosure: Enclosure, start: Size) -> List<Item> {
   max_depth 500  // This keeps a damaged line from overflowing the stack.
@@ -76,6 +79,7 @@ fn Reader.items(edit self, enclosure: Enclosure, start: Size) -> List<Item> {
   opening_key = @key
   var items = List<Item>()
   var key_change: Size? = none  // the first mark since the last section that isn't for opening_key
+  var endings = Set<List<Count>>()  // the passes of each ending since the last section or repeat
   while @input.skip_to_token() is not none {
     at = @input.offset()
     if enclosure != :line and @input.eat(enclosure.closer) {
@@ -90,12 +94,16 @@ fn Reader.items(edit self, enclosure: Enclosure, start: Size) -> List<Item> {
       body = @items(:repeat, at)
       items.push(@finish_repeat(body, at))
       key_change = none
+      endings = Set()
     } else if @input.eat("[") {
       if enclosure != :repeat {
         fail @input.error_at(at, "an ending goes inside a repeat, as in |: A [1 B] [2 C] :|")
       }
 
       passes = @passes()
+      is_new = endings.add(Set.of(passes).keys().sorted())
+      if not is_new { fail @input.error_at(at, doubled_ending) }
+
       body = @items(:ending, at)
       if not always_plays(body) { fail @input.error_at(at, "this ending has no sections") }
       items.push(:ending(passes, body))
@@ -118,6 +126,7 @@ fn Reader.items(edit self, enclosure: Enclosure, start: Size) -> List<Item> {
     } else {
       items.push(:section(read_playing(edit @input, @key)))
       key_change = none
+      endings = Set()
     }
   }
 

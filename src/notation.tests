@@ -26,6 +26,15 @@ test "an ending is played on its own passes" {
   expect played("|: A [1 |: B [2 C] :|] [2 D] :|") == "A B B C A D"
 }
 
+test "two endings may name the same passes only if a section stands between them" {
+  expect played("|: [1 A] B [1 C] :|") == "A B C B"
+  expect played("|: [1 A] |: B :| [1 C] :|") == "A B B C B B"
+  expect played("|: A [1 |: B [1 C] :|] :|") == "A B C B A"
+  expect mistake("|: [1 A] [1 B] :|") == "10: {doubled_ending}"
+  expect mistake("|: A [1,1 B] [1 C] :|") == "14: {doubled_ending}"
+  expect mistake("|: A [2 B] (segno) (key +2) [2 C] :| (D.S.)") == "29: {doubled_ending}"
+}
+
 test "a key mark holds for all that's written to its right, and a suffix overrides it" {
   expect played("A A+2 A-3 A") == "A A+2 A-3 A"
   expect played("A (key +2) B C+5 D+0 E (key -1) F (key 0) G") == "A B+2 C+5 D E+2 F-1 G"
