@@ -116,6 +116,19 @@ test "cut exits with 1 if no cut will do" with scenarios {
   })
 }
 
+test "cut takes 10,000 sections, and refuses more even if they fit" with scenarios {
+  repeated = "A 1 4 120\nform: |: A :|"
+  too_long = refuses("that's more than 10,000 sections to cut")
+  with_tool(() => {
+    expect run_command("cut - --limit 333:20", input: "{repeated}x10000\n")
+      == prints("10,000 bars, 333:20.0: that fits 333:20.0, so nothing needs cutting.")
+    expect run_command("cut - --limit 999:00", input: "{repeated}x10001\n") == too_long
+    expect run_command("cut - --limit 8:00", input: "{repeated}x10001\n") == too_long
+    expect run_command("cut - --limit 8:00", input: "{repeated}x1000000\n") == too_long
+    expect run_command("cut tune --limit 8:00 --form '|: Intro :|x10000 (D.C.)'") == too_long
+  })
+}
+
 test "input that can't be used is refused with the reason" with scenarios {
   with_tool(() => {
     expect run_command("play x") == refuses("\"x\": no such file or folder")
