@@ -31,6 +31,9 @@ Command is cli.Cli
 Play is cli.Cli { form as "--form LINE" }
 Cut is cli.Cli { limit as "--limit M:SS", form as "--form LINE" }
 
+// A cut's search can take gigabytes, so it's never given more than this.
+claim before cut.suggest(performance, _, _) { performance.order.size <= 10_000 }
+
 type BadInput { message: Text }
 
 fn mistake_in(source: Str, mistake: scan.ParseError) -> BadInput {
