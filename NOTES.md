@@ -1,9 +1,7 @@
 # Notes
 
 ## Open questions
-- **How long may a piece be?** The spec gives no limit, but a mistyped count can ask for more than
-  any memory holds. We refuse a form or an order that plays over 1,000,000 sections. `cut` can
-  still run out of memory below that (see Size in README.md), so a lower limit may suit better.
+None.
 
 ## Rules that must always hold
 1. A folded line unfolds to exactly the same sections in the same keys.
@@ -45,6 +43,8 @@
   drops over a closer fit, if the time that it prints is still exactly the limit.
 - A cut's bar numbers and times are those of the uncut piece. Its new line is folded afresh, so it
   may be written differently from the old one.
+- `cut` refuses a form that plays over 10,000 sections, even if it fits, and even if `fold` wrote
+  it. `play` and `fold` take up to 1,000,000. What's played after a jump counts too.
 - `cut` refuses a form that never plays an essential section, even if it fits. `play` doesn't mind.
 - `fold` writes at most one jump, and no earlier ending that's over one section longer than what's
   repeated. An order of over 500 sections is folded 500 at a time, with no jump.

@@ -71,7 +71,8 @@ second time through, write `A A+2`. To lift what follows, put the mark after the
 - Once a line has been read, the order is the one that src/meaning.stet defines: each pass with its
   endings, and after each jump the last passes between its signs. The *spare* passes, which a cut
   may drop, are just the whole passes of its repeats, other than each repeat's last.
-- No form plays over 1,000,000 sections, and none is refused as too long unless it would.
+- No form plays over 1,000,000 sections, and `cut` never looks for a cut in over 10,000. Unfolding
+  doesn't refuse a form as too long unless it's over the limit that the command asked for.
 - Each section's bar numbers and times are the exact totals of what's played before it and of its
   own bars, beats and tempo.
 - A limit is read as exactly the time that's typed. A time is written as the exact one rounded up to
@@ -103,11 +104,15 @@ read, and stop before the answer is put into tables and sentences.
 - That a folded line is short. It isn't always the shortest possible.
 
 ## Size
-A real piece takes a few milliseconds. A form or an order of over 1,000,000 sections is refused. At
-that size, with short names and a few tempos, `play` takes about 400 MB, and `fold` can take over a
-minute. A cut of one long repeat to 8:00 takes 2 GB if a pass lasts 16 seconds, and over 11 GB if it
-lasts 2.
+A real piece takes a few milliseconds. `play` and `fold` refuse over 1,000,000 sections. At that
+size, with short names and a few tempos, `play` takes about 400 MB, and `fold` can take over a
+minute.
 
-A cut can still be very slow, or run out of memory, on a piece far beyond any real one:
-- if it has around 100,000 spare passes of different lengths, or thousands and a limit of hours;
+`cut` refuses a form that plays over 10,000 sections, even if it fits. Cutting `|: A :|x10000`,
+where A lasts 2 seconds, takes half a second and 120 MB for a limit of 8:00.
+
+A cut can still be slow, or run out of memory, on a piece far beyond any real one:
+- if it has thousands of spare passes and a limit of hours. Halving that same repeat takes 7 seconds
+  and 600 MB. With 5,000 repeats of different lengths, a cut hadn't finished after 40 seconds.
 - if more than about 15 essential sections are each played several times, but only in spare passes.
+  Twenty solos in two rounds take 13 seconds and 1.5 GB, and each further one can double that.

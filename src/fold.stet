@@ -112,7 +112,7 @@ fn form_in_windows(order: [Playing]) -> List<Item> {
 }
 
 pub fn line_for(order: [Playing]) -> Text {
-  require 1 <= order.size <= form.max_sections
+  require 1 <= order.size <= form.Purpose.play.max_sections
 
   // The line unfolds to exactly the same sections in the same keys.
   claim unfolds_to(result, order)

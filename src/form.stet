@@ -3,8 +3,18 @@ import ./meaning
 
 pub type Count = Int where it >= 1
 
-// A short line can ask for any number of sections, and the whole order is held in memory.
-pub const max_sections = 1_000_000
+// What a form is unfolded for. A short line can ask for any number of sections, and the whole order
+// is held in memory. The search for a cut takes far more for each section.
+pub table Purpose | max_sections: Int {
+  play            | 1_000_000
+  cut             | 10_000
+}
+
+pub data TooLong { purpose: Purpose }
+
+pub fn TooLong.message(self) -> Text {
+  "that's more than {@purpose.max_sections.with_commas()} sections to {@purpose.name}"
+}
 
 // One playing of a section. `key` is in semitones above the key that the section is written in.
 pub data Playing { section: Text, key: Int = 0 }
@@ -59,7 +69,6 @@ pub table Problem | message: Str {
   empty_return    | "a jump goes back, but has no sections to play there"
   no_coda         | "a jump al coda needs a coda after it"
   after_fine      | "nothing can follow a jump al fine, since the piece has ended"
-  too_long        | "that's more than 1,000,000 sections to play"
 }
 
 // Pass `number` of a repeat that's played `times` times. It's `order[start..end]`. The notation
@@ -77,13 +86,13 @@ pub fn always_plays(items: [Item]) -> Bool {
   items.any(item => item is :section(_) | :repeat(_, _))
 }
 
-fn Performance.extend(edit self, playings: [Playing]) {
-  if @order.size + playings.size > max_sections { fail Problem.too_long }
+fn Performance.extend(edit self, playings: [Playing], purpose: Purpose) {
+  if @order.size + playings.size > purpose.max_sections { fail TooLong { purpose } }
   @order.extend(playings)
 }
 
 // Adds what the items play on this pass of the repeat that they're in.
-fn Performance.play_run(edit self, items: [Item], pass: Count) {
+fn Performance.play_run(edit self, items: [Item], pass: Count, purpose: Purpose) {
   claim if succeeds { @order == old @order + meaning.run(items, pass) }
   claim if succeeds {
     every found: Pass {
@@ -94,19 +103,19 @@ fn Performance.play_run(edit self, items: [Item], pass: Count) {
   }
 
   claim if fails {
-    old @order.size + meaning.run(items, pass).size > max_sections
+    old @order.size + meaning.run(items, pass).size > purpose.max_sections
   }
 
-  claim if old @order.size <= max_sections { @order.size <= max_sections }
+  claim if old @order.size <= purpose.max_sections { @order.size <= purpose.max_sections }
 
   for at, item in items {
     invariant @order == old @order + meaning.run(items[..at], pass)
 
-    @play(item, pass)
+    @play(item, pass, purpose)
   }
 }
 
-fn Performance.play(edit self, item: Item, pass: Count) {
+fn Performance.play(edit self, item: Item, pass: Count, purpose: Purpose) {
   claim if succeeds { @order == old @order + meaning.heard(item, pass) }
   claim if succeeds {
     every found: Pass {
@@ -116,13 +125,13 @@ fn Performance.play(edit self, item: Item, pass: Count) {
   }
 
   claim if fails {
-    old @order.size + meaning.heard(item, pass).size > max_sections
+    old @order.size + meaning.heard(item, pass).size > purpose.max_sections
   }
 
-  claim if old @order.size <= max_sections { @order.size <= max_sections }
+  claim if old @order.size <= purpose.max_sections { @order.size <= purpose.max_sections }
 
   match item {
-    :section(playing) => @extend([playing])
+    :section(playing) => @extend([playing], purpose)
     :repeat(times, body) => for done in 0..times {
       invariant @order == old @order + meaning.first_passes(body, done)
       invariant every found: Pass {
@@ -134,12 +143,12 @@ fn Performance.play(edit self, item: Item, pass: Count) {
       number: Count = done + 1
       start = @order.size
       proof meaning.passes_add_up(body, number, times)
-      @play_run(body, number)
+      @play_run(body, number, purpose)
       if number < times {
         @spare_passes.push(Pass { start, end: @order.size, number, times })
       }
     }
-    :ending(passes, body) => if passes.has(pass) { @play_run(body, pass) }
+    :ending(passes, body) => if passes.has(pass) { @play_run(body, pass, purpose) }
     :sign(_) | :jump(_) => {}
   }
 }
@@ -172,7 +181,6 @@ pub fn WayBack.new() -> WayBack { WayBack {} }
 // Adds the next written item. `last_pass` is the count of the repeat that it's in.
 pub fn WayBack.add(edit self, item: Item, last_pass: Count = 1) {
   claim if succeeds { @met == old @met + meaning.met_again(item, last_pass) }
-  claim never (fails Problem.too_long)
 
   match item {
     :section(playing) => {
@@ -235,7 +243,7 @@ fn WayBack.expect_signs_used(self) {
   if @fine is not none { fail Problem.unused_fine }
 }
 
-pub fn unfold(form: [Item]) -> Performance {
+pub fn unfold(form: [Item], purpose: Purpose = :play) -> Performance {
   // Every form ends, and the band goes back once for each jump that's written.
   claim terminates
   claim if succeeds {
@@ -253,8 +261,9 @@ pub fn unfold(form: [Item]) -> Performance {
   }
 
   // It's refused as too long only if it really is.
-  claim if succeeds { result.order.size <= 1_000_000 }
-  claim if fails Problem.too_long { meaning.playing_order(form).size > 1_000_000 }
+  spec limit = if purpose is :cut { 10_000 } else { 1_000_000 }
+  claim if succeeds { result.order.size <= limit }
+  claim if fails TooLong(_) { meaning.playing_order(form).size > limit }
 
   var performance = Performance {}, way_back = WayBack.new()
   for at, item in form {
@@ -263,12 +272,12 @@ pub fn unfold(form: [Item]) -> Performance {
 
     proof meaning.items_add_up(form, at + 1)
     if item is :jump(jump) {
-      performance.extend(way_back.go_back(jump))
+      performance.extend(way_back.go_back(jump), purpose)
       rest = form[at + 1..]
       if jump.until is :coda and not always_plays(rest) { fail Problem.no_coda }
       if jump.until is :fine and not rest.is_empty() { fail Problem.after_fine }
     } else {
-      performance.play(item, 1)
+      performance.play(item, 1, purpose)
       way_back.add(item)
     }
   }

@@ -52,9 +52,10 @@ test "signs and jumps that don't match up are refused" {
 }
 
 test "an order may be as long as the limit, and no longer" {
-  var performance = Performance { order: List.filled(999_999, Playing { section: "" }) }
-  performance.extend([Playing { section: "A" }])
-  expect performance.extend([Playing { section: "A" }]) fails Problem.too_long
+  (purpose, limit) = each((Purpose.play, 1_000_000), (Purpose.cut, 10_000))
+  var performance = Performance { order: List.filled(limit - 1, Playing { section: "" }) }
+  performance.extend([Playing { section: "A" }], purpose)
+  expect performance.extend([Playing { section: "A" }], purpose) fails TooLong { .. }
 }
 
 test "every pass but a repeat's last is spare, and none on the way back" {

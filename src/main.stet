@@ -68,7 +68,7 @@ fn run_fold(file: cli.FileOrDash) -> Text {
   text = read_text(file)
   played = order.read(text) catch e { fail mistake_in(file.text(), e) }
   if played.is_empty() { fail BadInput { message: "the order has no sections" } }
-  if played.size > form.max_sections { fail form.Problem.too_long }
+  if played.size > form.Purpose.play.max_sections { fail form.TooLong { purpose: :play } }
   "{fold.line_for(played)}\n"
 }
 
@@ -76,7 +76,7 @@ fn run_cut(file: cli.FileOrDash, options: Cut) -> Text {
   limit = timing.read_time(options.limit)
     else fail BadInput { message: "--limit must be a time above zero, such as 8:00 or 7:45.5" }
   tune = read_piece(file)
-  performance = form.unfold(chosen_form(tune, options.form))
+  performance = form.unfold(chosen_form(tune, options.form), :cut)
   report.suggestion(cut.suggest(performance, tune.sections, limit), limit)
 }
 
@@ -100,6 +100,7 @@ fn main() -> u8 {
       io.Error(e) => report_error(2, "{e}")
       BadInput(e) => report_error(2, e.message)
       form.Problem(problem) => report_error(2, problem.message)
+      form.TooLong(e) => report_error(2, e.message())
       timing.UnknownSection(e) => report_error(2, "the piece lists no section called {e.name}")
       timing.TooManyBars(_) => report_error(2, "there are too many bars to number")
     }

@@ -19,6 +19,6 @@ line=$("$PROGRAM" cut varied --limit 20:00 | sed -n 's/^form: //p')
 tail -n 1 order | grep -Eq ', (19:59\.9|20:00\.0)$'
 test "$(grep -v '^#' order | cut -d ' ' -f 1 | sort -u | wc -l)" -eq 60
 
-# A mistyped count is cut down to a real limit.
-line=$("$PROGRAM" cut long --limit 8:00 --form '|: A :|x100000' | sed -n 's/^form: //p')
+# The highest count that cut takes is cut down to a real limit.
+line=$("$PROGRAM" cut long --limit 8:00 --form '|: A :|x10000' | sed -n 's/^form: //p')
 test "$line" = '|: A :|x36'

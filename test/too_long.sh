@@ -7,7 +7,10 @@ refused() {
   "$PROGRAM" "$@" > output 2> error || code=$?
   test "$code" = 2
   test ! -s output
-  test "$(cat error)" = "roadmap: that's more than 1,000,000 sections to play"
+  case "$1" in
+    cut) test "$(cat error)" = "roadmap: that's more than 10,000 sections to cut" ;;
+    *) test "$(cat error)" = "roadmap: that's more than 1,000,000 sections to play" ;;
+  esac
 }
 
 echo 'Jam 1 4 240' > jam
@@ -19,6 +22,7 @@ refused play jam --form '|: Jam :|x99999999999'
 refused play jam --form '|: Jam [9223372036854775807 Jam] :|'
 refused play jam --form "$(printf '|: %.0s' $(seq 400)) Jam $(printf ':| %.0s' $(seq 400))"
 refused play jam --form "$(printf 'Jam (D.C.) %.0s' $(seq 2000))"
+refused cut jam --limit 8:00 --form '|: Jam :|x100000'
 refused cut jam --limit 8:00 --form '|: Jam :|x99999999999'
 
 # No line could unfold to this order.
