@@ -116,6 +116,16 @@ test "cut exits with 1 if no cut will do" with scenarios {
   })
 }
 
+test "a refused cut says that it only tried dropping earlier passes" with scenarios {
+  with_tool(() => {
+    expect run_command("cut - --limit 0:06", input: abc("|: A [1 B] :|")) == CommandResult {
+      exit_code: 1,
+      stderr: "roadmap: no cut fits: dropping only the earlier passes of repeats, "
+        + "the shortest that keeps every essential section is 4 bars, 0:08.0\n",
+    }
+  })
+}
+
 test "cut takes 10,000 sections, and refuses more even if they fit" with scenarios {
   repeated = "A 1 4 120\nform: |: A :|"
   too_long = refuses("that's more than 10,000 sections to cut")
