@@ -2,6 +2,7 @@ import random
 import scan
 import ./notation
 import ./player { Reading }
+import ./report
 import ./samples
 
 fn performance_of(line: Str) -> Performance { form.unfold(notation.read_form(scan.new(line))) }
@@ -92,6 +93,15 @@ fn model_cuts(reading: Reading, sections: Map<Text, Section>) -> List<ModelCut> 
   cuts
 }
 
+// The model only drops earlier passes, so that's all that a refusal may speak for.
+fn model_refusal(shortest: ModelCut, sections: Map<Text, Section>) -> Text {
+  bars = shortest.order.sum(playing => Int(sections[playing.section].bars))
+  tenths = shortest.length.ceil_div(model_tenth)
+  "no cut fits: dropping only the earlier passes of repeats, "
+    + "the shortest that keeps every essential section is {bars.with_noun("bar", "bars")}, "
+    + "{tenths / 600}:{(tenths / 10 % 60).zero_pad(2)}.{tenths % 10}"
+}
+
 fn expect_best_of(
   cuts: [ModelCut],
   performance: Performance,
@@ -101,8 +111,10 @@ fn expect_best_of(
   best = cuts.map(each => each.length).filter(length => length <= limit * model_tenth).max()
   cut = suggest(performance, sections, limit) catch Refusal.too_long(shortest) {
     expect best is none
-    expect model_length(shortest.rows.map(row => row.playing), sections)
-      == cuts.map(each => each.length).min()
+    least = cuts.map(each => each.length).min()
+    expect model_length(shortest.rows.map(row => row.playing), sections) == least
+    said = report.refusal(:too_long(shortest))
+    expect cuts.any(each => each.length == least and model_refusal(each, sections) == said)
     return
   }
 
