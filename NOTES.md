@@ -39,6 +39,8 @@ None.
 - An essential section is kept if it's heard once, in any key.
 - A cut drops neither a jump nor a repeat's last pass. It may drop an inner repeat on just one pass
   of an outer one.
+- If no cut fits, `cut` says that it dropped only the earlier passes of repeats, and gives the bars
+  and time of the shortest such cut that keeps every essential section.
 - Of two cuts that save the same time, `cut` takes the one with fewer drops. It may also take fewer
   drops over a closer fit, if the time that it prints is still exactly the limit.
 - A cut's bar numbers and times are those of the uncut piece. Its new line is folded afresh, so it

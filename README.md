@@ -14,6 +14,9 @@ for a time limit.
 `cut` takes `--form` too, and a file named `-` is standard input. The exit code is 1 if no cut will
 do, 2 for a mistake in the input, and 3 if the output couldn't be written.
 
+A cut drops only the earlier passes of repeats, and never a last pass or a jump. So an edit by hand
+may fit where no cut does: if B is essential, `|: A [1 B] :|` can't be cut, though `A B` is shorter.
+
 ## A piece
 Each section has a line with its name, bars, beats in a bar and beats in a minute. A cut always
 leaves in a section that's marked `essential`. A line that begins with `#` is a comment.
@@ -94,8 +97,10 @@ read, and stop before the answer is put into tables and sentences.
 
 **Only tested**
 - Reading a piece, an order and a line with its key marks and counts, and which forms are refused
-  for their signs. Lines are compared with a model of a player who reads them (src/player.tests).
-  An order's reader is tried on every short word of letters, digits and signs.
+  for their signs, a lost key change or a doubled ending. Lines are compared with a model of a
+  player who reads them (src/player.tests). An order's reader is tried on every short word of
+  letters, digits and signs.
+- That `play` and `fold` ask for the limit of 1,000,000 sections, and not for `cut`'s.
 - That the commands print what was worked out, against that player's own bars and times.
 - That folding passes its check, and so gives a line: for every pattern of up to eight sections, and
   for longer edited orders. The model player has to be able to follow the line too.

@@ -103,7 +103,8 @@ test "cut exits with 1 if no cut will do" with scenarios {
   with_tool(() => {
     expect run_command("cut tune --limit 0:43.9") == CommandResult {
       exit_code: 1,
-      stderr: "roadmap: no cut fits: the shortest that keeps every essential section is 22 bars, 0:44.0\n",
+      stderr: "roadmap: no cut fits: dropping only the earlier passes of repeats, "
+        + "the shortest that keeps every essential section is 22 bars, 0:44.0\n",
     }
 
     expect run_command("cut tune --limit 8:00 --form Verse") == CommandResult {

@@ -57,7 +57,7 @@ pub fn suggestion(found: Cut, limit: Tenths) -> Text {
 pub fn refusal(reason: cut.Refusal) -> Text {
   match reason {
     :never_played(name) => "{name} is marked essential, but the form never plays it"
-    :too_long(shortest) =>
-      "no cut fits: the shortest that keeps every essential section is {total(shortest)}"
+    :too_long(shortest) => "no cut fits: dropping only the earlier passes of repeats, "
+      + "the shortest that keeps every essential section is {total(shortest)}"
   }
 }
