@@ -4,7 +4,8 @@
 None.
 
 ## Rules that must always hold
-1. A folded line unfolds to exactly the same sections in the same keys.
+1. Every line that `fold` or `cut` prints is accepted, and unfolds to exactly the same sections in
+   the same keys.
 2. Each jump is taken only once, so every form ends.
 3. A suggested cut meets the time limit.
 4. A suggested cut keeps every section marked essential.
