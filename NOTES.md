@@ -8,8 +8,10 @@ None.
    the same keys.
 2. Each jump is taken only once, so every form ends.
 3. A suggested cut meets the time limit.
-4. A suggested cut keeps every section marked essential.
-5. A cut drops only whole passes of repeats, and I'm never told that nothing fits when a cut does.
+4. A suggested cut keeps every section marked essential, and always leaves at least one section.
+5. A suggested cut has every bar that I kept and none that I dropped, and loses nothing else but
+   earlier passes and my offers, each all or nothing. With or without those options, I'm never told
+   that nothing fits when a cut does.
 6. Bar numbers and times run on from one section to the next, with no gap, overlap or drift.
 7. If I strike out just the bars that a cut lists, I'm left with its total and its new line.
 
@@ -38,10 +40,18 @@ None.
 - A sign that no jump uses, or one in an ending that the last pass skips, is refused.
 - Printed times are rounded up to a tenth of a second. A piece that's exactly at the limit fits.
 - An essential section is kept if it's heard once, in any key.
-- A cut drops neither a jump nor a repeat's last pass. It may drop an inner repeat on just one pass
-  of an outer one.
-- If no cut fits, `cut` says that it dropped only the earlier passes of repeats, and gives the bars
-  and time of the shortest such cut that keeps every essential section.
+- A cut drops neither a jump nor a repeat's last pass, unless I drop or offer it. It may drop an
+  inner repeat on just one pass of an outer one.
+- If no cut fits and I gave no `--keep`, `--drop` or `--offer`, `cut` says that it dropped only the
+  earlier passes of repeats, and gives the bars and time of the shortest such cut that keeps every
+  essential section.
+- An item with a space in it or around it is malformed, as in `Jam, Minor`. An item may be given
+  twice, and items of one option may overlap.
+- An offer is shown as an earlier pass if they take the same bars once my drops have gone. If my
+  drops leave an inner and an outer pass with the same bars, it's shown as the inner one.
+- Only the first mistake is reported. Items come first (`--keep`, `--drop`, then `--offer`), then a
+  bar that's kept and dropped, an essential section that's dropped, and the whole piece dropped. Any
+  of them comes before the refusal of a form that never plays an essential section.
 - Of two cuts that save the same time, `cut` takes the one with fewer drops. It may also take fewer
   drops over a closer fit, if the time that it prints is still exactly the limit.
 - A cut's bar numbers and times are those of the uncut piece. Its new line is folded afresh, so it
