@@ -4,11 +4,12 @@ part proofs/cut
 import ./choice { is_choice, less, plays }
 import ./form { Pass, Performance, Playing }
 import ./piece { Section }
+import ./plan { Fate, heard }
 import ./search
 import ./timing { Tenths, Timeline }
 
-// The passes in `dropped` are positions in `before`, and `order` is what's left.
-pub data Cut { before: Timeline, dropped: List<Pass>, order: List<Playing>, after: Timeline }
+// There's a fate for each row of `before`, and `order` is what's left.
+pub data Cut { before: Timeline, fates: List<Fate>, order: List<Playing>, after: Timeline }
 
 pub type Refusal = never_played(essential: Text) | too_long(shortest: Timeline)
 
@@ -16,10 +17,9 @@ spec fn has_essentials(order: [Playing], sections: Map<Text, Section>) -> Bool {
   every name, section in sections { not section.is_essential or plays(order, name) }
 }
 
-// Whether an arranger could drop these passes: they're spare, and the essential sections are left.
-spec fn may_drop(passes: [Pass], performance: Performance, sections: Map<Text, Section>) -> Bool {
-  is_choice(passes, performance.spare_passes, performance.order.size)
-    and has_essentials(less(performance.order, passes), sections)
+// Whether an arranger could make this cut: it's allowed, and the essential sections are left.
+spec fn may_cut(fates: [Fate], performance: Performance, sections: Map<Text, Section>) -> Bool {
+  plan.is_allowed(fates, performance) and has_essentials(heard(performance.order, fates), sections)
 }
 
 fn essential_names(sections: Map<Text, Section>) -> List<Text> {
@@ -31,26 +31,6 @@ fn essential_names(sections: Map<Text, Section>) -> List<Text> {
 
 fn first_missing(names: [Text], order: [Playing]) -> Text? {
   names.first_where(name => not order.any(playing => playing.section == name))
-}
-
-fn without(performance: Performance, passes: [Pass]) -> List<Playing> {
-  proved require is_choice(passes, performance.spare_passes, performance.order.size)
-  claim result == less(performance.order, passes)
-
-  order = performance.order
-  proof choice.ends_by(passes, performance.spare_passes, order.size)
-  var kept = List<Playing>(), at = 0
-  for done, pass in passes {
-    // All that comes before `at` has been cut.
-    invariant 0 <= at <= order.size and kept == less(order[..at], passes[..done])
-    invariant at == if done == 0 { 0 } else { passes[done - 1].end }
-
-    kept.extend(order[at..pass.start])
-    at = pass.end
-  }
-
-  kept.extend(order[at..])
-  kept
 }
 
 pub fn suggest(performance: Performance, sections: Map<Text, Section>, limit: Tenths) -> Cut {
@@ -71,10 +51,10 @@ pub fn suggest(performance: Performance, sections: Map<Text, Section>, limit: Te
     }
   }
 
-  // It's the uncut order less the listed passes, which are spare ones and don't overlap.
+  // It's the uncut order less what the plan takes, which is only what it's allowed to.
   claim if succeeds {
-    may_drop(result.dropped, performance, sections)
-      and result.order == less(performance.order, result.dropped)
+    may_cut(result.fates, performance, sections)
+      and result.order == heard(performance.order, result.fates)
   }
 
   // The bars and times that go with it are those of the two orders.
@@ -86,7 +66,7 @@ pub fn suggest(performance: Performance, sections: Map<Text, Section>, limit: Te
   // A piece that fits is left whole.
   claim if succeeds
       and result.before.length().value() <= limit * result.before.ticks_per_tenth.value() {
-    result.dropped.is_empty()
+    every fate in result.fates { fate is :played }
   }
 
   // If it says that no cut fits, then none does, and the one that it names is the shortest.
@@ -94,18 +74,18 @@ pub fn suggest(performance: Performance, sections: Map<Text, Section>, limit: Te
     ticks_per_tenth = shortest.ticks_per_tenth.value()
     timing.is_exact(ticks_per_tenth, sections)
       and shortest.length().value() > limit * ticks_per_tenth
-      and every passes: List<Pass> {
-        if may_drop(passes, performance, sections) {
-          timing.ticks_to_play(less(performance.order, passes), sections, ticks_per_tenth)
+      and every fates: List<Fate> {
+        if may_cut(fates, performance, sections) {
+          timing.ticks_to_play(heard(performance.order, fates), sections, ticks_per_tenth)
             >= shortest.length().value()
         }
       }
   }
 
   claim if fails Refusal.too_long(shortest) {
-    any passes: List<Pass> {
-      may_drop(passes, performance, sections)
-        and shortest.is_for(less(performance.order, passes), sections)
+    any fates: List<Fate> {
+      may_cut(fates, performance, sections)
+        and shortest.is_for(heard(performance.order, fates), sections)
     }
   }
 
@@ -128,24 +108,16 @@ pub fn suggest(performance: Performance, sections: Map<Text, Section>, limit: Te
     dropped = search.passes_to_drop(performance, before, essential, excess)
   }
 
-  order = without(performance, dropped)
+  var fates = List.filled(performance.order.size, Fate.played)
+  for pass in dropped {
+    for at in pass.start..pass.end { fates[at] = :pass(pass) }
+  }
+
+  order = plan.carry_out(performance.order, fates)
   proof only_takes_away(performance.order, dropped, sections)
   after = timing.lay_out(order, sections)
   proof saves_its_passes(before, performance, sections, dropped, performance.order.size)
   prove after.ticks_per_tenth == before.ticks_per_tenth
-  prove every passes: List<Pass> {
-    if may_drop(passes, performance, sections) {
-      choice.is_cut(passes, performance, essential)
-        and timing.ticks_to_play(
-          less(performance.order, passes),
-          sections,
-          before.ticks_per_tenth.value(),
-        ) == before.length().value() - before.saved_by(passes)
-    }
-  } by {
-    saves_its_passes(before, performance, sections, passes, performance.order.size)
-  }
-
   if after.excess_over(limit) is not none { fail Refusal.too_long(after) }
-  Cut { before, dropped, order, after }
+  Cut { before, fates, order, after }
 }

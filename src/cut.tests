@@ -7,6 +7,8 @@ import ./samples
 
 fn performance_of(line: Str) -> Performance { form.unfold(notation.read_form(scan.new(line))) }
 
+fn drop_count(fates: [Fate]) -> Int { Set.of(fates.filter(fate => fate is :pass(_))).size }
+
 // A lasts 8 seconds, and B, C and D last 4, 2 and 1.
 fn cut_to(seconds: Int, line: Str, essential: Str = "") -> Text {
   sections = Map.of([("A", 8), ("B", 4), ("C", 2), ("D", 1)], ((name, bars)) => {
@@ -35,7 +37,7 @@ test "a tie goes to fewer drops, even if other repeats are almost as long as one
     piece.read("Slow 2 4 119\nFast 2 4 121\nMid 2 4 120\nLong 7 4 120\nRiff 3 4 120\nTag 1 4 110")
   performance = performance_of("|: Slow :| |: Fast :| |: Mid :| |: Long :| |: Riff :|x4 Tag")
   cut = suggest(performance, tune.sections, 602)
-  expect cut.dropped.size == 2 and cut.after.clock(cut.after.length()) == "1:00.2"
+  expect drop_count(cut.fates) == 2 and cut.after.clock(cut.after.length()) == "1:00.2"
 }
 
 test "the last ending, the keys and the jump stay" {
@@ -63,7 +65,7 @@ fn model_length(order: [Playing], sections: Map<Text, Section>) -> Int {
   })
 }
 
-data ModelCut { dropped: List<Pass>, order: List<Playing>, length: Int }
+data ModelCut { fates: List<Fate>, order: List<Playing>, length: Int }
 
 // Every choice of the player's spare passes that don't overlap, if it leaves the essential
 // sections.
@@ -71,11 +73,14 @@ fn model_cuts(reading: Reading, sections: Map<Text, Section>) -> List<ModelCut> 
   passes = reading.spare_passes.sorted_by(pass => pass.start)
   var cuts = List<ModelCut>()
   for choice in 0..2.pow(passes.size) {
-    var drops_at = List.filled(reading.order.size, 0), dropped = List<Pass>()
+    var drops_at = List.filled(reading.order.size, 0)
+    var fates = List.filled(reading.order.size, Fate.played)
     for index, pass in passes {
       if choice / 2.pow(index) % 2 == 0 { continue }
-      dropped.push(pass)
-      for at in pass.start..pass.end { drops_at[at] += 1 }
+      for at in pass.start..pass.end {
+        drops_at[at] += 1
+        fates[at] = :pass(pass)
+      }
     }
 
     if drops_at.any(drops => drops > 1) { continue }
@@ -86,7 +91,7 @@ fn model_cuts(reading: Reading, sections: Map<Text, Section>) -> List<ModelCut> 
 
     heard = Set.of(order.map(playing => playing.section))
     if sections.all((name, section) => heard.has(name) or not section.is_essential) {
-      cuts.push(ModelCut { dropped, length: model_length(order, sections), order })
+      cuts.push(ModelCut { fates, length: model_length(order, sections), order })
     }
   }
 
@@ -119,10 +124,10 @@ fn expect_best_of(
   }
 
   length = model_length(cut.order, sections)
-  expect cuts.has(ModelCut { dropped: cut.dropped, order: cut.order, length })
+  expect cuts.has(ModelCut { fates: cut.fates, order: cut.order, length })
   expect best is some(longest) and longest - model_tenth <= length <= longest
-  expect cuts.filter(each => each.length == length).map(each => each.dropped.size).min()
-    == cut.dropped.size
+  expect cuts.filter(each => each.length == length).map(each => drop_count(each.fates)).min()
+    == drop_count(cut.fates)
 }
 
 test "the cut is as good as the best of every choice, and is refused only if none fits" (

@@ -1,6 +1,7 @@
 // These tests run the real main on a simulated machine.
 import random
 import server/scenarios { CommandResult, run_command, start_command }
+import ./plan
 import ./player
 import ./samples
 
@@ -268,7 +269,7 @@ test "a damaged form is refused, or else can be played, folded and cut" (seed: u
     if performance.spare_passes.is_empty() {
       expect cut.suggest(performance, sections, limit) fails cut.Refusal.too_long(_)
     } else {
-      expect cut.suggest(performance, sections, limit).dropped.size == 1
+      expect plan.dropped_runs(cut.suggest(performance, sections, limit).fates).size == 1
     }
   }
 }

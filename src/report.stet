@@ -2,7 +2,7 @@
 import unicode
 import ./cut { Cut }
 import ./fold
-import ./form { Pass }
+import ./plan { Run }
 import ./timing { Tenths, Timeline }
 
 fn total(timeline: Timeline) -> Text {
@@ -21,8 +21,9 @@ pub fn road_map(timeline: Timeline) -> Text {
   "{columns}# {total(timeline)}\n"
 }
 
-fn dropped_row(pass: Pass, timeline: Timeline) -> List<Text> {
-  rows = timeline.rows[pass.start..pass.end]
+fn dropped_row(run: Run, timeline: Timeline) -> List<Text> {
+  :pass(pass) = run.fate else panic("what's played has no row")
+  rows = timeline.rows[run.start..run.end]
   [
     "{rows[0].first_bar}-{rows[rows.size - 1].last_bar}",
     timeline.clock(rows[0].start),
@@ -43,7 +44,7 @@ pub fn suggestion(found: Cut, limit: Tenths) -> Text {
     else return "{total(before)}: that fits {allowed}, so nothing needs cutting.\n"
 
   var rows: List<List<Text>> = [["Drop bars", "At", "Saves", "Pass", "Sections"]]
-  for pass in found.dropped { rows.push(dropped_row(pass, before)) }
+  for run in plan.dropped_runs(found.fates) { rows.push(dropped_row(run, before)) }
 
   var text = "{total(before)}: that's {before.clock(excess)} over {allowed}.\n\n"
   text.add(unicode.format_table(rows, [:right, :right, :right, :left, :left]))

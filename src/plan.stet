@@ -1,0 +1,66 @@
+// The plan of a cut is a list of fates, one for each playing of the uncut order.
+import ./form { Pass, Performance, Playing }
+
+// A playing stays, or goes with an earlier pass.
+pub type Fate = played | pass(Pass)
+
+// Whether `at` is in `start..end`, and all of that goes together.
+pub spec fn goes_whole(fates: [Fate], at: Int, start: Int, end: Int) -> Bool {
+  0 <= start <= at < end <= fates.size and every other in start..end { fates[other] == fates[at] }
+}
+
+// Whether the plan takes only spare passes, each all or nothing. A playing has just one fate, so
+// two passes that share it can't both go.
+pub spec fn is_allowed(fates: [Fate], performance: Performance) -> Bool {
+  fates.size == performance.order.size and every at, fate in fates {
+    match fate {
+      :played => true
+      :pass(pass) => performance.spares(pass) and goes_whole(fates, at, pass.start, pass.end)
+    }
+  }
+}
+
+// The playings that stay, in their order and their keys.
+pub spec fn heard(order: [Playing], fates: [Fate]) -> [Playing] {
+  fate = fates.last() else return []
+  at = fates.size - 1
+  heard(order, fates[..at])
+    + if fate is :played and order.get(at) is some(playing) { [playing] } else { [] }
+}
+
+pub fn carry_out(order: [Playing], fates: [Fate]) -> List<Playing> {
+  claim result == heard(order, fates)
+
+  var kept = List<Playing>()
+  for at, fate in fates {
+    invariant kept == heard(order, fates[..at])
+
+    if fate is :played { kept.push(order[at]) }
+  }
+
+  kept
+}
+
+// The playings in `start..end`, which all go for the same reason.
+pub data Run { start: Size, end: Size, fate: Fate } where start < end
+
+pub fn dropped_runs(fates: [Fate]) -> List<Run> {
+  // They're in playing order, and list just the playings that go, each once and with its own fate.
+  claim every i in 1..result.size { result[i - 1].end <= result[i].start }
+  claim every run in result {
+    run.fate is not :played and every at in run.start..run.end { fates.get(at) == run.fate }
+  }
+
+  claim every at, fate in fates {
+    fate is :played or any run in result { run.start <= at < run.end }
+  }
+
+  var runs = List<Run>(), start: Size = 0
+  for at, fate in fates {
+    if fates.get(at + 1) == fate { continue }
+    if fate is not :played { runs.push(Run { start, end: at + 1, fate }) }
+    start = at + 1
+  }
+
+  runs
+}
