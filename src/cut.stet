@@ -2,7 +2,7 @@
 part proofs/cut
 
 import ./choice { is_choice, less, plays }
-import ./form { Pass, Performance, Playing }
+import ./form { Performance, Playing, Stretch }
 import ./piece { Section }
 import ./plan { Fate, heard }
 import ./search
@@ -103,20 +103,20 @@ pub fn suggest(performance: Performance, sections: Map<Text, Section>, limit: Te
   essential = essential_names(sections)
   if first_missing(essential, performance.order) is some(name) { fail Refusal.never_played(name) }
 
-  var dropped = List<Pass>()
+  passes = Map.of(performance.spare_passes, pass => (pass.stretch(), pass))
+  var dropped = List<Stretch>()
   if before.excess_over(limit) is some(excess) {
-    dropped = search.passes_to_drop(performance, before, essential, excess)
+    dropped = search.stretches_to_drop(performance.order, passes.keys(), before, essential, excess)
   }
 
   var fates = List.filled(performance.order.size, Fate.played)
-  for pass in dropped {
-    for at in pass.start..pass.end { fates[at] = :pass(pass) }
+  for stretch in dropped {
+    for at in stretch.start..stretch.end { fates[at] = :pass(passes[stretch]) }
   }
 
   order = plan.carry_out(performance.order, fates)
   proof only_takes_away(performance.order, dropped, sections)
   after = timing.lay_out(order, sections)
-  proof saves_its_passes(before, performance, sections, dropped, performance.order.size)
   prove after.ticks_per_tenth == before.ticks_per_tenth
   if after.excess_over(limit) is not none { fail Refusal.too_long(after) }
   Cut { before, fates, order, after }

@@ -71,9 +71,14 @@ pub table Problem | message: Str {
   after_fine      | "nothing can follow a jump al fine, since the piece has ended"
 }
 
+// The playings `order[start..end]`.
+pub data Stretch { start: Size, end: Size } where start < end
+
 // Pass `number` of a repeat that's played `times` times. It's `order[start..end]`. The notation
 // refuses a pass that plays nothing, so `max_sections` also limits the number of passes.
 pub data Pass { start: Size, end: Size, number: Count, times: Count } where start < end
+
+pub fn Pass.stretch(self) -> Stretch { Stretch { start: @start, end: @end } }
 
 // `spare_passes` are those that a cut may drop. A repeat's last pass isn't one, since it leads on
 // to what follows, and it's the one that's played again after a jump.

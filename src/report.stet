@@ -2,6 +2,7 @@
 import unicode
 import ./cut { Cut }
 import ./fold
+import ./form { Stretch }
 import ./plan { Run }
 import ./timing { Tenths, Timeline }
 
@@ -27,7 +28,7 @@ fn dropped_row(run: Run, timeline: Timeline) -> List<Text> {
   [
     "{rows[0].first_bar}-{rows[rows.size - 1].last_bar}",
     timeline.clock(rows[0].start),
-    timeline.clock(timeline.length_of(pass)),
+    timeline.clock(timeline.length_of(Stretch { start: run.start, end: run.end })),
     "{pass.number} of {pass.times}",
     rows.map(row => "{row.playing}").join(" "),
   ]

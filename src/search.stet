@@ -1,17 +1,18 @@
-// Chooses the passes that a cut drops.
+// Chooses the stretches that a cut drops.
 //
 // It goes through the order once, and at each place keeps the ways of having got there, by playing
-// or dropping the passes so far. Ways that save almost the same time are thinned out, so there are
-// only a few for each tenth of a second in the limit, or in the time to be saved if that's less.
+// or dropping the stretches so far. Ways that save almost the same time are thinned out, so there
+// are only a few for each tenth of a second in the limit, or in the time to be saved if that's
+// less.
 part proofs/search
 
 import big { Nat }
 import ./choice { is_choice, is_cut, less, plays }
-import ./form { Pass, Performance, Playing }
+import ./form { Playing, Stretch }
 import ./timing { Timeline }
 
-// The passes that have been dropped, latest first. Many ways share their earlier drops.
-type Drops = nothing | after(Pass, Frozen<Drops>)
+// The stretches that have been dropped, latest first. Many ways share their earlier drops.
+type Drops = nothing | after(Stretch, Frozen<Drops>)
 
 data Way { saved: Nat, count: Int, drops: Frozen<Drops> }
 
@@ -27,16 +28,18 @@ type Place = Map<Owed, List<Way>>
 // What stays the same throughout a search.
 type Search {
   order: [Playing],
-  spare: [Pass],
+  spare: [Stretch],
   timeline: read Timeline,
   aim: Aim,
   at_risk: Owed,
-  starting: List<List<Pass>>,   // the spare passes that start at each place
-  last_chance: Map<Text, Int>,  // where each section is last played
+  starting: List<List<Stretch>>,  // the spare stretches that start at each place
+  last_chance: Map<Text, Int>,    // where each section is last played
 }
   claim @starting.size == @order.size and @timeline.rows.size == @order.size
-  claim every at, passes in @starting {
-    every pass: Pass { passes.has(pass) == (@spare.has(pass) and pass.start == at) }
+  claim every at, stretches in @starting {
+    every stretch: Stretch {
+      stretches.has(stretch) == (@spare.has(stretch) and stretch.start == at)
+    }
   }
   claim every at, playing in @order {
     @last_chance.get(playing.section) is some(last) and last >= at
@@ -46,8 +49,8 @@ fn Way.is_before(self, other: Way) -> Bool {
   (@saved.compare(other.saved), @count) < (0, other.count)
 }
 
-fn Way.dropping(self, pass: Pass, ticks: Nat) -> Way {
-  Way { saved: @saved.add(ticks), count: @count + 1, drops: Frozen.of(:after(pass, @drops)) }
+fn Way.dropping(self, stretch: Stretch, ticks: Nat) -> Way {
+  Way { saved: @saved.add(ticks), count: @count + 1, drops: Frozen.of(:after(stretch, @drops)) }
 }
 
 fn Aim.is_met_by(self, way: Way) -> Bool { way.saved.compare(@excess) >= 0 }
@@ -110,23 +113,23 @@ fn give_up_late(edit ways: List<Way>, to_come: Nat, aim: Aim) {
 }
 
 // Leaves out the essential sections that are played somewhere that no cut can reach.
-fn at_risk(performance: Performance, essential: [Text]) -> Owed {
+fn at_risk(order: [Playing], spare: [Stretch], essential: [Text]) -> Owed {
   claim every name in result { essential.has(name) }
-  claim every name in essential { result.has(name) or is_safe(name, performance) }
+  claim every name in essential { result.has(name) or is_safe(name, order, spare) }
 
-  var spare_until = List.filled(performance.order.size, 0)
-  for done, pass in performance.spare_passes {
-    invariant every each in performance.spare_passes[..done] {
+  var spare_until = List.filled(order.size, 0)
+  for done, stretch in spare {
+    invariant every each in spare[..done] {
       each.start < spare_until.size and spare_until[each.start] >= each.end
     }
 
-    spare_until[pass.start] = max(spare_until[pass.start], pass.end)
+    spare_until[stretch.start] = max(spare_until[stretch.start], stretch.end)
   }
 
   var safe = Set<Text>(), reach = 0
-  for at, playing in performance.order {
-    invariant every pass in performance.spare_passes { pass.start >= at or pass.end <= reach }
-    invariant every name in safe { is_safe(name, performance) }
+  for at, playing in order {
+    invariant every stretch in spare { stretch.start >= at or stretch.end <= reach }
+    invariant every name in safe { is_safe(name, order, spare) }
 
     reach = max(reach, spare_until[at])
     if at >= reach { safe.add(playing.section) }
@@ -135,33 +138,33 @@ fn at_risk(performance: Performance, essential: [Text]) -> Owed {
   essential.filter(name => not safe.has(name))
 }
 
-fn passes_of(drops: Frozen<Drops>) -> List<Pass> {
+fn stretches_of(drops: Frozen<Drops>) -> List<Stretch> {
   claim result == listed(drops)
 
-  var passes = List<Pass>(), rest = drops
-  while rest is :after(pass, earlier) {
-    invariant listed(rest) + passes.reversed() == listed(drops)
+  var stretches = List<Stretch>(), rest = drops
+  while rest is :after(stretch, earlier) {
+    invariant listed(rest) + stretches.reversed() == listed(drops)
 
-    passes.push(pass)
+    stretches.push(stretch)
     rest = earlier
   }
 
-  passes.reversed()
+  stretches.reversed()
 }
 
 fn Search.new(
-  performance: Performance,
+  order: [Playing],
+  spare: [Stretch],
   timeline: Timeline,
   take owed: Owed,
   excess: Nat,
 ) -> Search {
-  proved require timeline.rows.size == performance.order.size
+  proved require timeline.rows.size == order.size
 
-  (order, spare) = (performance.order[..], performance.spare_passes[..])
-  var last_chance = Map<Text, Int>(), starting = List.filled(order.size, List<Pass>())
+  var last_chance = Map<Text, Int>(), starting = List.filled(order.size, List<Stretch>())
   for at, playing in order { last_chance[playing.section] = at }
 
-  for pass in spare { starting[pass.start].push(pass) }
+  for stretch in spare { starting[stretch.start].push(stretch) }
 
   aim = Aim { excess, slack: timeline.ticks_per_tenth }
   Search { order, spare, timeline, aim, at_risk: owed, starting, last_chance }
@@ -176,34 +179,36 @@ fn Search.arrive(self, edit places: List<Place>, at: Size, owed: Owed, take ways
   there = if there.is_empty() { ways } else { thinned(replace(edit there, []) + ways, @aim) }
 }
 
-// Carries some ways on by dropping a pass, unless it has the last chance to play what they owe.
-fn Search.drop(self, edit places: List<Place>, pass: Pass, owed: Owed, ways: [Way]) {
-  proved require @are_real(places) and @are_real_ways(ways, owed, pass.start) and @spare.has(pass)
+// Carries some ways on by dropping a stretch, unless it has the last chance to play what they owe.
+fn Search.drop(self, edit places: List<Place>, stretch: Stretch, owed: Owed, ways: [Way]) {
+  proved require @are_real(places)
+    and @are_real_ways(ways, owed, stretch.start)
+    and @spare.has(stretch)
   claim @are_real(places) and @loses_nothing(old places, places, 0)
-  claim @has_dropped(places, owed, most(ways), pass)
+  claim @has_dropped(places, owed, most(ways), stretch)
 
-  if owed.any(name => @last_chance[name] < pass.end) { return }
-  ticks = @timeline.length_of(pass)
-  shorter = ways.map(way => way.dropping(pass, ticks))
-  prove every i in 0..ways.size { @is_real(shorter[i], owed, pass.end) } by {
-    dropping_pays_nothing(self, listed(ways[i].drops), pass)
+  if owed.any(name => @last_chance[name] < stretch.end) { return }
+  ticks = @timeline.length_of(stretch)
+  shorter = ways.map(way => way.dropping(stretch, ticks))
+  prove every i in 0..ways.size { @is_real(shorter[i], owed, stretch.end) } by {
+    dropping_pays_nothing(self, listed(ways[i].drops), stretch)
   }
 
-  @arrive(edit places, pass.end, owed, shorter)
+  @arrive(edit places, stretch.end, owed, shorter)
 }
 
-// Carries some ways on by playing the section at `at`, and by dropping each pass that starts there.
+// Carries ways on by playing the section at `at`, and by dropping each stretch that starts there.
 fn Search.go_on(self, edit places: List<Place>, at: Size, owed: Owed, take ways: List<Way>) {
   proved require @are_real(places) and @are_real_ways(ways, owed, at)
   claim @are_real(places) and @loses_nothing(old places, places, 0)
   claim @has_gone_on(places, at, owed, most(old ways))
 
   give_up_late(edit ways, @timeline.length_from(at), @aim)
-  for done, pass in @starting[at] {
+  for done, stretch in @starting[at] {
     invariant @are_real(places) and @loses_nothing(old places, places, 0)
     invariant every each in @starting[at][..done] { @has_dropped(places, owed, most(ways), each) }
 
-    @drop(edit places, pass, owed, ways)
+    @drop(edit places, stretch, owed, ways)
   }
 
   still_owed = owed.filter(name => name != @order[at].section)
@@ -235,9 +240,9 @@ fn Search.leave(self, edit places: List<Place>, at: Size) {
 fn Search.finished_ways(self) -> List<Way> {
   proved require every name in @at_risk { plays(@order, name) }
   claim @are_real_ways(result, [], @order.size)
-  claim every passes: List<Pass> {
-    if is_choice(passes, @spare, @order.size) and @owed_at(passes, @order.size) == [] {
-      most(result) >= min(@timeline.saved_by(passes), @aim.excess.value())
+  claim every stretches: List<Stretch> {
+    if is_choice(stretches, @spare, @order.size) and @owed_at(stretches, @order.size) == [] {
+      most(result) >= min(@timeline.saved_by(stretches), @aim.excess.value())
     }
   }
 
@@ -245,12 +250,12 @@ fn Search.finished_ways(self) -> List<Way> {
   places[0][@at_risk] = [Way { saved: Nat.zero(), count: 0, drops: Frozen.of(:nothing) }]
   for at in 0..@order.size {
     invariant @are_real(places)
-    invariant every passes: List<Pass> { @matches(places, at, passes) }
+    invariant every stretches: List<Stretch> { @matches(places, at, stretches) }
 
     spec earlier = places
     @leave(edit places, at)
-    prove every passes: List<Pass> { @matches(places, at + 1, passes) } by {
-      still_matches(self, earlier, places, at, passes)
+    prove every stretches: List<Stretch> { @matches(places, at + 1, stretches) } by {
+      still_matches(self, earlier, places, at, stretches)
     }
   }
 
@@ -263,33 +268,34 @@ fn Search.finished_ways(self) -> List<Way> {
   places[@order.size].get(List<Text>()) else panic("the uncut order is always a way")
 }
 
-// Returns the passes that save the least time that's at least `excess`, to within a tenth of a
+// Returns the stretches that save the least time that's at least `excess`, to within a tenth of a
 // second. If no choice saves that much, returns the one that saves most.
-pub fn passes_to_drop(
-  performance: Performance,
+pub fn stretches_to_drop(
+  order: [Playing],
+  spare: [Stretch],
   timeline: Timeline,
   essential: [Text],
   excess: Nat,
-) -> List<Pass> {
-  proved require timeline.rows.size == performance.order.size
-  proved require every name in essential { plays(performance.order, name) }
+) -> List<Stretch> {
+  proved require timeline.rows.size == order.size
+  proved require every name in essential { plays(order, name) }
 
-  // They're whole spare passes, and each essential section is left in at least once.
-  claim is_cut(result, performance, essential)
+  // They're whole spare stretches, and each essential section is left in at least once.
+  claim is_cut(result, order, spare, essential)
 
-  // They save enough if any such passes do, and otherwise no others save more.
-  claim every other: List<Pass> {
-    if is_cut(other, performance, essential) {
+  // They save enough if any such stretches do, and otherwise no others save more.
+  claim every other: List<Stretch> {
+    if is_cut(other, order, spare, essential) {
       timeline.saved_by(result) >= min(timeline.saved_by(other), excess.value())
     }
   }
 
-  search = Search.new(performance, timeline, at_risk(performance, essential), excess)
+  search = Search.new(order, spare, timeline, at_risk(order, spare, essential), excess)
   ways = thinned(search.finished_ways(), search.aim)
-  passes = passes_of(ways[ways.size - 1].drops)
-  prove every name in essential { plays(less(performance.order, passes), name) } by {
-    safe_is_kept(name, performance, passes)
+  stretches = stretches_of(ways[ways.size - 1].drops)
+  prove every name in essential { plays(less(order, stretches), name) } by {
+    safe_is_kept(name, order, spare, stretches)
   }
 
-  passes
+  stretches
 }

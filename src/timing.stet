@@ -4,7 +4,7 @@
 // whole number of them. So nothing is rounded until it's printed. A few unusual tempos are enough
 // to outgrow an Int.
 import big { Nat }
-import ./form { Count, Pass, Playing }
+import ./form { Count, Playing, Stretch }
 import ./piece { Section }
 
 const tenths_per_minute = 600
@@ -150,21 +150,21 @@ pub fn Timeline.length(self) -> Nat {
   if @rows.last() is some(row) { row.end } else { Nat.zero() }
 }
 
-pub spec fn Timeline.span(self, pass: Pass) -> Int {
-  if pass.end > @rows.size { return 0 }
-  max(@rows[pass.end - 1].end.value() - @rows[pass.start].start.value(), 0)
+pub spec fn Timeline.span(self, stretch: Stretch) -> Int {
+  if stretch.end > @rows.size { return 0 }
+  max(@rows[stretch.end - 1].end.value() - @rows[stretch.start].start.value(), 0)
 }
 
-pub spec fn Timeline.saved_by(self, passes: [Pass]) -> Int {
+pub spec fn Timeline.saved_by(self, stretches: [Stretch]) -> Int {
   claim result >= 0
 
-  passes.sum(pass => @span(pass))
+  stretches.sum(stretch => @span(stretch))
 }
 
-pub fn Timeline.length_of(self, pass: Pass) -> Nat {
-  claim pass.end <= @rows.size and result.value() == @span(pass)
+pub fn Timeline.length_of(self, stretch: Stretch) -> Nat {
+  claim stretch.end <= @rows.size and result.value() == @span(stretch)
 
-  @rows[pass.end - 1].end.checked_sub(@rows[pass.start].start) else panic("time runs forward")
+  @rows[stretch.end - 1].end.checked_sub(@rows[stretch.start].start) else panic("time runs forward")
 }
 
 pub fn Timeline.length_from(self, row: Size) -> Nat {

@@ -4,10 +4,10 @@
 //   (`matches`), so it never misses a cut that fits.
 part of search
 
-spec fn listed(drops: Drops) -> [Pass] {
+spec fn listed(drops: Drops) -> [Stretch] {
   match drops {
     :nothing => []
-    :after(pass, earlier) => listed(earlier) + [pass]
+    :after(stretch, earlier) => listed(earlier) + [stretch]
   }
 }
 
@@ -15,16 +15,16 @@ spec fn unplayed(names: [Text], order: [Playing]) -> [Text] {
   names.filter(name => not plays(order, name))
 }
 
-spec fn Search.owed_at(self, passes: [Pass], at: Int) -> [Text] {
+spec fn Search.owed_at(self, stretches: [Stretch], at: Int) -> [Text] {
   if not (0 <= at <= @order.size) { return [] }
-  unplayed(@at_risk, less(@order[..at], passes))
+  unplayed(@at_risk, less(@order[..at], stretches))
 }
 
 spec fn Search.is_real(self, way: Way, owed: [Text], at: Int) -> Bool {
-  passes = listed(way.drops)
-  is_choice(passes, @spare, at)
-    and way.saved.value() == @timeline.saved_by(passes)
-    and owed == @owed_at(passes, at)
+  stretches = listed(way.drops)
+  is_choice(stretches, @spare, at)
+    and way.saved.value() == @timeline.saved_by(stretches)
+    and owed == @owed_at(stretches, at)
 }
 
 // What the last way saves.
@@ -68,9 +68,15 @@ spec fn Search.can_pay(self, owed: [Text], at: Int) -> Bool {
   }
 }
 
-spec fn Search.has_dropped(self, places: [Place], owed: Owed, saved: Int, pass: Pass) -> Bool {
-  not @can_pay(owed, pass.end)
-    or @best(places, pass.end, owed) >= min(saved + @timeline.span(pass), @aim.excess.value())
+spec fn Search.has_dropped(
+  self,
+  places: [Place],
+  owed: Owed,
+  saved: Int,
+  stretch: Stretch,
+) -> Bool {
+  not @can_pay(owed, stretch.end)
+    or @best(places, stretch.end, owed) >= min(saved + @timeline.span(stretch), @aim.excess.value())
 }
 
 // Whether a way that saves this much has been carried on from `at`, in every direction.
@@ -78,25 +84,27 @@ spec fn Search.has_gone_on(self, places: [Place], at: Int, owed: Owed, saved: In
   playing = @order.get(at) else return false
   @best(places, at + 1, owed.filter(name => name != playing.section))
       >= min(saved, @aim.excess.value())
-    and every pass in @spare { pass.start != at or @has_dropped(places, owed, saved, pass) }
+    and every stretch in @spare {
+      stretch.start != at or @has_dropped(places, owed, saved, stretch)
+    }
 }
 
-// Whether a way is as good as this choice, if all its passes start before `at`.
-spec fn Search.matches(self, places: [Place], at: Int, passes: [Pass]) -> Bool {
-  if not is_choice(passes, @spare, @order.size) { return true }
-  if passes.last() is some(last) and last.start >= at { return true }
-  place = if passes.last() is some(last) { max(at, Int(last.end)) } else { at }
-  owed = @owed_at(passes, place)
+// Whether a way is as good as this choice, if all its stretches start before `at`.
+spec fn Search.matches(self, places: [Place], at: Int, stretches: [Stretch]) -> Bool {
+  if not is_choice(stretches, @spare, @order.size) { return true }
+  if stretches.last() is some(last) and last.start >= at { return true }
+  place = if stretches.last() is some(last) { max(at, Int(last.end)) } else { at }
+  owed = @owed_at(stretches, place)
   not @can_pay(owed, place)
-    or @best(places, place, owed) >= min(@timeline.saved_by(passes), @aim.excess.value())
+    or @best(places, place, owed) >= min(@timeline.saved_by(stretches), @aim.excess.value())
 }
 
-proof fn playing_pays(search: Search, passes: [Pass], at: Int) {
-  require 0 <= at < search.order.size, is_choice(passes, search.spare, at)
-  claim search.owed_at(passes, at + 1)
-    == search.owed_at(passes, at).filter(name => name != search.order[at].section)
+proof fn playing_pays(search: Search, stretches: [Stretch], at: Int) {
+  require 0 <= at < search.order.size, is_choice(stretches, search.spare, at)
+  claim search.owed_at(stretches, at + 1)
+    == search.owed_at(stretches, at).filter(name => name != search.order[at].section)
 
-  one_more_played(search.at_risk, less(search.order[..at], passes), search.order[at])
+  one_more_played(search.at_risk, less(search.order[..at], stretches), search.order[at])
 }
 
 proof fn one_more_played(names: [Text], order: [Playing], next: Playing) {
@@ -106,9 +114,10 @@ proof fn one_more_played(names: [Text], order: [Playing], next: Playing) {
   if names.last() is some(last) { one_more_played(names[..names.size - 1], order, next) }
 }
 
-proof fn dropping_pays_nothing(search: Search, passes: [Pass], pass: Pass) {
-  require pass.end <= search.order.size
-  claim search.owed_at(passes + [pass], pass.end) == search.owed_at(passes, pass.start)
+proof fn dropping_pays_nothing(search: Search, stretches: [Stretch], stretch: Stretch) {
+  require stretch.end <= search.order.size
+  claim search.owed_at(stretches + [stretch], stretch.end)
+    == search.owed_at(stretches, stretch.start)
 }
 
 proof fn still_matches(
@@ -116,46 +125,45 @@ proof fn still_matches(
   earlier: [Place],
   places: [Place],
   at: Int,
-  passes: List<Pass>,
+  stretches: List<Stretch>,
 ) {
   require 0 <= at < search.order.size, places.size == search.order.size + 1
-  require every other: List<Pass> { search.matches(earlier, at, other) }
+  require every other: List<Stretch> { search.matches(earlier, at, other) }
   require search.loses_nothing(earlier, places, at + 1)
   require every owed: Owed {
     search.best(earlier, at, owed) < 0
       or search.has_gone_on(places, at, owed, search.best(earlier, at, owed))
   }
 
-  claim search.matches(places, at + 1, passes)
+  claim search.matches(places, at + 1, stretches)
 
-  if is_choice(passes, search.spare, search.order.size) {
-    if passes.last() is some(last) and last.start == at {
-      prove search.matches(earlier, at, passes[..passes.size - 1])
-      dropping_pays_nothing(search, passes[..passes.size - 1], last)
+  if is_choice(stretches, search.spare, search.order.size) {
+    if stretches.last() is some(last) and last.start == at {
+      prove search.matches(earlier, at, stretches[..stretches.size - 1])
+      dropping_pays_nothing(search, stretches[..stretches.size - 1], last)
     } else {
-      prove search.matches(earlier, at, passes)
-      if is_choice(passes, search.spare, at) { playing_pays(search, passes, at) }
+      prove search.matches(earlier, at, stretches)
+      if is_choice(stretches, search.spare, at) { playing_pays(search, stretches, at) }
     }
   }
 }
 
 // Whether the section is played somewhere that no cut can reach.
-spec fn is_safe(name: Text, performance: Performance) -> Bool {
-  any at, playing in performance.order {
-    playing.section == name
-      and every pass in performance.spare_passes { not (pass.start <= at < pass.end) }
+spec fn is_safe(name: Text, order: [Playing], spare: [Stretch]) -> Bool {
+  any at, playing in order {
+    playing.section == name and every stretch in spare { not (stretch.start <= at < stretch.end) }
   }
 }
 
-proof fn safe_is_kept(name: Text, performance: Performance, passes: [Pass]) {
-  require is_choice(passes, performance.spare_passes, performance.order.size)
-  claim if is_safe(name, performance) { plays(less(performance.order, passes), name) }
+proof fn safe_is_kept(name: Text, order: [Playing], spare: [Stretch], stretches: [Stretch]) {
+  require is_choice(stretches, spare, order.size)
+  claim if is_safe(name, order, spare) { plays(less(order, stretches), name) }
 
-  prove every at, playing in performance.order {
-    if every pass in performance.spare_passes { not (pass.start <= at < pass.end) } {
-      less(performance.order, passes).has(playing)
+  prove every at, playing in order {
+    if every stretch in spare { not (stretch.start <= at < stretch.end) } {
+      less(order, stretches).has(playing)
     }
   } by {
-    choice.keeps_the_rest(performance.order, passes, performance.spare_passes, at)
+    choice.keeps_the_rest(order, stretches, spare, at)
   }
 }
