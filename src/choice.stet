@@ -1,5 +1,15 @@
-// What it means to drop stretches from an order. None of this runs: it's for the claims on a cut.
+// What it means to drop stretches from an order. Most of this is only for the claims on a cut.
 import ./form { Playing, Stretch }
+
+// Something that a cut has to leave in: an essential section, or any section at all.
+pub type Need = section(Text) | anything
+
+pub fn Need.is_met_by(self, playing: Playing) -> Bool {
+  match self {
+    :section(name) => playing.section == name
+    :anything => true
+  }
+}
 
 // Whether these are spare stretches, in playing order and with no overlap, that are over by `end`.
 pub spec fn is_choice(stretches: [Stretch], spare: [Stretch], end: Int) -> Bool {
@@ -16,19 +26,19 @@ pub spec fn less(order: [Playing], stretches: [Stretch]) -> [Playing] {
   less(order[..last.start], stretches[..stretches.size - 1]) + order[last.end..]
 }
 
-pub spec fn plays(order: [Playing], name: Text) -> Bool {
-  any playing in order { playing.section == name }
+pub spec fn plays(order: [Playing], need: Need) -> Bool {
+  any playing in order { need.is_met_by(playing) }
 }
 
-// Whether these are a choice of spare stretches that leaves in each essential section.
+// Whether these are a choice of spare stretches that leaves in all that's needed.
 pub spec fn is_cut(
   stretches: [Stretch],
   order: [Playing],
   spare: [Stretch],
-  essential: [Text],
+  needs: [Need],
 ) -> Bool {
   is_choice(stretches, spare, order.size)
-    and every name in essential { plays(less(order, stretches), name) }
+    and every need in needs { plays(less(order, stretches), need) }
 }
 
 // No choice loses a playing that's outside every spare stretch.

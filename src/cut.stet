@@ -1,7 +1,7 @@
 // Suggests which repeats to drop for a time limit.
 part proofs/cut
 
-import ./choice { is_choice, less, plays }
+import ./choice { Need, is_choice, less, plays }
 import ./form { Performance, Playing, Stretch }
 import ./piece { Section }
 import ./plan { Fate, heard }
@@ -14,12 +14,14 @@ pub data Cut { before: Timeline, fates: List<Fate>, order: List<Playing>, after:
 pub type Refusal = never_played(essential: Text) | too_long(shortest: Timeline)
 
 spec fn has_essentials(order: [Playing], sections: Map<Text, Section>) -> Bool {
-  every name, section in sections { not section.is_essential or plays(order, name) }
+  every name, section in sections { not section.is_essential or plays(order, :section(name)) }
 }
 
-// Whether an arranger could make this cut: it's allowed, and the essential sections are left.
+// Whether an arranger could make this cut: it's allowed, and leaves at least one section and all
+// the essential ones.
 spec fn may_cut(fates: [Fate], performance: Performance, sections: Map<Text, Section>) -> Bool {
-  plan.is_allowed(fates, performance) and has_essentials(heard(performance.order, fates), sections)
+  left = heard(performance.order, fates)
+  plan.is_allowed(fates, performance) and left.size > 0 and has_essentials(left, sections)
 }
 
 fn essential_names(sections: Map<Text, Section>) -> List<Text> {
@@ -92,7 +94,7 @@ pub fn suggest(performance: Performance, sections: Map<Text, Section>, limit: Te
   claim if fails Refusal.never_played(name) {
     sections.get(name) is some(section)
       and section.is_essential
-      and not plays(performance.order, name)
+      and not plays(performance.order, :section(name))
   }
 
   // There's no other way to go without an answer, if the piece can be played at all.
@@ -106,7 +108,8 @@ pub fn suggest(performance: Performance, sections: Map<Text, Section>, limit: Te
   passes = Map.of(performance.spare_passes, pass => (pass.stretch(), pass))
   var dropped = List<Stretch>()
   if before.excess_over(limit) is some(excess) {
-    dropped = search.stretches_to_drop(performance.order, passes.keys(), before, essential, excess)
+    needs = essential.map(name => Need.section(name)) + [Need.anything]
+    dropped = search.stretches_to_drop(performance.order, passes.keys(), before, needs, excess)
   }
 
   var fates = List.filled(performance.order.size, Fate.played)

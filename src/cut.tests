@@ -53,6 +53,15 @@ test "an essential section is left in at least once, in any key" {
   expect cut_to(99, "A", essential: "D") fails Refusal.never_played("D")
 }
 
+test "the search leaves the shortest section, if all are spare and none fits" {
+  tune = piece.read("A 2 4 120\nB 1 4 120")
+  order = performance_of("A B A").order
+  timeline = timing.lay_out(order, tune.sections)
+  spare = List.filled_by(3, at => Stretch { start: at, end: at + 1 })
+  expect search.stretches_to_drop(order, spare, timeline, [:anything], timeline.length())
+    == [spare[0], spare[2]]
+}
+
 // In the model, a second has this many ticks, so that a beat at each tempo is a whole number.
 const model_second = 7 * 11 * 13 * 60
 const model_tenth = model_second / 10

@@ -7,7 +7,7 @@
 part proofs/search
 
 import big { Nat }
-import ./choice { is_choice, is_cut, less, plays }
+import ./choice { Need, is_choice, is_cut, less, plays }
 import ./form { Playing, Stretch }
 import ./timing { Timeline }
 
@@ -16,8 +16,8 @@ type Drops = nothing | after(Stretch, Frozen<Drops>)
 
 data Way { saved: Nat, count: Int, drops: Frozen<Drops> }
 
-// The essential sections that a way hasn't played yet. Ways only compete if these are the same.
-type Owed = List<Text>
+// The needs that a way hasn't met yet. Ways only compete if these are the same.
+type Owed = List<Need>
 
 // Both are in ticks. Ways that save within `slack` of each other are about as good.
 data Aim { excess: Nat, slack: Nat }
@@ -33,7 +33,7 @@ type Search {
   aim: Aim,
   at_risk: Owed,
   starting: List<List<Stretch>>,  // the spare stretches that start at each place
-  last_chance: Map<Text, Int>,    // where each section is last played
+  last_chance: Map<Need, Int>,    // where each need is last met
 }
   claim @starting.size == @order.size and @timeline.rows.size == @order.size
   claim every at, stretches in @starting {
@@ -42,7 +42,9 @@ type Search {
     }
   }
   claim every at, playing in @order {
-    @last_chance.get(playing.section) is some(last) and last >= at
+    every need: Need {
+      if need.is_met_by(playing) { @last_chance.get(need) is some(last) and last >= at }
+    }
   }
 
 fn Way.is_before(self, other: Way) -> Bool {
@@ -112,10 +114,10 @@ fn give_up_late(edit ways: List<Way>, to_come: Nat, aim: Aim) {
   ways.remove_range(0, late)
 }
 
-// Leaves out the essential sections that are played somewhere that no cut can reach.
-fn at_risk(order: [Playing], spare: [Stretch], essential: [Text]) -> Owed {
-  claim every name in result { essential.has(name) }
-  claim every name in essential { result.has(name) or is_safe(name, order, spare) }
+// Leaves out the needs that are met somewhere that no cut can reach.
+fn at_risk(order: [Playing], spare: [Stretch], needs: [Need]) -> Owed {
+  claim every need in result { needs.has(need) }
+  claim every need in needs { result.has(need) or is_safe(need, order, spare) }
 
   var spare_until = List.filled(order.size, 0)
   for done, stretch in spare {
@@ -126,16 +128,19 @@ fn at_risk(order: [Playing], spare: [Stretch], essential: [Text]) -> Owed {
     spare_until[stretch.start] = max(spare_until[stretch.start], stretch.end)
   }
 
-  var safe = Set<Text>(), reach = 0
+  var safe = Set<Need>(), reach = 0
   for at, playing in order {
     invariant every stretch in spare { stretch.start >= at or stretch.end <= reach }
-    invariant every name in safe { is_safe(name, order, spare) }
+    invariant every need in safe { is_safe(need, order, spare) }
 
     reach = max(reach, spare_until[at])
-    if at >= reach { safe.add(playing.section) }
+    if at >= reach {
+      safe.add(:section(playing.section))
+      safe.add(:anything)
+    }
   }
 
-  essential.filter(name => not safe.has(name))
+  needs.filter(need => not safe.has(need))
 }
 
 fn stretches_of(drops: Frozen<Drops>) -> List<Stretch> {
@@ -161,8 +166,11 @@ fn Search.new(
 ) -> Search {
   proved require timeline.rows.size == order.size
 
-  var last_chance = Map<Text, Int>(), starting = List.filled(order.size, List<Stretch>())
-  for at, playing in order { last_chance[playing.section] = at }
+  var last_chance = Map<Need, Int>(), starting = List.filled(order.size, List<Stretch>())
+  for at, playing in order {
+    last_chance[:section(playing.section)] = at
+    last_chance[:anything] = at
+  }
 
   for stretch in spare { starting[stretch.start].push(stretch) }
 
@@ -187,7 +195,7 @@ fn Search.drop(self, edit places: List<Place>, stretch: Stretch, owed: Owed, way
   claim @are_real(places) and @loses_nothing(old places, places, 0)
   claim @has_dropped(places, owed, most(ways), stretch)
 
-  if owed.any(name => @last_chance[name] < stretch.end) { return }
+  if owed.any(need => @last_chance[need] < stretch.end) { return }
   ticks = @timeline.length_of(stretch)
   shorter = ways.map(way => way.dropping(stretch, ticks))
   prove every i in 0..ways.size { @is_real(shorter[i], owed, stretch.end) } by {
@@ -211,7 +219,7 @@ fn Search.go_on(self, edit places: List<Place>, at: Size, owed: Owed, take ways:
     @drop(edit places, stretch, owed, ways)
   }
 
-  still_owed = owed.filter(name => name != @order[at].section)
+  still_owed = owed.filter(need => not need.is_met_by(@order[at]))
   prove every way in ways { @is_real(way, still_owed, at + 1) } by {
     playing_pays(self, listed(way.drops), at)
   }
@@ -238,7 +246,7 @@ fn Search.leave(self, edit places: List<Place>, at: Size) {
 
 // The ways through the whole order that owe nothing.
 fn Search.finished_ways(self) -> List<Way> {
-  proved require every name in @at_risk { plays(@order, name) }
+  proved require every need in @at_risk { plays(@order, need) }
   claim @are_real_ways(result, [], @order.size)
   claim every stretches: List<Stretch> {
     if is_choice(stretches, @spare, @order.size) and @owed_at(stretches, @order.size) == [] {
@@ -260,12 +268,12 @@ fn Search.finished_ways(self) -> List<Way> {
   }
 
   // Dropping nothing is a choice, so there's always a way, and the panic can't happen.
-  prove places[@order.size].has(List<Text>()) by {
+  prove places[@order.size].has(List<Need>()) by {
     prove @matches(places, @order.size, [])
     prove @owed_at([], @order.size) == []
   }
 
-  places[@order.size].get(List<Text>()) else panic("the uncut order is always a way")
+  places[@order.size].get(List<Need>()) else panic("the uncut order is always a way")
 }
 
 // Returns the stretches that save the least time that's at least `excess`, to within a tenth of a
@@ -274,27 +282,27 @@ pub fn stretches_to_drop(
   order: [Playing],
   spare: [Stretch],
   timeline: Timeline,
-  essential: [Text],
+  needs: [Need],
   excess: Nat,
 ) -> List<Stretch> {
   proved require timeline.rows.size == order.size
-  proved require every name in essential { plays(order, name) }
+  proved require every need in needs { plays(order, need) }
 
-  // They're whole spare stretches, and each essential section is left in at least once.
-  claim is_cut(result, order, spare, essential)
+  // They're whole spare stretches, and all that's needed is left in.
+  claim is_cut(result, order, spare, needs)
 
   // They save enough if any such stretches do, and otherwise no others save more.
   claim every other: List<Stretch> {
-    if is_cut(other, order, spare, essential) {
+    if is_cut(other, order, spare, needs) {
       timeline.saved_by(result) >= min(timeline.saved_by(other), excess.value())
     }
   }
 
-  search = Search.new(order, spare, timeline, at_risk(order, spare, essential), excess)
+  search = Search.new(order, spare, timeline, at_risk(order, spare, needs), excess)
   ways = thinned(search.finished_ways(), search.aim)
   stretches = stretches_of(ways[ways.size - 1].drops)
-  prove every name in essential { plays(less(order, stretches), name) } by {
-    safe_is_kept(name, order, spare, stretches)
+  prove every need in needs { plays(less(order, stretches), need) } by {
+    safe_is_kept(need, order, spare, stretches)
   }
 
   stretches

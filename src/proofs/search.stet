@@ -11,16 +11,16 @@ spec fn listed(drops: Drops) -> [Stretch] {
   }
 }
 
-spec fn unplayed(names: [Text], order: [Playing]) -> [Text] {
-  names.filter(name => not plays(order, name))
+spec fn unplayed(needs: [Need], order: [Playing]) -> [Need] {
+  needs.filter(need => not plays(order, need))
 }
 
-spec fn Search.owed_at(self, stretches: [Stretch], at: Int) -> [Text] {
+spec fn Search.owed_at(self, stretches: [Stretch], at: Int) -> [Need] {
   if not (0 <= at <= @order.size) { return [] }
   unplayed(@at_risk, less(@order[..at], stretches))
 }
 
-spec fn Search.is_real(self, way: Way, owed: [Text], at: Int) -> Bool {
+spec fn Search.is_real(self, way: Way, owed: [Need], at: Int) -> Bool {
   stretches = listed(way.drops)
   is_choice(stretches, @spare, at)
     and way.saved.value() == @timeline.saved_by(stretches)
@@ -36,7 +36,7 @@ spec fn ends_with_most(ways: [Way]) -> Bool {
   ways.size > 0 and every way in ways { way.saved.value() <= most(ways) }
 }
 
-spec fn Search.are_real_ways(self, ways: [Way], owed: [Text], at: Int) -> Bool {
+spec fn Search.are_real_ways(self, ways: [Way], owed: [Need], at: Int) -> Bool {
   ends_with_most(ways) and every way in ways { @is_real(way, owed, at) }
 }
 
@@ -62,9 +62,9 @@ spec fn Search.loses_nothing(self, earlier: [Place], places: [Place], from: Int)
 }
 
 // Whether the owed sections are all played again from `at` on.
-spec fn Search.can_pay(self, owed: [Text], at: Int) -> Bool {
-  every name in owed {
-    any later, playing in @order { later >= at and playing.section == name }
+spec fn Search.can_pay(self, owed: [Need], at: Int) -> Bool {
+  every need in owed {
+    any later, playing in @order { later >= at and need.is_met_by(playing) }
   }
 }
 
@@ -82,7 +82,7 @@ spec fn Search.has_dropped(
 // Whether a way that saves this much has been carried on from `at`, in every direction.
 spec fn Search.has_gone_on(self, places: [Place], at: Int, owed: Owed, saved: Int) -> Bool {
   playing = @order.get(at) else return false
-  @best(places, at + 1, owed.filter(name => name != playing.section))
+  @best(places, at + 1, owed.filter(need => not need.is_met_by(playing)))
       >= min(saved, @aim.excess.value())
     and every stretch in @spare {
       stretch.start != at or @has_dropped(places, owed, saved, stretch)
@@ -102,16 +102,16 @@ spec fn Search.matches(self, places: [Place], at: Int, stretches: [Stretch]) -> 
 proof fn playing_pays(search: Search, stretches: [Stretch], at: Int) {
   require 0 <= at < search.order.size, is_choice(stretches, search.spare, at)
   claim search.owed_at(stretches, at + 1)
-    == search.owed_at(stretches, at).filter(name => name != search.order[at].section)
+    == search.owed_at(stretches, at).filter(need => not need.is_met_by(search.order[at]))
 
   one_more_played(search.at_risk, less(search.order[..at], stretches), search.order[at])
 }
 
-proof fn one_more_played(names: [Text], order: [Playing], next: Playing) {
-  claim unplayed(names, order + [next])
-    == unplayed(names, order).filter(name => name != next.section)
+proof fn one_more_played(needs: [Need], order: [Playing], next: Playing) {
+  claim unplayed(needs, order + [next])
+    == unplayed(needs, order).filter(need => not need.is_met_by(next))
 
-  if names.last() is some(last) { one_more_played(names[..names.size - 1], order, next) }
+  if needs.last() is some(last) { one_more_played(needs[..needs.size - 1], order, next) }
 }
 
 proof fn dropping_pays_nothing(search: Search, stretches: [Stretch], stretch: Stretch) {
@@ -149,15 +149,15 @@ proof fn still_matches(
 }
 
 // Whether the section is played somewhere that no cut can reach.
-spec fn is_safe(name: Text, order: [Playing], spare: [Stretch]) -> Bool {
+spec fn is_safe(need: Need, order: [Playing], spare: [Stretch]) -> Bool {
   any at, playing in order {
-    playing.section == name and every stretch in spare { not (stretch.start <= at < stretch.end) }
+    need.is_met_by(playing) and every stretch in spare { not (stretch.start <= at < stretch.end) }
   }
 }
 
-proof fn safe_is_kept(name: Text, order: [Playing], spare: [Stretch], stretches: [Stretch]) {
+proof fn safe_is_kept(need: Need, order: [Playing], spare: [Stretch], stretches: [Stretch]) {
   require is_choice(stretches, spare, order.size)
-  claim if is_safe(name, order, spare) { plays(less(order, stretches), name) }
+  claim if is_safe(need, order, spare) { plays(less(order, stretches), need) }
 
   prove every at, playing in order {
     if every stretch in spare { not (stretch.start <= at < stretch.end) } {
