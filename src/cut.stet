@@ -4,14 +4,14 @@ part proofs/cut
 import ./choice { Need, is_choice, less, plays }
 import ./form { Performance, Playing, Stretch }
 import ./piece { Section }
-import ./plan { Fate, heard }
+import ./plan { Fate, Wishes, heard }
 import ./search
 import ./timing { Tenths, Timeline }
 
 // There's a fate for each row of `before`, and `order` is what's left.
 pub data Cut { before: Timeline, fates: List<Fate>, order: List<Playing>, after: Timeline }
 
-pub type Refusal = never_played(essential: Text) | too_long(shortest: Timeline)
+pub type Refusal = never_played(essential: Text) | too_long(shortest: Timeline, is_steered: Bool)
 
 spec fn has_essentials(order: [Playing], sections: Map<Text, Section>) -> Bool {
   every name, section in sections { not section.is_essential or plays(order, :section(name)) }
@@ -19,9 +19,14 @@ spec fn has_essentials(order: [Playing], sections: Map<Text, Section>) -> Bool {
 
 // Whether an arranger could make this cut: it's allowed, and leaves at least one section and all
 // the essential ones.
-spec fn may_cut(fates: [Fate], performance: Performance, sections: Map<Text, Section>) -> Bool {
+spec fn may_cut(
+  fates: [Fate],
+  performance: Performance,
+  sections: Map<Text, Section>,
+  wishes: Wishes,
+) -> Bool {
   left = heard(performance.order, fates)
-  plan.is_allowed(fates, performance) and left.size > 0 and has_essentials(left, sections)
+  plan.is_allowed(fates, performance, wishes) and left.size > 0 and has_essentials(left, sections)
 }
 
 fn essential_names(sections: Map<Text, Section>) -> List<Text> {
@@ -35,7 +40,12 @@ fn first_missing(names: [Text], order: [Playing]) -> Text? {
   names.first_where(name => not order.any(playing => playing.section == name))
 }
 
-pub fn suggest(performance: Performance, sections: Map<Text, Section>, limit: Tenths) -> Cut {
+pub fn suggest(
+  performance: Performance,
+  sections: Map<Text, Section>,
+  limit: Tenths,
+  wishes: Wishes = Wishes {},
+) -> Cut {
   // What's left meets the limit, by its sections' own bars, beats and tempos.
   claim if succeeds {
     ticks_per_tenth = result.after.ticks_per_tenth.value()
@@ -55,7 +65,7 @@ pub fn suggest(performance: Performance, sections: Map<Text, Section>, limit: Te
 
   // It's the uncut order less what the plan takes, which is only what it's allowed to.
   claim if succeeds {
-    may_cut(result.fates, performance, sections)
+    may_cut(result.fates, performance, sections, wishes)
       and result.order == heard(performance.order, result.fates)
   }
 
@@ -72,21 +82,21 @@ pub fn suggest(performance: Performance, sections: Map<Text, Section>, limit: Te
   }
 
   // If it says that no cut fits, then none does, and the one that it names is the shortest.
-  claim if fails Refusal.too_long(shortest) {
+  claim if fails Refusal.too_long(shortest, _) {
     ticks_per_tenth = shortest.ticks_per_tenth.value()
     timing.is_exact(ticks_per_tenth, sections)
       and shortest.length().value() > limit * ticks_per_tenth
       and every fates: List<Fate> {
-        if may_cut(fates, performance, sections) {
+        if may_cut(fates, performance, sections, wishes) {
           timing.ticks_to_play(heard(performance.order, fates), sections, ticks_per_tenth)
             >= shortest.length().value()
         }
       }
   }
 
-  claim if fails Refusal.too_long(shortest) {
+  claim if fails Refusal.too_long(shortest, _) {
     any fates: List<Fate> {
-      may_cut(fates, performance, sections)
+      may_cut(fates, performance, sections, wishes)
         and shortest.is_for(heard(performance.order, fates), sections)
     }
   }
@@ -105,7 +115,10 @@ pub fn suggest(performance: Performance, sections: Map<Text, Section>, limit: Te
   essential = essential_names(sections)
   if first_missing(essential, performance.order) is some(name) { fail Refusal.never_played(name) }
 
-  passes = Map.of(performance.spare_passes, pass => (pass.stretch(), pass))
+  free = performance.spare_passes.filter(
+    pass => not wishes.keep.any(kept => kept.overlaps(pass.stretch()))
+  )
+  passes = Map.of(free, pass => (pass.stretch(), pass))
   var dropped = List<Stretch>()
   if before.excess_over(limit) is some(excess) {
     needs = essential.map(name => Need.section(name)) + [Need.anything]
@@ -121,6 +134,6 @@ pub fn suggest(performance: Performance, sections: Map<Text, Section>, limit: Te
   proof only_takes_away(performance.order, dropped, sections)
   after = timing.lay_out(order, sections)
   prove after.ticks_per_tenth == before.ticks_per_tenth
-  if after.excess_over(limit) is not none { fail Refusal.too_long(after) }
+  if after.excess_over(limit) is not none { fail Refusal.too_long(after, wishes != Wishes {}) }
   Cut { before, fates, order, after }
 }

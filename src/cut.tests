@@ -24,7 +24,7 @@ test "the cut keeps as much as fits, and a piece that's exactly at the limit fit
   expect cut_to(27, line) == "A A B B C"
   expect cut_to(22, line) == "A A B C"
   expect cut_to(14, line) == "A B C"
-  expect cut_to(13, line) fails Refusal.too_long(_)
+  expect cut_to(13, line) fails Refusal.too_long(_, _)
 }
 
 test "of two cuts that save the same time, the one with fewer drops is chosen" {
@@ -48,7 +48,7 @@ test "an essential section is left in at least once, in any key" {
   expect cut_to(11, "|: B [1 C] [2 D] :|x3 C", essential: "C") == "B D B C"
   expect cut_to(12, "|: B [1 C] [2 D] :|x3") == "B C B"
   expect cut_to(12, "|: B [1 C] [2 D] :|x3", essential: "D") == "B D B"
-  expect cut_to(12, "|: B [1 C] [2 D] :|x3", essential: "CD") fails Refusal.too_long(_)
+  expect cut_to(12, "|: B [1 C] [2 D] :|x3", essential: "CD") fails Refusal.too_long(_, _)
   expect cut_to(17, "|: A [1 D] :| |: B [1 D+2] :|", essential: "D") == "A B D+2 B"
   expect cut_to(99, "A", essential: "D") fails Refusal.never_played("D")
 }
@@ -123,11 +123,11 @@ fn expect_best_of(
   limit: Tenths,
 ) {
   best = cuts.map(each => each.length).filter(length => length <= limit * model_tenth).max()
-  cut = suggest(performance, sections, limit) catch Refusal.too_long(shortest) {
+  cut = suggest(performance, sections, limit) catch Refusal.too_long(shortest, is_steered) {
     expect best is none
     least = cuts.map(each => each.length).min()
     expect model_length(shortest.rows.map(row => row.playing), sections) == least
-    said = report.refusal(:too_long(shortest))
+    said = report.refusal(:too_long(shortest, is_steered))
     expect cuts.any(each => each.length == least and model_refusal(each, sections) == said)
     return
   }

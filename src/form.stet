@@ -74,6 +74,8 @@ pub table Problem | message: Str {
 // The playings `order[start..end]`.
 pub data Stretch { start: Size, end: Size } where start < end
 
+pub fn Stretch.overlaps(self, other: Stretch) -> Bool { @start < other.end and other.start < @end }
+
 // Pass `number` of a repeat that's played `times` times. It's `order[start..end]`. The notation
 // refuses a pass that plays nothing, so `max_sections` also limits the number of passes.
 pub data Pass { start: Size, end: Size, number: Count, times: Count } where start < end

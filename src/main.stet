@@ -6,6 +6,7 @@ import system
 import ./cut
 import ./fold
 import ./form { Item }
+import ./lists
 import ./notation
 import ./order
 import ./piece { Piece }
@@ -23,13 +24,17 @@ data Play {
 }
 
 data Cut {
-  limit: Text,  // the longest that the piece may last, such as 8:00
-  form: Text?,  // use this line in place of the piece's own form
+  limit: Text,       // the longest that the piece may last, such as 8:00
+  form: Text?,       // use this line in place of the piece's own form
+  keep: List<Text>,  // let none of these go: bars or names, as in 219-250,Jam,Chorus+2
 }
 
 Command is cli.Cli
 Play is cli.Cli { form as "--form LINE" }
-Cut is cli.Cli { limit as "--limit M:SS", form as "--form LINE" }
+
+Cut is cli.Cli {
+  limit as "--limit M:SS", form as "--form LINE", keep as "--keep LIST"
+}
 
 // A cut's search can take gigabytes, so it's never given more than this.
 claim before cut.suggest(performance, _, _) { performance.order.size <= 10_000 }
@@ -77,7 +82,8 @@ fn run_cut(file: cli.FileOrDash, options: Cut) -> Text {
     else fail BadInput { message: "--limit must be a time above zero, such as 8:00 or 7:45.5" }
   tune = read_piece(file)
   performance = form.unfold(chosen_form(tune, options.form), :cut)
-  report.suggestion(cut.suggest(performance, tune.sections, limit), limit)
+  wishes = lists.read(options.keep, timing.lay_out(performance.order, tune.sections))
+  report.suggestion(cut.suggest(performance, tune.sections, limit, wishes), limit)
 }
 
 fn run(command: Command) -> Text {
@@ -99,6 +105,7 @@ fn main() -> u8 {
       cut.Refusal(reason) => report_error(1, report.refusal(reason))
       io.Error(e) => report_error(2, "{e}")
       BadInput(e) => report_error(2, e.message)
+      lists.Mistake(e) => report_error(2, e.message)
       form.Problem(problem) => report_error(2, problem.message)
       form.TooLong(e) => report_error(2, e.message())
       timing.UnknownSection(e) => report_error(2, "the piece lists no section called {e.name}")

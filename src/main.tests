@@ -128,6 +128,55 @@ test "a refused cut says that it only tried dropping earlier passes" with scenar
   })
 }
 
+const panorama = """
+  Intro   16 4 112 essential
+  Verse   32 4 120 essential
+  Turn     4 4 120
+  Lift     4 4 120
+  Chorus  16 4 120 essential
+  Minor   24 4 116 essential
+  Jam      8 4 126
+  Break    2 3 126
+  Tail    12 4 132 essential
+  form: Intro |: Verse [1 Turn] [2 Lift] :| (segno) |: Chorus :| Chorus+2 (to coda) |: Minor :| |: Jam :|x4 Break (D.S. al coda) Tail
+  """
+
+fn cut_panorama(options: Str) -> CommandResult { run_command("cut - {options}", input: panorama) }
+
+fn no_choice_fits(total: Str) -> CommandResult {
+  CommandResult {
+    exit_code: 1,
+    stderr: "roadmap: no cut fits: with these choices, "
+      + "the shortest that keeps every essential section is {total}\n",
+  }
+}
+
+test "cut takes no pass that has a kept bar" with scenarios {
+  with_tool(() => {
+    expect cut_panorama("--limit 8:00 --keep Jam") == prints("""
+      262 bars, 8:43.3: that's 0:43.3 over 8:00.0.
+
+      Drop bars      At   Saves  Pass    Sections
+        137-160  4:34.3  0:49.7  1 of 2  Minor
+
+      That leaves 238 bars, 7:53.6.
+      form: Intro |: Verse [1 Turn] [2 Lift] :| (segno) |: Chorus :| Chorus+2 (to coda) Minor |: Jam :|x4 Break (D.S. al coda) Tail
+      """)
+    expect run_command("cut tune --limit 1:00 --keep 14-14") == no_choice_fits("32 bars, 1:04.0")
+    expect cut_panorama("--limit 9:00 --keep Jam")
+      == prints("262 bars, 8:43.3: that fits 9:00.0, so nothing needs cutting.")
+  })
+}
+
+test "a list is read for the form in use, even if that fits" with scenarios {
+  with_tool(() => {
+    expect run_command("cut tune --limit 9:00 --form Intro --keep Verse")
+      == refuses(`--keep "Verse": the form never plays Verse`)
+    expect run_command("cut tune --limit 9:00 --keep ''")
+      == refuses(`--keep "": expected bars such as 5-12, or a name such as Jam or Chorus+2`)
+  })
+}
+
 test "cut takes 10,000 sections, and refuses more even if they fit" with scenarios {
   repeated = "A 1 4 120\nform: |: A :|"
   too_long = refuses("that's more than 10,000 sections to cut")
@@ -267,7 +316,7 @@ test "a damaged form is refused, or else can be played, folded and cut" (seed: u
     // Each section lasts a second, so this limit takes one drop if there's a pass to spare.
     limit = max(performance.order.size * 10 - 1, 1)
     if performance.spare_passes.is_empty() {
-      expect cut.suggest(performance, sections, limit) fails cut.Refusal.too_long(_)
+      expect cut.suggest(performance, sections, limit) fails cut.Refusal.too_long(_, _)
     } else {
       expect plan.dropped_runs(cut.suggest(performance, sections, limit).fates).size == 1
     }

@@ -36,7 +36,7 @@ pub fn read_count(edit input: Scanner, what: Str) -> Count {
 }
 
 // Reads a key shift such as +2 or -3, if one comes next.
-fn read_shift(edit input: Scanner) -> Int? {
+pub fn read_shift(edit input: Scanner) -> Int? {
   start = input.offset()
   if not (input.eat("+") or input.eat("-")) { return none }
   input.skip_while(digits)

@@ -7,7 +7,7 @@ fn is_number(text: Str) -> Bool {
   not text.is_empty() and text.bytes.all(byte => byte.is_digit())
 }
 
-fn is_bar_range(word: Str) -> Bool {
+pub fn is_bar_range(word: Str) -> Bool {
   (first, some(last)) = word.cut('-') else return false
   is_number(first) and is_number(last)
 }

@@ -1,19 +1,26 @@
 // The plan of a cut is a list of fates, one for each playing of the uncut order.
-import ./form { Pass, Performance, Playing }
+import ./form { Pass, Performance, Playing, Stretch }
+
+// What the arranger asks of a cut, as stretches of the uncut order.
+pub data Wishes { keep: List<Stretch> = [] }
 
 // A playing stays, or goes with an earlier pass.
 pub type Fate = played | pass(Pass)
+
+pub spec fn covers(stretches: [Stretch], at: Int) -> Bool {
+  any stretch in stretches { stretch.start <= at < stretch.end }
+}
 
 // Whether `at` is in `start..end`, and all of that goes together.
 pub spec fn goes_whole(fates: [Fate], at: Int, start: Int, end: Int) -> Bool {
   0 <= start <= at < end <= fates.size and every other in start..end { fates[other] == fates[at] }
 }
 
-// Whether the plan takes only spare passes, each all or nothing. A playing has just one fate, so
-// two passes that share it can't both go.
-pub spec fn is_allowed(fates: [Fate], performance: Performance) -> Bool {
+// Whether the plan follows the wishes, and takes only spare passes, each all or nothing. A playing
+// has just one fate, so two passes that share it can't both go.
+pub spec fn is_allowed(fates: [Fate], performance: Performance, wishes: Wishes) -> Bool {
   fates.size == performance.order.size and every at, fate in fates {
-    match fate {
+    (fate is :played or not covers(wishes.keep, at)) and match fate {
       :played => true
       :pass(pass) => performance.spares(pass) and goes_whole(fates, at, pass.start, pass.end)
     }

@@ -59,7 +59,14 @@ pub fn suggestion(found: Cut, limit: Tenths) -> Text {
 pub fn refusal(reason: cut.Refusal) -> Text {
   match reason {
     :never_played(name) => "{name} is marked essential, but the form never plays it"
-    :too_long(shortest) => "no cut fits: dropping only the earlier passes of repeats, "
-      + "the shortest that keeps every essential section is {total(shortest)}"
+    :too_long(shortest, is_steered) => {
+      tried = if is_steered {
+        "with these choices"
+      } else {
+        "dropping only the earlier passes of repeats"
+      }
+
+      "no cut fits: {tried}, the shortest that keeps every essential section is {total(shortest)}"
+    }
   }
 }

@@ -146,6 +146,11 @@ pub fn Timeline.bars(self) -> Int {
   if @rows.last() is some(row) { row.last_bar } else { 0 }
 }
 
+// Finds the row that has one of the piece's bars.
+pub fn Timeline.row_with(self, bar: Int) -> Size {
+  @rows.partition_point(row => row.last_bar < bar)
+}
+
 pub fn Timeline.length(self) -> Nat {
   if @rows.last() is some(row) { row.end } else { Nat.zero() }
 }
