@@ -5,6 +5,7 @@ import ./choice { Need, is_choice, less, plays }
 import ./form { Performance, Playing, Stretch }
 import ./piece { Section }
 import ./plan { Fate, Wishes, heard }
+import ./remainder { Remainder }
 import ./search
 import ./timing { Tenths, Timeline }
 
@@ -12,6 +13,9 @@ import ./timing { Tenths, Timeline }
 pub data Cut { before: Timeline, fates: List<Fate>, order: List<Playing>, after: Timeline }
 
 pub type Refusal = never_played(essential: Text) | too_long(shortest: Timeline, is_steered: Bool)
+
+// What the arranger's own drops would leave out, though no cut may.
+pub type DropsTooMuch = essential(name: Text) | whole_piece
 
 spec fn has_essentials(order: [Playing], sections: Map<Text, Section>) -> Bool {
   every name, section in sections { not section.is_essential or plays(order, :section(name)) }
@@ -36,9 +40,7 @@ fn essential_names(sections: Map<Text, Section>) -> List<Text> {
   sections.filter_map((name, section) => if section.is_essential { name } else { none })
 }
 
-fn first_missing(names: [Text], order: [Playing]) -> Text? {
-  names.first_where(name => not order.any(playing => playing.section == name))
-}
+fn is_played(name: Text, order: [Playing]) -> Bool { order.any(playing => playing.section == name) }
 
 pub fn suggest(
   performance: Performance,
@@ -75,10 +77,10 @@ pub fn suggest(
       and result.after.is_for(result.order, sections)
   }
 
-  // A piece that fits is left whole.
+  // A piece that fits loses only the arranger's drops.
   claim if succeeds
       and result.before.length().value() <= limit * result.before.ticks_per_tenth.value() {
-    every fate in result.fates { fate is :played }
+    every fate in result.fates { fate is :played | :asked }
   }
 
   // If it says that no cut fits, then none does, and the one that it names is the shortest.
@@ -108,30 +110,33 @@ pub fn suggest(
   }
 
   // There's no other way to go without an answer, if the piece can be played at all.
-  claim if timing.can_lay_out(performance.order, sections) { succeeds or fails Refusal }
+  claim if timing.can_lay_out(performance.order, sections) {
+    succeeds or fails Refusal or fails DropsTooMuch
+  }
+
   claim terminates
 
   before = timing.lay_out(performance.order, sections)
+  rest = Remainder(performance, wishes)
   essential = essential_names(sections)
-  if first_missing(essential, performance.order) is some(name) { fail Refusal.never_played(name) }
+  missing = essential.filter(name => not is_played(name, rest.order))
+  if missing.first_where(name => is_played(name, performance.order)) is some(name) {
+    fail DropsTooMuch.essential(name)
+  }
 
-  free = performance.spare_passes.filter(
-    pass => not wishes.keep.any(kept => kept.overlaps(pass.stretch()))
-  )
-  passes = Map.of(free, pass => (pass.stretch(), pass))
-  var dropped = List<Stretch>()
-  if before.excess_over(limit) is some(excess) {
+  if rest.order.is_empty() { fail DropsTooMuch.whole_piece }
+  if missing.first() is some(name) { fail Refusal.never_played(name) }
+
+  remaining = timing.lay_out(rest.order, sections)
+  var chosen = List<Stretch>()
+  if remaining.excess_over(limit) is some(excess) {
     needs = essential.map(name => Need.section(name)) + [Need.anything]
-    dropped = search.stretches_to_drop(performance.order, passes.keys(), before, needs, excess)
+    chosen = search.stretches_to_drop(rest.order, rest.spare.keys(), remaining, needs, excess)
   }
 
-  var fates = List.filled(performance.order.size, Fate.played)
-  for stretch in dropped {
-    for at in stretch.start..stretch.end { fates[at] = :pass(passes[stretch]) }
-  }
-
+  fates = rest.plan_for(chosen)
   order = plan.carry_out(performance.order, fates)
-  proof only_takes_away(performance.order, dropped, sections)
+  proof only_takes_away(rest.order, chosen, sections)
   after = timing.lay_out(order, sections)
   prove after.ticks_per_tenth == before.ticks_per_tenth
   if after.excess_over(limit) is not none { fail Refusal.too_long(after, wishes != Wishes {}) }

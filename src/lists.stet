@@ -4,11 +4,11 @@ import ./form { Stretch }
 import ./notation
 import ./order
 import ./plan { Wishes }
-import ./timing { Timeline }
+import ./timing { Row, Timeline }
 
 pub data Mistake { message: Text }
 
-type Option = keep
+type Option = keep | drop
 
 // What's between two commas in an option's list.
 data Item { option: Option, text: Text }
@@ -17,13 +17,24 @@ fn Item.quoted(self) -> Text { "--{@option.name} \"{@text}\"" }
 
 fn Item.mistake(self, reason: Str) -> Mistake { Mistake { message: "{@quoted()}: {reason}" } }
 
+fn Item.splits(self, row: Row) -> Mistake {
+  @mistake("that splits {row.playing}, which has bars {row.first_bar}-{row.last_bar}")
+}
+
 // The playings that have any of these bars.
 fn Item.find_bars(self, timeline: Timeline) -> Stretch {
   [some(first), some(last)] = @text.split('-').map(digits => bar_in(timeline, digits))
     else fail @mistake("that's outside the piece, which has bars 1-{timeline.bars()}")
   if first > last { fail @mistake("these bars run backwards") }
 
-  Stretch { start: timeline.row_with(first), end: timeline.row_with(last) + 1 }
+  (start, end) = (timeline.row_with(first), timeline.row_with(last) + 1)
+  if @option is not :keep {
+    (opening, closing) = (timeline.rows[start], timeline.rows[end - 1])
+    if first != opening.first_bar { fail @splits(opening) }
+    if last != closing.last_bar { fail @splits(closing) }
+  }
+
+  Stretch { start, end }
 }
 
 fn bar_in(timeline: Timeline, digits: Str) -> Int? {
@@ -77,6 +88,16 @@ fn find_all(option: Option, lists: [Text], timeline: Timeline) -> Map<Stretch, I
 }
 
 // An option has a list for each time that it was given. `timeline` is the uncut piece.
-pub fn read(keep: [Text], timeline: Timeline) -> Wishes {
-  Wishes { keep: find_all(:keep, keep, timeline).keys() }
+pub fn read(keep: [Text], drop: [Text], timeline: Timeline) -> Wishes {
+  keeps = find_all(:keep, keep, timeline)
+  drops = find_all(:drop, drop, timeline)
+  for kept, keep_item in keeps {
+    for dropped, drop_item in drops {
+      if kept.overlaps(dropped) {
+        fail Mistake { message: "{keep_item.quoted()} and {drop_item.quoted()} share a bar" }
+      }
+    }
+  }
+
+  Wishes { keep: keeps.keys(), drop: drops.keys() }
 }

@@ -55,3 +55,18 @@ test "a name has to be played, in its key if it has one" {
 
   expect_mistake(option, "C+0", "C+0", "the form never plays C in that key")
 }
+
+test "any other bars have to be whole sections" {
+  for option in Option.all.filter(other => other is not :keep) {
+    expect_mistake(option, "4-8", "4-8", "that splits B, which has bars 3-6")
+    expect_mistake(option, "3-7", "3-7", "that splits A+2, which has bars 7-8")
+  }
+}
+
+test "no bar is both kept and dropped" {
+  expect read(["C,8-8"], ["B", "A"], uncut()) fails Mistake {
+    message: `--keep "8-8" and --drop "A" share a bar`,
+  }
+
+  expect read(["2-2,7-7"], ["B"], uncut()).drop == [Stretch { start: 1, end: 2 }]
+}

@@ -26,14 +26,15 @@ data Play {
 data Cut {
   limit: Text,       // the longest that the piece may last, such as 8:00
   form: Text?,       // use this line in place of the piece's own form
-  keep: List<Text>,  // let none of these go: bars or names, as in 219-250,Jam,Chorus+2
+  keep: List<Text>,  // let none of these go: bars of the uncut piece or names, as in 5-12,Jam,A+2
+  drop: List<Text>,  // these go first, even if the piece fits: bars of whole sections, or names
 }
 
 Command is cli.Cli
 Play is cli.Cli { form as "--form LINE" }
 
 Cut is cli.Cli {
-  limit as "--limit M:SS", form as "--form LINE", keep as "--keep LIST"
+  limit as "--limit M:SS", form as "--form LINE", keep as "--keep LIST", drop as "--drop LIST"
 }
 
 // A cut's search can take gigabytes, so it's never given more than this.
@@ -82,7 +83,7 @@ fn run_cut(file: cli.FileOrDash, options: Cut) -> Text {
     else fail BadInput { message: "--limit must be a time above zero, such as 8:00 or 7:45.5" }
   tune = read_piece(file)
   performance = form.unfold(chosen_form(tune, options.form), :cut)
-  wishes = lists.read(options.keep, timing.lay_out(performance.order, tune.sections))
+  wishes = lists.read(options.keep, options.drop, timing.lay_out(performance.order, tune.sections))
   report.suggestion(cut.suggest(performance, tune.sections, limit, wishes), limit)
 }
 
@@ -106,6 +107,7 @@ fn main() -> u8 {
       io.Error(e) => report_error(2, "{e}")
       BadInput(e) => report_error(2, e.message)
       lists.Mistake(e) => report_error(2, e.message)
+      cut.DropsTooMuch(e) => report_error(2, report.too_much(e))
       form.Problem(problem) => report_error(2, problem.message)
       form.TooLong(e) => report_error(2, e.message())
       timing.UnknownSection(e) => report_error(2, "the piece lists no section called {e.name}")

@@ -168,6 +168,56 @@ test "cut takes no pass that has a kept bar" with scenarios {
   })
 }
 
+test "my drops go even if the piece fits, and an unbroken run of them is one row" with scenarios {
+  with_tool(() => {
+    expect cut_panorama("--limit 9:00 --drop Break,209-216") == prints("""
+      262 bars, 8:43.3: that fits 9:00.0.
+
+      Drop bars      At   Saves  Pass   Sections
+        209-218  6:59.4  0:18.1  asked  Jam Break
+
+      That leaves 252 bars, 8:25.2.
+      No longer heard: Break
+      form: Intro |: Verse [1 Turn] [2 Lift] :| (segno) |: Chorus :| Chorus+2 (to coda) |: Minor :| |: Jam :|x3 (D.S. al coda) Tail
+      """)
+  })
+}
+
+test "a pass that my drops split has a row for each run" with scenarios {
+  input = "A 1 4 120\nB 2 4 120\nC 4 4 120\nD 8 4 120\nform: |: A B C :| D\n"
+  with_tool(() => {
+    expect run_command("cut - --limit 0:30 --drop 2-3", input: input) == prints("""
+      22 bars, 0:44.0: that's 0:14.0 over 0:30.0.
+
+      Drop bars      At   Saves  Pass    Sections
+            1-1  0:00.0  0:02.0  1 of 2  A
+            2-3  0:02.0  0:04.0  asked   B
+            4-7  0:06.0  0:08.0  1 of 2  C
+
+      That leaves 15 bars, 0:30.0.
+      form: A B C D
+      """)
+  })
+}
+
+test "a drop that can't be made is a mistake, even if the piece fits" with scenarios {
+  with_tool(() => {
+    for limit in ["8:00", "9:00"] {
+      expect cut_panorama("--limit {limit} --drop 219-240")
+        == refuses(`--drop "219-240": that splits Chorus+2, which has bars 235-250`)
+      expect cut_panorama("--limit {limit} --drop 209-218 --keep Jam")
+        == refuses(`--keep "Jam" and --drop "209-218" share a bar`)
+      expect cut_panorama("--limit {limit} --drop Minor")
+        == refuses("--drop takes every playing of Minor, which is marked essential")
+    }
+
+    // This form never plays the essential Intro, but that isn't the fault of a drop.
+    no_intro = "cut tune --limit 9:00 --form 'Verse Turn'"
+    expect run_command("{no_intro} --drop Verse,Turn") == refuses("--drop takes the whole piece")
+    expect run_command("{no_intro} --drop Verse") == run_command(no_intro)
+  })
+}
+
 test "a list is read for the form in use, even if that fits" with scenarios {
   with_tool(() => {
     expect run_command("cut tune --limit 9:00 --form Intro --keep Verse")

@@ -2,28 +2,44 @@
 import ./form { Pass, Performance, Playing, Stretch }
 
 // What the arranger asks of a cut, as stretches of the uncut order.
-pub data Wishes { keep: List<Stretch> = [] }
+pub data Wishes { keep: List<Stretch> = [], drop: List<Stretch> = [] }
+  where every kept in keep {
+    every dropped in drop { not kept.overlaps(dropped) }
+  }
 
-// A playing stays, or goes with an earlier pass.
-pub type Fate = played | pass(Pass)
+// A playing stays, goes because the arranger asked, or goes with an earlier pass.
+pub type Fate = played | asked | pass(Pass)
+
+// The stretch that goes all or nothing, if the fate is one that a cut chooses.
+pub fn Fate.stretch(self) -> Stretch? {
+  match self {
+    :played | :asked => none
+    :pass(pass) => pass.stretch()
+  }
+}
 
 pub spec fn covers(stretches: [Stretch], at: Int) -> Bool {
   any stretch in stretches { stretch.start <= at < stretch.end }
 }
 
-// Whether `at` is in `start..end`, and all of that goes together.
-pub spec fn goes_whole(fates: [Fate], at: Int, start: Int, end: Int) -> Bool {
-  0 <= start <= at < end <= fates.size and every other in start..end { fates[other] == fates[at] }
+// Whether `at` is in the stretch, and all of it that the arranger didn't drop goes together.
+pub spec fn goes_whole(fates: [Fate], at: Int, stretch: Stretch) -> Bool {
+  stretch.start <= at < stretch.end <= fates.size and every other in stretch.start..stretch.end {
+    fates[other] is :asked or fates[other] == fates[at]
+  }
 }
 
-// Whether the plan follows the wishes, and takes only spare passes, each all or nothing. A playing
-// has just one fate, so two passes that share it can't both go.
+// Whether the plan plays all that's kept and nothing that's dropped, and takes nothing else but
+// spare passes, each all or nothing. A playing has just one fate, so two that still share it can't
+// both go.
 pub spec fn is_allowed(fates: [Fate], performance: Performance, wishes: Wishes) -> Bool {
   fates.size == performance.order.size and every at, fate in fates {
-    (fate is :played or not covers(wishes.keep, at)) and match fate {
-      :played => true
-      :pass(pass) => performance.spares(pass) and goes_whole(fates, at, pass.start, pass.end)
-    }
+    (fate is :played or not covers(wishes.keep, at))
+      and (fate is :asked) == covers(wishes.drop, at)
+      and match fate {
+        :played | :asked => true
+        :pass(pass) => performance.spares(pass) and goes_whole(fates, at, pass.stretch())
+      }
   }
 }
 

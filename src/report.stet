@@ -3,7 +3,7 @@ import unicode
 import ./cut { Cut }
 import ./fold
 import ./form { Stretch }
-import ./plan { Run }
+import ./plan { Fate, Run }
 import ./timing { Tenths, Timeline }
 
 fn total(timeline: Timeline) -> Text {
@@ -22,14 +22,21 @@ pub fn road_map(timeline: Timeline) -> Text {
   "{columns}# {total(timeline)}\n"
 }
 
+fn mark(fate: Fate) -> Text {
+  match fate {
+    :played => panic("what's played has no row")
+    :asked => "asked"
+    :pass(pass) => "{pass.number} of {pass.times}"
+  }
+}
+
 fn dropped_row(run: Run, timeline: Timeline) -> List<Text> {
-  :pass(pass) = run.fate else panic("what's played has no row")
   rows = timeline.rows[run.start..run.end]
   [
     "{rows[0].first_bar}-{rows[rows.size - 1].last_bar}",
     timeline.clock(rows[0].start),
     timeline.clock(timeline.length_of(Stretch { start: run.start, end: run.end })),
-    "{pass.number} of {pass.times}",
+    mark(run.fate),
     rows.map(row => "{row.playing}").join(" "),
   ]
 }
@@ -41,13 +48,21 @@ fn names_in(timeline: Timeline) -> Set<Text> {
 pub fn suggestion(found: Cut, limit: Tenths) -> Text {
   before = found.before
   allowed = before.clock(before.ticks_in(limit))
-  excess = before.excess_over(limit)
-    else return "{total(before)}: that fits {allowed}, so nothing needs cutting.\n"
+  runs = plan.dropped_runs(found.fates)
+  if runs.is_empty() {
+    return "{total(before)}: that fits {allowed}, so nothing needs cutting.\n"
+  }
 
   var rows: List<List<Text>> = [["Drop bars", "At", "Saves", "Pass", "Sections"]]
-  for run in plan.dropped_runs(found.fates) { rows.push(dropped_row(run, before)) }
+  for run in runs { rows.push(dropped_row(run, before)) }
 
-  var text = "{total(before)}: that's {before.clock(excess)} over {allowed}.\n\n"
+  verdict = if before.excess_over(limit) is some(excess) {
+    "that's {before.clock(excess)} over"
+  } else {
+    "that fits"
+  }
+
+  var text = "{total(before)}: {verdict} {allowed}.\n\n"
   text.add(unicode.format_table(rows, [:right, :right, :right, :left, :left]))
   text.add("\nThat leaves {total(found.after)}.\n")
 
@@ -68,5 +83,12 @@ pub fn refusal(reason: cut.Refusal) -> Text {
 
       "no cut fits: {tried}, the shortest that keeps every essential section is {total(shortest)}"
     }
+  }
+}
+
+pub fn too_much(dropped: cut.DropsTooMuch) -> Text {
+  match dropped {
+    :essential(name) => "--drop takes every playing of {name}, which is marked essential"
+    :whole_piece => "--drop takes the whole piece"
   }
 }

@@ -1,0 +1,53 @@
+// What's left to choose from once the arranger's own drops have gone.
+//
+// A pass that those drops split is unbroken in what remains. So the search takes it all or nothing,
+// and counts it as one drop, without knowing about the drops.
+import ./form { Performance, Playing, Stretch }
+import ./plan { Fate, Wishes }
+
+pub type Remainder {
+  pub readonly order: List<Playing>,
+  places: List<Size>,  // how much of `order` comes before each uncut playing, and before the end
+  pub readonly spare: Map<Stretch, Fate>,  // each stretch of `order` that may go, and as what
+}
+
+// What remains of an uncut stretch, if anything does.
+fn rest_of(stretch: Stretch, places: [Size]) -> Stretch? {
+  (start, end) = (places[stretch.start], places[stretch.end])
+  if start < end { Stretch { start, end } } else { none }
+}
+
+// Where two are left with the same playings, the first gives the stretch its fate.
+fn spare_stretches(candidates: [Fate], keep: [Stretch], places: [Size]) -> Map<Stretch, Fate> {
+  var spare = Map<Stretch, Fate>()
+  for fate in candidates {
+    whole = fate.stretch() else panic("a candidate has a stretch")
+    if keep.any(kept => kept.overlaps(whole)) { continue }
+    if rest_of(whole, places) is some(rest) and not spare.has(rest) { spare[rest] = fate }
+  }
+
+  spare
+}
+
+pub fn Remainder.new(performance: Performance, wishes: Wishes) -> Remainder {
+  var order = List<Playing>(), places: List<Size> = [0]
+  for at, playing in performance.order {
+    if not wishes.drop.any(dropped => dropped.start <= at < dropped.end) { order.push(playing) }
+    places.push(order.size)
+  }
+
+  candidates = performance.spare_passes.map(pass => Fate.pass(pass))
+  Remainder { order, spare: spare_stretches(candidates, wishes.keep, places), places }
+}
+
+// The plan for the uncut order that takes the arranger's drops and these spare stretches.
+pub fn Remainder.plan_for(self, chosen: [Stretch]) -> List<Fate> {
+  var fates = List.filled(@order.size, Fate.played)
+  for stretch in chosen {
+    for at in stretch.start..stretch.end { fates[at] = @spare[stretch] }
+  }
+
+  List.filled_by(@places.size - 1, at => {
+    if @places[at] == @places[at + 1] { Fate.asked } else { fates[@places[at]] }
+  })
+}
