@@ -1,4 +1,4 @@
-// Suggests which repeats to drop for a time limit.
+// Suggests what to drop for a time limit.
 part proofs/cut
 
 import ./choice { Need, is_choice, less, plays }

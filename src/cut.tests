@@ -7,15 +7,18 @@ import ./samples
 
 fn performance_of(line: Str) -> Performance { form.unfold(notation.read_form(scan.new(line))) }
 
-fn drop_count(fates: [Fate]) -> Int { Set.of(fates.filter(fate => fate is :pass(_))).size }
+fn drop_count(fates: [Fate]) -> Int {
+  Set.of(fates.filter(fate => fate is :pass(_) | :offered(_))).size
+}
 
 // A lasts 8 seconds, and B, C and D last 4, 2 and 1.
-fn cut_to(seconds: Int, line: Str, essential: Str = "") -> Text {
+fn cut_to(seconds: Int, line: Str, essential: Str = "", wishes: Wishes = Wishes {}) -> Text {
   sections = Map.of([("A", 8), ("B", 4), ("C", 2), ("D", 1)], ((name, bars)) => {
     ("{name}", Section { bars, beats: 2, tempo: 120, is_essential: essential.contains(name) })
   })
 
-  suggest(performance_of(line), sections, seconds * 10).order.map(playing => "{playing}").join(" ")
+  cut = suggest(performance_of(line), sections, seconds * 10, wishes)
+  cut.order.map(playing => "{playing}").join(" ")
 }
 
 test "the cut keeps as much as fits, and a piece that's exactly at the limit fits" {
@@ -51,6 +54,41 @@ test "an essential section is left in at least once, in any key" {
   expect cut_to(12, "|: B [1 C] [2 D] :|x3", essential: "CD") fails Refusal.too_long(_, _)
   expect cut_to(17, "|: A [1 D] :| |: B [1 D+2] :|", essential: "D") == "A B D+2 B"
   expect cut_to(99, "A", essential: "D") fails Refusal.never_played("D")
+}
+
+fn span(start: Size, end: Size) -> Stretch { Stretch { start, end } }
+
+test "what's offered stays if it's also kept, or if it's the last of an essential section" {
+  offer: List<Stretch> = [span(0, 1), span(1, 2)]
+  expect cut_to(12, "A B C", wishes: Wishes { offer }) == "A C"
+  expect cut_to(12, "A B C", wishes: Wishes { offer, keep: [span(1, 2)] }) == "B C"
+  expect cut_to(12, "A B C", essential: "B", wishes: Wishes { offer }) == "B C"
+}
+
+test "two offers that share a playing only both go if I dropped it" {
+  offer: List<Stretch> = [span(0, 2), span(1, 3)]
+  expect cut_to(1, "A B C D", wishes: Wishes { offer }) fails Refusal.too_long(_, true)
+  expect cut_to(1, "A B C D", wishes: Wishes { offer, drop: [span(1, 2)] }) == "D"
+}
+
+test "a pass that my drops split in three still counts as one drop" {
+  wishes = Wishes { drop: [span(1, 2), span(3, 4)] }
+  expect cut_to(26, "|: D A D A C :| |: C :|x3", wishes: wishes) == "D A D A C C C C"
+}
+
+test "an earlier pass stays if I dropped all the rest" {
+  expect cut_to(7, "|: A :|", wishes: Wishes { drop: [span(1, 2)] }) fails Refusal.too_long(_, true)
+}
+
+test "if my drops leave two passes and an offer with the same bars, the inner pass is named" {
+  wishes = Wishes { drop: [span(1, 4)], offer: [span(0, 4)] }
+  cut = suggest(
+    performance_of("|: |: A :| B :|"),
+    piece.read("A 1 2 120\nB 1 2 120").sections,
+    20,
+    wishes,
+  )
+  expect cut.fates[0] == :pass(form.Pass { start: 0, end: 1, number: 1, times: 2 })
 }
 
 test "the search leaves the shortest section, if all are spare and none fits" {

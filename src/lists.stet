@@ -8,7 +8,7 @@ import ./timing { Row, Timeline }
 
 pub data Mistake { message: Text }
 
-type Option = keep | drop
+type Option = keep | drop | offer
 
 // What's between two commas in an option's list.
 data Item { option: Option, text: Text }
@@ -88,9 +88,10 @@ fn find_all(option: Option, lists: [Text], timeline: Timeline) -> Map<Stretch, I
 }
 
 // An option has a list for each time that it was given. `timeline` is the uncut piece.
-pub fn read(keep: [Text], drop: [Text], timeline: Timeline) -> Wishes {
+pub fn read(keep: [Text], drop: [Text], offer: [Text], timeline: Timeline) -> Wishes {
   keeps = find_all(:keep, keep, timeline)
   drops = find_all(:drop, drop, timeline)
+  offers = find_all(:offer, offer, timeline)
   for kept, keep_item in keeps {
     for dropped, drop_item in drops {
       if kept.overlaps(dropped) {
@@ -99,5 +100,5 @@ pub fn read(keep: [Text], drop: [Text], timeline: Timeline) -> Wishes {
     }
   }
 
-  Wishes { keep: keeps.keys(), drop: drops.keys() }
+  Wishes { keep: keeps.keys(), drop: drops.keys(), offer: offers.keys() }
 }

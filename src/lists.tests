@@ -64,9 +64,9 @@ test "any other bars have to be whole sections" {
 }
 
 test "no bar is both kept and dropped" {
-  expect read(["C,8-8"], ["B", "A"], uncut()) fails Mistake {
+  expect read(["C,8-8"], ["B", "A"], [], uncut()) fails Mistake {
     message: `--keep "8-8" and --drop "A" share a bar`,
   }
 
-  expect read(["2-2,7-7"], ["B"], uncut()).drop == [Stretch { start: 1, end: 2 }]
+  expect read(["2-2,7-7"], ["B"], [], uncut()).drop == [Stretch { start: 1, end: 2 }]
 }

@@ -17,24 +17,29 @@ import ./timing
 type Command =
   | play(piece: cli.FileOrDash, Play)  // print the playing order, with bar numbers and times
   | fold(order: cli.FileOrDash)        // write a playing order as one line of shorthand
-  | cut(piece: cli.FileOrDash, Cut)    // suggest which repeats to drop for a time limit
+  | cut(piece: cli.FileOrDash, Cut)    // suggest which bars to drop for a time limit
 
 data Play {
   form: Text?,  // use this line in place of the piece's own form
 }
 
 data Cut {
-  limit: Text,       // the longest that the piece may last, such as 8:00
-  form: Text?,       // use this line in place of the piece's own form
-  keep: List<Text>,  // let none of these go: bars of the uncut piece or names, as in 5-12,Jam,A+2
-  drop: List<Text>,  // these go first, even if the piece fits: bars of whole sections, or names
+  limit: Text,        // the longest that the piece may last, such as 8:00
+  form: Text?,        // use this line in place of the piece's own form
+  keep: List<Text>,   // none of these may go: bars of the uncut piece or names, as in 5-12,Jam,A+2
+  drop: List<Text>,   // these go first, even if the piece fits: bars of whole sections, or names
+  offer: List<Text>,  // each may go, all or nothing: bars as for --drop, or each playing of a name
 }
 
 Command is cli.Cli
 Play is cli.Cli { form as "--form LINE" }
 
 Cut is cli.Cli {
-  limit as "--limit M:SS", form as "--form LINE", keep as "--keep LIST", drop as "--drop LIST"
+  limit as "--limit M:SS",
+  form as "--form LINE",
+  keep as "--keep LIST",
+  drop as "--drop LIST",
+  offer as "--offer LIST"
 }
 
 // A cut's search can take gigabytes, so it's never given more than this.
@@ -83,7 +88,12 @@ fn run_cut(file: cli.FileOrDash, options: Cut) -> Text {
     else fail BadInput { message: "--limit must be a time above zero, such as 8:00 or 7:45.5" }
   tune = read_piece(file)
   performance = form.unfold(chosen_form(tune, options.form), :cut)
-  wishes = lists.read(options.keep, options.drop, timing.lay_out(performance.order, tune.sections))
+  wishes = lists.read(
+    options.keep,
+    options.drop,
+    options.offer,
+    timing.lay_out(performance.order, tune.sections),
+  )
   report.suggestion(cut.suggest(performance, tune.sections, limit, wishes), limit)
 }
 

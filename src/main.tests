@@ -200,6 +200,44 @@ test "a pass that my drops split has a row for each run" with scenarios {
   })
 }
 
+test "cut may take an offer, such as the way back from a jump" with scenarios {
+  with_tool(() => {
+    expect cut_panorama("--limit 7:40 --keep Jam,20-21 --offer 219-250 --keep Minor") == prints("""
+      262 bars, 8:43.3: that's 1:03.3 over 7:40.0.
+
+      Drop bars      At   Saves  Pass     Sections
+        219-250  7:17.5  1:04.0  offered  Chorus Chorus+2
+
+      That leaves 230 bars, 7:39.3.
+      form: Intro |: Verse [1 Turn] [2 Lift] :| |: Chorus :| Chorus+2 |: Minor :| |: Jam :|x4 Break Tail
+      """)
+  })
+}
+
+test "an offer of just an earlier pass's bars is shown as that pass" with scenarios {
+  input = "A 1 4 120\nB 2 4 120\nC 4 4 120 essential\nD 8 4 120\nform: |: A :| C B B+2 D\n"
+  with_tool(() => {
+    expect run_command("cut - --limit 0:30 --offer B+2,C,1-1", input: input) == prints("""
+      18 bars, 0:36.0: that's 0:06.0 over 0:30.0.
+
+      Drop bars      At   Saves  Pass     Sections
+            1-1  0:00.0  0:02.0  1 of 2   A
+           9-10  0:16.0  0:04.0  offered  B+2
+
+      That leaves 15 bars, 0:30.0.
+      form: A C B D
+      """)
+  })
+}
+
+test "a cut leaves a section even if I offer them all" with scenarios {
+  input = "A 1 4 120\nB 2 4 120\nC 4 4 120\nD 8 4 120\nform: B C\n"
+  with_tool(() => {
+    expect run_command("cut - --limit 0:03 --offer B,C", input: input)
+      == no_choice_fits("2 bars, 0:04.0")
+  })
+}
+
 test "a drop that can't be made is a mistake, even if the piece fits" with scenarios {
   with_tool(() => {
     for limit in ["8:00", "9:00"] {

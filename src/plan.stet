@@ -2,19 +2,20 @@
 import ./form { Pass, Performance, Playing, Stretch }
 
 // What the arranger asks of a cut, as stretches of the uncut order.
-pub data Wishes { keep: List<Stretch> = [], drop: List<Stretch> = [] }
+pub data Wishes { keep: List<Stretch> = [], drop: List<Stretch> = [], offer: List<Stretch> = [] }
   where every kept in keep {
     every dropped in drop { not kept.overlaps(dropped) }
   }
 
-// A playing stays, goes because the arranger asked, or goes with an earlier pass.
-pub type Fate = played | asked | pass(Pass)
+// A playing stays, goes because the arranger asked, or goes with an earlier pass or an offer.
+pub type Fate = played | asked | pass(Pass) | offered(Stretch)
 
 // The stretch that goes all or nothing, if the fate is one that a cut chooses.
 pub fn Fate.stretch(self) -> Stretch? {
   match self {
     :played | :asked => none
     :pass(pass) => pass.stretch()
+    :offered(offer) => offer
   }
 }
 
@@ -30,8 +31,8 @@ pub spec fn goes_whole(fates: [Fate], at: Int, stretch: Stretch) -> Bool {
 }
 
 // Whether the plan plays all that's kept and nothing that's dropped, and takes nothing else but
-// spare passes, each all or nothing. A playing has just one fate, so two that still share it can't
-// both go.
+// spare passes and offers, each all or nothing. A playing has just one fate, so two that still
+// share it can't both go.
 pub spec fn is_allowed(fates: [Fate], performance: Performance, wishes: Wishes) -> Bool {
   fates.size == performance.order.size and every at, fate in fates {
     (fate is :played or not covers(wishes.keep, at))
@@ -39,6 +40,7 @@ pub spec fn is_allowed(fates: [Fate], performance: Performance, wishes: Wishes) 
       and match fate {
         :played | :asked => true
         :pass(pass) => performance.spares(pass) and goes_whole(fates, at, pass.stretch())
+        :offered(offer) => wishes.offer.has(offer) and goes_whole(fates, at, offer)
       }
   }
 }

@@ -37,6 +37,7 @@ pub fn Remainder.new(performance: Performance, wishes: Wishes) -> Remainder {
   }
 
   candidates = performance.spare_passes.map(pass => Fate.pass(pass))
+    + wishes.offer.map(offer => Fate.offered(offer))
   Remainder { order, spare: spare_stretches(candidates, wishes.keep, places), places }
 }
 

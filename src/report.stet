@@ -27,6 +27,7 @@ fn mark(fate: Fate) -> Text {
     :played => panic("what's played has no row")
     :asked => "asked"
     :pass(pass) => "{pass.number} of {pass.times}"
+    :offered(_) => "offered"
   }
 }
 
