@@ -114,30 +114,59 @@ fn model_length(order: [Playing], sections: Map<Text, Section>) -> Int {
 
 data ModelCut { fates: List<Fate>, order: List<Playing>, length: Int }
 
-// Every choice of the player's spare passes that don't overlap, if it leaves the essential
-// sections.
-fn model_cuts(reading: Reading, sections: Map<Text, Section>) -> List<ModelCut> {
-  passes = reading.spare_passes.sorted_by(pass => pass.start)
+fn is_in(stretches: [Stretch], at: Int) -> Bool {
+  stretches.any(each => each.start <= at < each.end)
+}
+
+// A pass or an offer, with the playings that the arranger's drops leave it to take.
+data ModelDrop { fate: Fate, takes: List<Int> }
+
+fn model_drop(fate: Fate, start: Size, end: Size, wishes: Wishes) -> ModelDrop {
+  takes = List.filled_by(end - start, at => start + at).filter(at => not is_in(wishes.drop, at))
+  ModelDrop { fate, takes }
+}
+
+fn model_drops(reading: Reading, wishes: Wishes) -> List<ModelDrop> {
+  passes = reading.spare_passes.map(pass => model_drop(:pass(pass), pass.start, pass.end, wishes))
+  offers = wishes.offer.map(offer => model_drop(:offered(offer), offer.start, offer.end, wishes))
+  drops = passes + offers.filter(offer => not passes.any(pass => pass.takes == offer.takes))
+  drops.filter(drop => not drop.takes.any(at => is_in(wishes.keep, at)))
+}
+
+// Every choice of the player's spare passes and the offers that don't overlap, if it leaves some
+// music and the essential sections.
+fn model_cuts(
+  reading: Reading,
+  sections: Map<Text, Section>,
+  wishes: Wishes = Wishes {},
+) -> List<ModelCut> {
+  choices = model_drops(reading, wishes)
+  asked = List.filled_by(reading.order.size, at => if is_in(wishes.drop, at) {
+    Fate.asked
+  } else {
+    Fate.played
+  })
+
   var cuts = List<ModelCut>()
-  for choice in 0..2.pow(passes.size) {
-    var drops_at = List.filled(reading.order.size, 0)
-    var fates = List.filled(reading.order.size, Fate.played)
-    for index, pass in passes {
+  for choice in 0..2.pow(choices.size) {
+    var drops_at = List.filled(reading.order.size, 0), fates = asked
+    for index, drop in choices {
       if choice / 2.pow(index) % 2 == 0 { continue }
-      for at in pass.start..pass.end {
+      for at in drop.takes {
         drops_at[at] += 1
-        fates[at] = :pass(pass)
+        fates[at] = drop.fate
       }
     }
 
     if drops_at.any(drops => drops > 1) { continue }
     var order = List<Playing>()
     for at, playing in reading.order {
-      if drops_at[at] == 0 { order.push(playing) }
+      if fates[at] is :played { order.push(playing) }
     }
 
-    heard = Set.of(order.map(playing => playing.section))
-    if sections.all((name, section) => heard.has(name) or not section.is_essential) {
+    if order.is_empty() { continue }
+    names = Set.of(order.map(playing => playing.section))
+    if sections.all((name, section) => names.has(name) or not section.is_essential) {
       cuts.push(ModelCut { fates, length: model_length(order, sections), order })
     }
   }
@@ -145,11 +174,18 @@ fn model_cuts(reading: Reading, sections: Map<Text, Section>) -> List<ModelCut> 
   cuts
 }
 
-// The model only drops earlier passes, so that's all that a refusal may speak for.
-fn model_refusal(shortest: ModelCut, sections: Map<Text, Section>) -> Text {
+// A refusal may only speak for what the model tried.
+fn model_refusal(shortest: ModelCut, sections: Map<Text, Section>, wishes: Wishes) -> Text {
   bars = shortest.order.sum(playing => Int(sections[playing.section].bars))
   tenths = shortest.length.ceil_div(model_tenth)
-  "no cut fits: dropping only the earlier passes of repeats, "
+  count = wishes.keep.size + wishes.drop.size + wishes.offer.size
+  tried = if count == 0 {
+    "dropping only the earlier passes of repeats"
+  } else {
+    "with these choices"
+  }
+
+  "no cut fits: {tried}, "
     + "the shortest that keeps every essential section is {bars.with_noun("bar", "bars")}, "
     + "{tenths / 600}:{(tenths / 10 % 60).zero_pad(2)}.{tenths % 10}"
 }
@@ -159,14 +195,15 @@ fn expect_best_of(
   performance: Performance,
   sections: Map<Text, Section>,
   limit: Tenths,
+  wishes: Wishes = Wishes {},
 ) {
   best = cuts.map(each => each.length).filter(length => length <= limit * model_tenth).max()
-  cut = suggest(performance, sections, limit) catch Refusal.too_long(shortest, is_steered) {
+  cut = suggest(performance, sections, limit, wishes) catch Refusal.too_long(shortest, is_steered) {
     expect best is none
     least = cuts.map(each => each.length).min()
     expect model_length(shortest.rows.map(row => row.playing), sections) == least
     said = report.refusal(:too_long(shortest, is_steered))
-    expect cuts.any(each => each.length == least and model_refusal(each, sections) == said)
+    expect cuts.any(each => each.length == least and model_refusal(each, sections, wishes) == said)
     return
   }
 
@@ -177,11 +214,12 @@ fn expect_best_of(
     == drop_count(cut.fates)
 }
 
-test "the cut is as good as the best of every choice, and is refused only if none fits" (
-  seed: u64,
-) {
-  var rng = random.new(seed), words = List<Text>(), reading = Reading {}
-  while not (1 <= reading.spare_passes.size <= 9) {
+// A random piece that's small enough to try every choice in.
+data Trial { reading: Reading, performance: Performance, sections: Map<Text, Section> }
+
+fn Trial.new(edit rng: random.Rng, min_passes: Int, max_passes: Int) -> Trial {
+  var words = List<Text>(), reading = Reading {}
+  while words.is_empty() or not (min_passes <= reading.spare_passes.size <= max_passes) {
     words = samples.form_words(edit rng, 2)
     reading = player.sight_read(words) else panic("the form is valid")
   }
@@ -202,12 +240,42 @@ test "the cut is as good as the best of every choice, and is refused only if non
   }
 
   performance.order = reading.order
-  cuts = model_cuts(reading, sections)
-  shortest = cuts.map(each => each.length).min() else panic("dropping nothing is a choice")
+  Trial { reading, performance, sections }
+}
+
+fn Trial.expect_best_cuts(self, edit rng: random.Rng, wishes: Wishes) {
+  cuts = model_cuts(@reading, @sections, wishes)
+  shortest = cuts.map(each => each.length).min() else {
+    expect not wishes.drop.is_empty()
+    expect suggest(@performance, @sections, 1, wishes) fails DropsTooMuch(_)
+    return
+  }
+
   for length in [shortest, cuts[rng.below(cuts.size)].length] {
     for nudge in -1..=1 {
-      expect_best_of(cuts, performance, sections, max(1, length / model_tenth + nudge))
+      expect_best_of(cuts, @performance, @sections, max(1, length / model_tenth + nudge), wishes)
     }
+  }
+}
+
+test "the cut is as good as the best of every choice, and is refused only if none fits" (
+  seed: u64,
+) {
+  var rng = random.new(seed)
+  trial = Trial.new(edit rng, 1, 9)
+  trial.expect_best_cuts(edit rng, Wishes {})
+}
+
+test "so is a cut with keeps, drops and offers" (seed: u64, has_essentials: Bool) {
+  var rng = random.new(seed)
+  var trial = Trial.new(edit rng, 0, 5)
+  for _, edit section in trial.sections {
+    if not has_essentials { section.is_essential = false }
+  }
+
+  for _ in 0..5 {
+    wishes = samples.wishes(edit rng, trial.reading.order.size)
+    trial.expect_best_cuts(edit rng, wishes)
   }
 }
 

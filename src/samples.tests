@@ -1,5 +1,7 @@
-// Random forms for the tests, as the words of their lines.
+// Random forms for the tests, as the words of their lines, and random wishes for their cuts.
 import random { Rng }
+import ./form { Stretch }
+import ./plan { Wishes }
 import ./player
 
 pub const names: List<Text> = ["A", "B", "C", "D", "E"]
@@ -90,6 +92,29 @@ pub fn form_words(edit rng: Rng, depth: Int) -> List<Text> {
     words = draft_words(edit rng, depth, jumps)
     if player.sight_read(words) is not none and player.first_slip(words) is none { return words }
   }
+}
+
+// Up to `most` stretches of an order, most of them short.
+fn stretches(edit rng: Rng, size: Size, most: Size) -> List<Stretch> {
+  List.filled_by(rng.below(most + 1), _ => {
+    start = rng.below(size)
+    longest = if rng.below(4) == 0 { size } else { 3 }
+    Stretch { start, end: min(start + 1 + rng.below(longest), size) }
+  })
+}
+
+// Wishes for an order of this size. They may offer all of it, in up to four parts.
+pub fn wishes(edit rng: Rng, size: Size) -> Wishes {
+  drop = stretches(edit rng, size, 3)
+  keep = stretches(edit rng, size, 2)
+    .filter(kept => drop.all(dropped => dropped.end <= kept.start or kept.end <= dropped.start))
+  if rng.below(4) > 0 {
+    return Wishes { keep, drop, offer: stretches(edit rng, size, 4) }
+  }
+
+  edges = Set.of([0, rng.below(size), rng.below(size), rng.below(size), size]).keys().sorted()
+  offer = List.filled_by(edges.size - 1, at => Stretch { start: edges[at], end: edges[at + 1] })
+  Wishes { keep, drop, offer }
 }
 
 fn is_in_repeat(words: [Text], mark: Str) -> Bool {
