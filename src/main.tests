@@ -548,3 +548,62 @@ test "striking out the bars that cut lists leaves its total and its line" (seed:
     }
   })
 }
+
+// Writes an option once for each stretch, by the sample's own bars.
+fn Sample.option(self, name: Str, stretches: [form.Stretch]) -> Text {
+  played = @reading.order
+  stretches
+    .map(each => " --{name} {@bars(played[..each.start]) + 1}-{@bars(played[..each.end])}")
+    .join("")
+}
+
+// The table's row for each unbroken run that goes for one reason.
+fn Sample.rows_for(self, fates: [plan.Fate]) -> List<Text> {
+  var rows = List<Text>()
+  for start, fate in fates {
+    if start > 0 and fates[start - 1] == fate { continue }
+    mark = match fate {
+      :played => continue
+      :asked => "asked"
+      :pass(pass) => "{pass.number} of {pass.times}"
+      :offered(_) => "offered"
+    }
+
+    var end: Int = start
+    while fates.get(end) == fate { end += 1 }
+    dropped = @reading.order[start..end]
+    names = dropped.map(playing => "{playing}").join(" ")
+    rows.push("{@place(start, end)} {shown(@ticks(dropped))} {mark} {names}")
+  }
+
+  rows
+}
+
+test "cut reads bars as the playings that have them, and prints their cut" (seed: u64)
+    with scenarios {
+  var rng = random.new(seed)
+  sample = Sample.new(edit rng)
+  played = sample.reading.order
+  performance = form.Performance { order: played, spare_passes: sample.reading.spare_passes }
+  wishes = samples.wishes(edit rng, played.size)
+  options = sample.option("keep", wishes.keep)
+    + sample.option("drop", wishes.drop)
+    + sample.option("offer", wishes.offer)
+  tenths = max(sample.ticks(played) / sample_tenth * (5 + rng.below(5)) / 10, 1)
+
+  with_tool(() => {
+    answer =
+      run_command("cut - --limit {shown(tenths * sample_tenth)}{options}", input: sample.text)
+    found = cut.suggest(performance, sample.sections, tenths, wishes) catch failure {
+      expect answer.stdout == ""
+      expect answer.exit_code == if failure is cut.Refusal(_) { 1 } else { 2 }
+      return
+    }
+
+    lines = lines_of(answer.stdout)
+    rows = sample.rows_for(found.fates) + ["", "That leaves {sample.total(found.order)}."]
+    expect lines[3..3 + rows.size] == rows
+    expect piece.read(lines[lines.size - 1]).form is some(items)
+      and form.unfold(items).order == found.order
+  })
+}
