@@ -12,9 +12,9 @@ import ./form { Playing, Stretch }
 import ./timing { Timeline }
 
 // The stretches that have been dropped, latest first. Many ways share their earlier drops.
-type Drops = nothing | after(Stretch, Frozen<Drops>)
+type Drops = nothing | after(latest: Stretch, earlier: Frozen<Drops>, count: Int)
 
-data Way { saved: Nat, count: Int, drops: Frozen<Drops> }
+data Way { saved: Nat, drops: Frozen<Drops> }
 
 // The needs that a way hasn't met yet. Ways only compete if these are the same.
 type Owed = List<Need>
@@ -47,12 +47,16 @@ type Search {
     }
   }
 
+fn Way.count(self) -> Int {
+  if @drops is :after(_, _, count) { count } else { 0 }
+}
+
 fn Way.is_before(self, other: Way) -> Bool {
-  (@saved.compare(other.saved), @count) < (0, other.count)
+  (@saved.compare(other.saved), @count()) < (0, other.count())
 }
 
 fn Way.dropping(self, stretch: Stretch, ticks: Nat) -> Way {
-  Way { saved: @saved.add(ticks), count: @count + 1, drops: Frozen.of(:after(stretch, @drops)) }
+  Way { saved: @saved.add(ticks), drops: Frozen.of(:after(stretch, @drops, @count() + 1)) }
 }
 
 fn Aim.is_met_by(self, way: Way) -> Bool { way.saved.compare(@excess) >= 0 }
@@ -60,7 +64,7 @@ fn Aim.is_met_by(self, way: Way) -> Bool { way.saved.compare(@excess) >= 0 }
 // Whether the way between two others can be left out. Both have to stay, or the error would add up
 // from one repeat to the next. Neither may have more drops, or a later tie could go to more drops.
 fn Aim.can_spare(self, below: Way, between: Way, above: Way) -> Bool {
-  between.count >= max(below.count, above.count)
+  between.count() >= max(below.count(), above.count())
     and above.saved.compare(below.saved.add(@slack)) <= 0
 }
 
@@ -90,7 +94,7 @@ fn thinned(take ways: List<Way>, aim: Aim) -> List<Way> {
       if last.saved == way.saved { continue }
       if aim.is_met_by(last) {
         if way.saved.compare(aim.excess.add(aim.slack)) >= 0 { break }
-        if way.count >= last.count { continue }
+        if way.count() >= last.count() { continue }
       }
     }
 
@@ -147,7 +151,7 @@ fn stretches_of(drops: Frozen<Drops>) -> List<Stretch> {
   claim result == listed(drops)
 
   var stretches = List<Stretch>(), rest = drops
-  while rest is :after(stretch, earlier) {
+  while rest is :after(stretch, earlier, _) {
     invariant listed(rest) + stretches.reversed() == listed(drops)
 
     stretches.push(stretch)
@@ -255,7 +259,7 @@ fn Search.finished_ways(self) -> List<Way> {
   }
 
   var places = List.filled(@order.size + 1, Map<Owed, List<Way>>())
-  places[0][@at_risk] = [Way { saved: Nat.zero(), count: 0, drops: Frozen.of(:nothing) }]
+  places[0][@at_risk] = [Way { saved: Nat.zero(), drops: Frozen.of(:nothing) }]
   for at in 0..@order.size {
     invariant @are_real(places)
     invariant every stretches: List<Stretch> { @matches(places, at, stretches) }

@@ -7,7 +7,7 @@ part of search
 spec fn listed(drops: Drops) -> [Stretch] {
   match drops {
     :nothing => []
-    :after(stretch, earlier) => listed(earlier) + [stretch]
+    :after(stretch, earlier, _) => listed(earlier) + [stretch]
   }
 }
 
