@@ -71,7 +71,7 @@ pub proof fn leaves_what_is_outside(
   }
 }
 
-spec fn outside(order: [Playing], stretches: [Stretch], end: Int) -> [Playing] {
+pub spec fn outside(order: [Playing], stretches: [Stretch], end: Int) -> [Playing] {
   at = end - 1
   playing = order.get(at) else return []
   is_dropped = any stretch in stretches { stretch.start <= at < stretch.end }
@@ -83,6 +83,19 @@ pub proof fn ends_by(stretches: [Stretch], spare: [Stretch], end: Int) {
   claim every stretch in stretches { stretch.end <= end }
 
   if stretches.last() is some(last) { ends_by(stretches[..stretches.size - 1], spare, last.start) }
+}
+
+pub proof fn are_apart(stretches: [Stretch], spare: [Stretch], end: Int) {
+  require is_choice(stretches, spare, end)
+  claim every stretch in stretches { spare.has(stretch) }
+  claim every j in 0..stretches.size {
+    every i in 0..j { stretches[i].end <= stretches[j].start }
+  }
+
+  if stretches.last() is some(last) {
+    are_apart(stretches[..stretches.size - 1], spare, last.start)
+    ends_by(stretches[..stretches.size - 1], spare, last.start)
+  }
 }
 
 proof fn one_more_stretch(order: [Playing], stretches: [Stretch], last: Stretch, end: Int) {

@@ -4,7 +4,7 @@ part proofs/cut
 import ./choice { Need, is_choice, less, plays }
 import ./form { Performance, Playing, Stretch }
 import ./piece { Section }
-import ./plan { Fate, Wishes, heard }
+import ./plan { Fate, Wishes, heard, undropped }
 import ./remainder { Remainder }
 import ./search
 import ./timing { Tenths, Timeline }
@@ -33,6 +33,20 @@ spec fn may_cut(
   plan.is_allowed(fates, performance, wishes) and left.size > 0 and has_essentials(left, sections)
 }
 
+spec fn none_is_shorter(
+  length: Int,
+  performance: Performance,
+  sections: Map<Text, Section>,
+  wishes: Wishes,
+  ticks_per_tenth: Int,
+) -> Bool {
+  every fates: List<Fate> {
+    if may_cut(fates, performance, sections, wishes) {
+      timing.ticks_to_play(heard(performance.order, fates), sections, ticks_per_tenth) >= length
+    }
+  }
+}
+
 fn essential_names(sections: Map<Text, Section>) -> List<Text> {
   claim every name in result { sections.get(name) is some(section) and section.is_essential }
   claim every name, section in sections { not section.is_essential or result.has(name) }
@@ -41,6 +55,23 @@ fn essential_names(sections: Map<Text, Section>) -> List<Text> {
 }
 
 fn is_played(name: Text, order: [Playing]) -> Bool { order.any(playing => playing.section == name) }
+
+// What a cut has to leave in. Fails if any of it is missing once the arranger's drops have gone.
+fn needs_of(uncut: [Playing], rest: [Playing], sections: Map<Text, Section>) -> List<Need> {
+  claim if succeeds {
+    are_needs(result, sections) and every need in result { plays(rest, need) }
+  }
+
+  essential = essential_names(sections)
+  missing = essential.filter(name => not is_played(name, rest))
+  if missing.first_where(name => is_played(name, uncut)) is some(name) {
+    fail DropsTooMuch.essential(name)
+  }
+
+  if rest.is_empty() { fail DropsTooMuch.whole_piece }
+  if missing.first() is some(name) { fail Refusal.never_played(name) }
+  essential.map(name => Need.section(name)) + [Need.anything]
+}
 
 pub fn suggest(
   performance: Performance,
@@ -71,6 +102,15 @@ pub fn suggest(
       and result.order == heard(performance.order, result.fates)
   }
 
+  // Nothing that was kept is lost, and nothing that was dropped is heard.
+  claim if succeeds {
+    every at, fate in result.fates {
+      every stretch in if fate is :played { wishes.drop } else { wishes.keep } {
+        at < stretch.start or stretch.end <= at
+      }
+    }
+  }
+
   // The bars and times that go with it are those of the two orders.
   claim if succeeds {
     result.before.is_for(performance.order, sections)
@@ -83,17 +123,20 @@ pub fn suggest(
     every fate in result.fates { fate is :played | :asked }
   }
 
+  // So does one that fits once they've gone.
+  claim if succeeds {
+    ticks_per_tenth = result.before.ticks_per_tenth.value()
+    timing.ticks_to_play(undropped(performance.order, wishes.drop), sections, ticks_per_tenth)
+        > limit * ticks_per_tenth
+      or every fate in result.fates { fate is :played | :asked }
+  }
+
   // If it says that no cut fits, then none does, and the one that it names is the shortest.
   claim if fails Refusal.too_long(shortest, _) {
     ticks_per_tenth = shortest.ticks_per_tenth.value()
     timing.is_exact(ticks_per_tenth, sections)
       and shortest.length().value() > limit * ticks_per_tenth
-      and every fates: List<Fate> {
-        if may_cut(fates, performance, sections, wishes) {
-          timing.ticks_to_play(heard(performance.order, fates), sections, ticks_per_tenth)
-            >= shortest.length().value()
-        }
-      }
+      and none_is_shorter(shortest.length().value(), performance, sections, wishes, ticks_per_tenth)
   }
 
   claim if fails Refusal.too_long(shortest, _) {
@@ -109,6 +152,16 @@ pub fn suggest(
       and not plays(performance.order, :section(name))
   }
 
+  // The drops are only blamed for what they really take.
+  claim if fails DropsTooMuch.essential(name) {
+    sections.get(name) is some(section)
+      and section.is_essential
+      and plays(performance.order, :section(name))
+      and not plays(undropped(performance.order, wishes.drop), :section(name))
+  }
+
+  claim if fails DropsTooMuch.whole_piece { undropped(performance.order, wishes.drop) == [] }
+
   // There's no other way to go without an answer, if the piece can be played at all.
   claim if timing.can_lay_out(performance.order, sections) {
     succeeds or fails Refusal or fails DropsTooMuch
@@ -118,27 +171,39 @@ pub fn suggest(
 
   before = timing.lay_out(performance.order, sections)
   rest = Remainder(performance, wishes)
-  essential = essential_names(sections)
-  missing = essential.filter(name => not is_played(name, rest.order))
-  if missing.first_where(name => is_played(name, performance.order)) is some(name) {
-    fail DropsTooMuch.essential(name)
-  }
+  needs = needs_of(performance.order, rest.order, sections)
 
-  if rest.order.is_empty() { fail DropsTooMuch.whole_piece }
-  if missing.first() is some(name) { fail Refusal.never_played(name) }
-
+  spec ticks = before.ticks_per_tenth.value()
+  proof drops_only_take_away(performance.order, wishes.drop, sections, ticks)
   remaining = timing.lay_out(rest.order, sections)
   var chosen = List<Stretch>()
   if remaining.excess_over(limit) is some(excess) {
-    needs = essential.map(name => Need.section(name)) + [Need.anything]
     chosen = search.stretches_to_drop(rest.order, rest.spare.keys(), remaining, needs, excess)
   }
 
   fates = rest.plan_for(chosen)
   order = plan.carry_out(performance.order, fates)
+  proof remainder.plan_is_allowed(rest, performance, wishes, fates, chosen)
+  proof meets_the_needs(order, needs, sections)
+  prove may_cut(fates, performance, sections, wishes)
+
   proof only_takes_away(rest.order, chosen, sections)
   after = timing.lay_out(order, sections)
-  prove after.ticks_per_tenth == before.ticks_per_tenth
+  prove after.ticks_per_tenth == before.ticks_per_tenth == remaining.ticks_per_tenth
+  proof saves_its_stretches(
+    remaining,
+    rest.order,
+    rest.spare.keys(),
+    sections,
+    chosen,
+    rest.order.size,
+  )
+  prove if after.length().value() > limit * ticks {
+    none_is_shorter(after.length().value(), performance, sections, wishes, ticks)
+  } by {
+    saving_most_is_shortest(rest, remaining, performance, sections, wishes, needs, chosen)
+  }
+
   if after.excess_over(limit) is not none { fail Refusal.too_long(after, wishes != Wishes {}) }
   Cut { before, fates, order, after }
 }

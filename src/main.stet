@@ -43,7 +43,7 @@ Cut is cli.Cli {
 }
 
 // A cut's search can take gigabytes, so it's never given more than this.
-claim before cut.suggest(performance, _, _) { performance.order.size <= 10_000 }
+claim before cut.suggest(performance, _, _, _) { performance.order.size <= 10_000 }
 
 type BadInput { message: Text }
 

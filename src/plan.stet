@@ -23,6 +23,12 @@ pub spec fn covers(stretches: [Stretch], at: Int) -> Bool {
   any stretch in stretches { stretch.start <= at < stretch.end }
 }
 
+// The order less the arranger's own drops.
+pub spec fn undropped(order: [Playing], drop: [Stretch]) -> [Playing] {
+  last = order.last() else return []
+  undropped(order[..order.size - 1], drop) + if covers(drop, order.size - 1) { [] } else { [last] }
+}
+
 // Whether `at` is in the stretch, and all of it that the arranger didn't drop goes together.
 pub spec fn goes_whole(fates: [Fate], at: Int, stretch: Stretch) -> Bool {
   stretch.start <= at < stretch.end <= fates.size and every other in stretch.start..stretch.end {
@@ -69,19 +75,27 @@ pub fn carry_out(order: [Playing], fates: [Fate]) -> List<Playing> {
 // The playings in `start..end`, which all go for the same reason.
 pub data Run { start: Size, end: Size, fate: Fate } where start < end
 
+spec fn Run.is_in(self, fates: [Fate]) -> Bool {
+  @fate is not :played and every at in @start..@end { fates.get(at) == @fate }
+}
+
+spec fn lists(runs: [Run], at: Int) -> Bool {
+  any run in runs { run.start <= at < run.end }
+}
+
 pub fn dropped_runs(fates: [Fate]) -> List<Run> {
   // They're in playing order, and list just the playings that go, each once and with its own fate.
   claim every i in 1..result.size { result[i - 1].end <= result[i].start }
-  claim every run in result {
-    run.fate is not :played and every at in run.start..run.end { fates.get(at) == run.fate }
-  }
-
-  claim every at, fate in fates {
-    fate is :played or any run in result { run.start <= at < run.end }
-  }
+  claim every run in result { run.is_in(fates) }
+  claim every at, fate in fates { fate is :played or lists(result, at) }
 
   var runs = List<Run>(), start: Size = 0
   for at, fate in fates {
+    invariant start <= at and every earlier in start..at { fates.get(at) == fates[earlier] }
+    invariant every i in 1..runs.size { runs[i - 1].end <= runs[i].start }
+    invariant every run in runs { run.end <= start and run.is_in(fates) }
+    invariant every earlier in 0..start { fates[earlier] is :played or lists(runs, earlier) }
+
     if fates.get(at + 1) == fate { continue }
     if fate is not :played { runs.push(Run { start, end: at + 1, fate }) }
     start = at + 1

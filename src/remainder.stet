@@ -2,8 +2,11 @@
 //
 // A pass that those drops split is unbroken in what remains. So the search takes it all or nothing,
 // and counts it as one drop, without knowing about the drops.
+part proofs/remainder
+
+import ./choice { is_choice, less }
 import ./form { Performance, Playing, Stretch }
-import ./plan { Fate, Wishes }
+import ./plan { Fate, Wishes, covers, heard }
 
 pub type Remainder {
   pub readonly order: List<Playing>,
@@ -19,6 +22,14 @@ fn rest_of(stretch: Stretch, places: [Size]) -> Stretch? {
 
 // Where two are left with the same playings, the first gives the stretch its fate.
 fn spare_stretches(candidates: [Fate], keep: [Stretch], places: [Size]) -> Map<Stretch, Fate> {
+  claim every rest, fate in result {
+    candidates.has(fate) and is_rest_of(rest, fate, keep, places)
+  }
+
+  claim every fate in candidates {
+    every rest: Stretch { result.has(rest) or not is_rest_of(rest, fate, keep, places) }
+  }
+
   var spare = Map<Stretch, Fate>()
   for fate in candidates {
     whole = fate.stretch() else panic("a candidate has a stretch")
@@ -30,8 +41,13 @@ fn spare_stretches(candidates: [Fate], keep: [Stretch], places: [Size]) -> Map<S
 }
 
 pub fn Remainder.new(performance: Performance, wishes: Wishes) -> Remainder {
+  claim result.order == plan.undropped(performance.order, wishes.drop)
+  claim result.is_for(performance, wishes)
+
   var order = List<Playing>(), places: List<Size> = [0]
   for at, playing in performance.order {
+    invariant order == plan.undropped(performance.order[..at], wishes.drop)
+
     if not wishes.drop.any(dropped => dropped.start <= at < dropped.end) { order.push(playing) }
     places.push(order.size)
   }
@@ -43,8 +59,14 @@ pub fn Remainder.new(performance: Performance, wishes: Wishes) -> Remainder {
 
 // The plan for the uncut order that takes the arranger's drops and these spare stretches.
 pub fn Remainder.plan_for(self, chosen: [Stretch]) -> List<Fate> {
+  proved require is_choice(chosen, @spare.keys(), @order.size)
+  claim @is_plan_for(result, chosen)
+
+  proof choice.are_apart(chosen, @spare.keys(), @order.size)
   var fates = List.filled(@order.size, Fate.played)
-  for stretch in chosen {
+  for done, stretch in chosen {
+    invariant every place, fate in fates { @gives(chosen[..done], place, fate) }
+
     for at in stretch.start..stretch.end { fates[at] = @spare[stretch] }
   }
 
