@@ -94,7 +94,6 @@ pub proof fn are_apart(stretches: [Stretch], spare: [Stretch], end: Int) {
 
   if stretches.last() is some(last) {
     are_apart(stretches[..stretches.size - 1], spare, last.start)
-    ends_by(stretches[..stretches.size - 1], spare, last.start)
   }
 }
 

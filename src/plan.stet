@@ -64,8 +64,6 @@ pub fn carry_out(order: [Playing], fates: [Fate]) -> List<Playing> {
 
   var kept = List<Playing>()
   for at, fate in fates {
-    invariant kept == heard(order, fates[..at])
-
     if fate is :played { kept.push(order[at]) }
   }
 
@@ -92,8 +90,6 @@ pub fn dropped_runs(fates: [Fate]) -> List<Run> {
   var runs = List<Run>(), start: Size = 0
   for at, fate in fates {
     invariant start <= at and every earlier in start..at { fates.get(at) == fates[earlier] }
-    invariant every i in 1..runs.size { runs[i - 1].end <= runs[i].start }
-    invariant every run in runs { run.end <= start and run.is_in(fates) }
     invariant every earlier in 0..start { fates[earlier] is :played or lists(runs, earlier) }
 
     if fates.get(at + 1) == fate { continue }

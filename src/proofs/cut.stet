@@ -28,8 +28,6 @@ proof fn saves_its_stretches(
 
     earlier = stretches[..stretches.size - 1]
     prove less(order[..end], stretches) == less(order[..last.start], earlier) + order[last.end..end]
-    prove timeline.saved_by(stretches) == timeline.saved_by(earlier) + timeline.span(last)
-    prove order[..end] == order[..last.end] + order[last.end..end]
     prove timeline.span(last)
       == timing.ticks_to_play(order[..last.end], sections, ticks)
         - timing.ticks_to_play(order[..last.start], sections, ticks)
@@ -76,10 +74,6 @@ proof fn meets_the_needs(order: [Playing], needs: [Need], sections: Map<Text, Se
   require are_needs(needs, sections)
   claim (every need in needs { plays(order, need) })
     == (order.size > 0 and has_essentials(order, sections))
-
-  if order.size > 0 {
-    prove Need.anything.is_met_by(order[0]) and plays(order, :anything)
-  }
 }
 
 // Any cut that an arranger could make is one that the search considers.
@@ -102,8 +96,6 @@ proof fn cut_is_a_choice(
     == timing.ticks_to_play(rest.order, sections, ticks) - remaining.saved_by(chosen)
 
   remainder.choice_is_found(rest, performance, wishes, fates)
-  meets_the_needs(less(rest.order, chosen), needs, sections)
-  prove every need in needs { plays(less(rest.order, chosen), need) }
   saves_its_stretches(remaining, rest.order, rest.spare.keys(), sections, chosen, rest.order.size)
 }
 

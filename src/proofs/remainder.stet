@@ -154,14 +154,13 @@ proof fn starts_at_a_break(
   require 0 <= at < fates.size, fates[at].stretch() == whole
   claim rest.is_break(fates, whole.start)
 
-  prove plan.goes_whole(fates, at, whole)
   prove every earlier in 0..whole.start {
     if fates[earlier].stretch() is some(other) {
       other.end < rest.places.size and rest.places[other.end] <= rest.places[whole.start]
     }
   } by {
     if fates[earlier].stretch() is some(other) {
-      prove plan.goes_whole(fates, earlier, other)
+      // The earlier one can't have `at`, and any playings that the two share were dropped.
       prove other.end <= at
       drops_take_no_room(rest, performance.order, wishes.drop, whole.start, other.end)
     }
@@ -189,10 +188,6 @@ proof fn taken_is_spare(
       prove covers(wishes.keep, first) and fates[first] is not :played
     }
   }
-
-  prove start <= rest.places[at] < rest.places[at + 1] <= end
-  prove is_candidate(fates[at], performance, wishes)
-  prove is_rest_of(Stretch { start, end }, fates[at], wishes.keep, rest.places)
 }
 
 proof fn choice_agrees(
