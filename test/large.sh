@@ -22,3 +22,8 @@ test "$(grep -v '^#' order | cut -d ' ' -f 1 | sort -u | wc -l)" -eq 60
 # The highest count that cut takes is cut down to a real limit.
 line=$("$PROGRAM" cut long --limit 8:00 --form '|: A :|x10000' | sed -n 's/^form: //p')
 test "$line" = '|: A :|x36'
+
+# So is one where each playing is dropped or offered.
+form='|: A B :|x5000'
+line=$("$PROGRAM" cut long --limit 8:00 --form "$form" --keep 1-1 --drop B --offer A | sed -n 's/^form: //p')
+test "$line" = '|: A :|x36'
