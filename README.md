@@ -1,7 +1,7 @@
 # roadmap
 
 Road maps for steelband arrangements. It unfolds a one-line form into playing order, with running
-bar numbers and times, folds an edited order back into one line, and suggests which repeats to drop
+bar numbers and times, folds an edited order back into one line, and suggests which bars to drop
 for a time limit.
 
     stet release -o out/roadmap
@@ -14,8 +14,8 @@ for a time limit.
 `cut` takes `--form` too, and a file named `-` is standard input. The exit code is 1 if no cut will
 do, 2 for a mistake in the input, and 3 if the output couldn't be written.
 
-A cut drops only the earlier passes of repeats, and never a last pass or a jump. So an edit by hand
-may fit where no cut does: if B is essential, `|: A [1 B] :|` can't be cut, though `A B` is shorter.
+Unless you steer it, a cut drops only the earlier passes of repeats, and never a last pass or a jump.
+So if B is essential, `|: A [1 B] :|` can't be cut to `A B` until you drop or offer the last A.
 
 ## A piece
 Each section has a line with its name, bars, beats in a bar and beats in a minute. A cut always
@@ -68,6 +68,48 @@ played once, with its last ending. NOTES.md has the finer rules.
 second time through, write `A A+2`. To lift what follows, put the mark after the `:|`.
 `|: A [1 B] [1 C] :|` is refused too, since two endings side by side name the same passes.
 
+## Steering a cut
+
+| Option | What `cut` does |
+|-|-|
+| `--keep LIST` | None of these bars goes, so neither does a pass or an offer that would take one. |
+| `--drop LIST` | These bars go, even if the piece already fits. |
+| `--offer LIST` | It may drop each of these stretches, all or nothing, as it may an earlier pass. |
+
+A list has commas between its items, and no spaces. An option given twice adds to its list.
+
+| Item | Meaning |
+|-|-|
+| `219-250` | Bars of the uncut piece, as `play` prints them. They have to be whole sections, except for `--keep`. |
+| `Jam` | Every playing of that section, in any key. Each is a separate stretch. |
+| `Chorus+2` | Its playings in just that key. `Chorus+0` is its own key. |
+
+The sample's repeats can't get it under 5:23.9, but offering the way back from its D.S. does:
+
+    $ out/roadmap cut examples/panorama.txt --limit 5:00 --offer 219-250
+    262 bars, 8:43.3: that's 3:43.3 over 5:00.0.
+
+    Drop bars      At   Saves  Pass     Sections
+        17-52  0:34.3  1:12.0  1 of 2   Verse Turn
+      137-160  4:34.3  0:49.7  1 of 2   Minor
+      185-192  6:13.6  0:15.3  1 of 4   Jam
+      193-200  6:28.9  0:15.3  2 of 4   Jam
+      201-208  6:44.1  0:15.3  3 of 4   Jam
+      219-250  7:17.5  1:04.0  offered  Chorus Chorus+2
+
+    That leaves 146 bars, 4:51.9.
+    No longer heard: Turn
+    form: Intro Verse Lift |: Chorus :| Chorus+2 Minor Jam Break Tail
+
+Your drops go first, and are marked `asked`. If that isn't enough, `cut` chooses among the earlier
+passes and your offers: most music kept, then fewer drops. Where your drops took part of a pass or
+an offer, the rest may still go as one drop, with a row for each unbroken run. Two that still share
+a bar never both go. An offer of just the same bars as an earlier pass is shown as that pass.
+
+Whatever you offer, what you kept stays, each essential section is heard once, and at least one
+section is left. It's a mistake to drop a kept bar, every playing of an essential section, or the
+whole piece.
+
 ## What's proved, and what isn't
 **Proved**
 - Unfolding any form ends, and goes back exactly as many times as there are jumps written.
@@ -80,32 +122,38 @@ second time through, write `A A+2`. To lift what follows, put the mark after the
   own bars, beats and tempo.
 - A limit is read as exactly the time that's typed. A time is written as the exact one rounded up to
   a tenth of a second, so it looks within a limit just when it is.
-- A cut's order is the uncut order less the passes that it lists, which are spare and don't overlap.
-  It meets the limit and has every essential section. A piece that fits is left whole.
-- The search for a cut ends. If it says that no cut fits, then no choice of spare passes that keeps
-  the essential sections does, and it names the shortest of them. It only refuses otherwise if an
-  essential section is never played, a section isn't listed, or there are too many bars to number.
+- A cut's order is the uncut order less the runs that it lists, which don't overlap. It has every
+  playing that you kept and none that you dropped, and loses nothing else but spare passes and your
+  offers, each all or nothing. Two that still share a playing after your drops never both go.
+- A cut meets the limit, and has every essential section and at least one section. If the piece fits
+  once your drops have gone, nothing more goes.
+- The search for a cut ends. If it says that no cut fits, then none that follows those rules does,
+  and it names the shortest of them. It only refuses otherwise if an essential section is never
+  played, your drops take all of one or the whole piece, a section isn't listed, or there are too
+  many bars to number.
 
-These proofs don't rule out a crash or running out of memory. They begin after a piece has been
-read, and stop before the answer is put into tables and sentences.
+These proofs don't rule out a crash or running out of memory. They begin after a piece and the
+lists have been read, and stop before the answer is put into tables and sentences.
 
 **Checked on every call**
 - A folded line, including the one that `cut` prints, unfolds to exactly the same sections in the
   same keys. It's proved that this check can't be skipped. If it failed, the program would crash and
   print no line. The check starts from the order as it was read, so it can't catch a misreading.
-- Each spare pass plays at least one section.
+- Each spare pass plays at least one section, and no playing is both kept and dropped.
 
 **Only tested**
 - Reading a piece, an order and a line with its key marks and counts, and which forms are refused
   for their signs, a lost key change or a doubled ending. Lines are compared with a model of a
   player who reads them (src/player.tests). An order's reader is tried on every short word of
   letters, digits and signs.
+- Reading the lists for `--keep`, `--drop` and `--offer`: which playings an item's bars or name stand
+  for, and which items are refused. Also that an offer is shown as the pass that has the same bars.
 - That `play` and `fold` ask for the limit of 1,000,000 sections, and not for `cut`'s.
 - That the commands print what was worked out, against that player's own bars and times.
 - That folding passes its check, and so gives a line: for every pattern of up to eight sections, and
   for longer edited orders. The model player has to be able to follow the line too.
 - That a cut keeps as much music as will fit (to within a tenth of a second), and that a tie goes to
-  fewer drops, against trying every choice on small forms.
+  fewer drops, against trying every choice on small forms, with and without keeps, drops and offers.
 - That a folded line is short. It isn't always the shortest possible.
 
 ## Size
@@ -119,5 +167,8 @@ where A lasts 2 seconds, takes half a second and 120 MB for a limit of 8:00.
 A cut can still be slow, or run out of memory, on a piece far beyond any real one:
 - if it has thousands of spare passes and a limit of hours. Halving that same repeat takes 7 seconds
   and 600 MB. With 5,000 repeats of different lengths, a cut hadn't finished after 40 seconds.
-- if more than about 15 essential sections are each played several times, but only in spare passes.
-  Twenty solos in two rounds take 13 seconds and 1.5 GB, and each further one can double that.
+- if more than about 15 essential sections are each played several times, but only in spare passes
+  or offers. Twenty solos in two rounds take 13 seconds and 1.5 GB, and each further one can double
+  that. Offering them by name is the quickest way there: with each repeated and then a D.C., 12
+  essential sections take under a second, and 16 take 15 seconds and 3 GB. To avoid it, offer bars,
+  or keep one playing of each.

@@ -24,11 +24,15 @@ data Play {
 }
 
 data Cut {
-  limit: Text,        // the longest that the piece may last, such as 8:00
-  form: Text?,        // use this line in place of the piece's own form
-  keep: List<Text>,   // none of these may go: bars of the uncut piece or names, as in 5-12,Jam,A+2
-  drop: List<Text>,   // these go first, even if the piece fits: bars of whole sections, or names
-  offer: List<Text>,  // each may go, all or nothing: bars as for --drop, or each playing of a name
+  limit: Text,  // the longest that the piece may last, such as 8:00
+  form: Text?,  // use this line in place of the piece's own form
+  // none of these bars may go. A LIST has commas between its items: bars of the uncut piece
+  // (219-250), a name in any key (Jam), or a name in one key (Chorus+2, Chorus+0)
+  keep: List<Text>,
+  drop: List<Text>,  // these whole sections go first, even if the piece already fits
+  // each of these stretches of whole sections may go, all or nothing, as an earlier pass may. Each
+  // playing of a name is a stretch
+  offer: List<Text>,
 }
 
 Command is cli.Cli

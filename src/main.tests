@@ -214,6 +214,14 @@ test "cut may take an offer, such as the way back from a jump" with scenarios {
   })
 }
 
+test "the sample is cut to 5:00 by offering its D.S., as README.md shows" with scenarios {
+  with_tool(() => {
+    expect cut_panorama("--limit 5:00").stderr.ends_with("5:23.9\n")
+    expect cut_panorama("--limit 5:00 --offer 219-250").stdout
+      .contains("That leaves 146 bars, 4:51.9.\n")
+  })
+}
+
 test "an offer of just an earlier pass's bars is shown as that pass" with scenarios {
   input = "A 1 4 120\nB 2 4 120\nC 4 4 120 essential\nD 8 4 120\nform: |: A :| C B B+2 D\n"
   with_tool(() => {
