@@ -14,8 +14,8 @@ for a time limit.
 `cut` takes `--form` too, and a file named `-` is standard input. The exit code is 1 if no cut will
 do, 2 for a mistake in the input, and 3 if the output couldn't be written.
 
-Unless you steer it, a cut drops only the earlier passes of repeats, and never a last pass or a jump.
-So if B is essential, `|: A [1 B] :|` can't be cut to `A B` until you drop or offer the last A.
+Unless you steer it, a cut drops only the earlier passes of repeats, and never a last pass or a
+jump. So if B is essential, `|: A [1 B] :|` can't be cut to `A B` until you drop or offer the last A.
 
 ## A piece
 Each section has a line with its name, bars, beats in a bar and beats in a minute. A cut always
@@ -106,7 +106,7 @@ passes and your offers: most music kept, then fewer drops. Where your drops took
 an offer, the rest may still go as one drop, with a row for each unbroken run. Two that still share
 a bar never both go. An offer of just the same bars as an earlier pass is shown as that pass.
 
-Whatever you offer, what you kept stays, each essential section is heard once, and at least one
+Whatever you offer, what you kept stays, each essential section is still heard, and at least one
 section is left. It's a mistake to drop a kept bar, every playing of an essential section, or the
 whole piece.
 
@@ -153,7 +153,8 @@ lists have been read, and stop before the answer is put into tables and sentence
 - That folding passes its check, and so gives a line: for every pattern of up to eight sections, and
   for longer edited orders. The model player has to be able to follow the line too.
 - That a cut keeps as much music as will fit (to within a tenth of a second), and that a tie goes to
-  fewer drops, against trying every choice on small forms, with and without keeps, drops and offers.
+  fewer drops, against trying every choice on small forms, with and without keeps, drops and
+  offers.
 - That a folded line is short. It isn't always the shortest possible.
 
 ## Size
