@@ -1,7 +1,10 @@
 # Notes
 
 ## Open questions
-None.
+- May `cut` mend my line, where shortening its repeats leaves a slip that would be refused? Without
+  its first pass, `|: A [1,2 B] [2 C] [3 D] :|` has `[1 B] [1 C]`, and `|: A [1 B (key +2)] :|x3 C`
+  has a key change just before its `:|`. Joining the endings or moving the mark isn't leaving the
+  rest where and as I wrote it, so for now these get the folded line, which keeps rule 1.
 
 ## Rules that must always hold
 1. Every line that `fold` or `cut` prints is accepted, and unfolds to exactly the same sections in
@@ -14,6 +17,10 @@ None.
    that nothing fits when a cut does.
 6. Bar numbers and times run on from one section to the next, with no gap, overlap or drift.
 7. If I strike out just the bars that a cut lists, I'm left with its total and its new line.
+8. My edited line has every jump and sign that I wrote, in the same order, and no repeat that I
+   didn't write.
+9. Whether my line can be edited has no bearing on which bars `cut` chooses, or on anything that it
+   prints above the `form:` line.
 
 ## Other rules
 - A name begins with a letter, and goes on with letters, digits, `_` or `'`. Case matters in names,
@@ -54,8 +61,14 @@ None.
   of them comes before the refusal of a form that never plays an essential section.
 - Of two cuts that save the same time, `cut` takes the one with fewer drops. It may also take fewer
   drops over a closer fit, if the time that it prints is still exactly the limit.
-- A cut's bar numbers and times are those of the uncut piece. Its new line is folded afresh, so it
-  may be written differently from the old one.
+- A cut's bar numbers and times are those of the uncut piece.
+- An inner repeat is shortened in my line by the passes that it lost the first time that it's still
+  played. If the line then plays just what the cut leaves, it doesn't matter that other passes went
+  on a later time round. Otherwise the line is folded.
+- An offer that's shown as an earlier pass counts as that pass, so I still get my own line.
+- A key mark goes with an ending that's no longer played, unless that would change the key of a later
+  section, or the key in force at a later `|:`. Then it stays, where the ending was.
+- A renumbered ending keeps its place and the order of its numbers, so `[3,1` may become `[2,1`.
 - `cut` refuses a form that plays over 10,000 sections, even if it fits, and even if `fold` wrote
   it. `play` and `fold` take up to 1,000,000. What's played after a jump counts too.
 - `cut` refuses a form that never plays an essential section, even if it fits. `play` doesn't mind.
