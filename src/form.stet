@@ -89,9 +89,7 @@ pub data Performance { order: List<Playing> = [], spare_passes: List<Pass> = [] 
 pub spec fn Performance.spares(self, pass: Pass) -> Bool { @spare_passes.has(pass) }
 
 // Whether the items play something on every pass.
-pub fn always_plays(items: [Item]) -> Bool {
-  items.any(item => item is :section(_) | :repeat(_, _))
-}
+fn always_plays(items: [Item]) -> Bool { items.any(item => item is :section(_) | :repeat(_, _)) }
 
 fn Performance.extend(edit self, playings: [Playing], purpose: Purpose) {
   if @order.size + playings.size > purpose.max_sections { fail TooLong { purpose } }

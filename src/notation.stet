@@ -1,7 +1,8 @@
 // Reads the one-line shorthand for a form. README.md describes it.
 import scan { ParseError, Scanner }
 import unicode
-import ./form { Count, Goal, Item, Jump, Origin, Playing, Sign, always_plays }
+import ./form { Count, Goal, Item, Jump, Origin, Playing, Sign }
+import ./syntax { Repeat, Symbol, always_plays }
 
 const digits = ascii_set("0123456789")
 
@@ -59,7 +60,7 @@ pub fn read_playing(edit input: Scanner, key: Int) -> Playing {
 // `key` is what the last key mark to the left said.
 type Reader { input: Scanner, key: Int = 0 }
 
-// What a run of items is directly inside.
+// What a run of symbols is directly inside.
 table Enclosure | closer: Str {
   line          | ""
   repeat        | ":|"
@@ -72,12 +73,18 @@ const lost_key_change: Text = "this mark won't change the key of the repeat's ne
 const doubled_ending =
   "this ending names the same passes as an earlier one: renumber it, or join the two"
 
-// Reads items up to the end of their enclosure, which began at `start`.
-fn Reader.items(edit self, enclosure: Enclosure, start: Size) -> List<Item> {
+// Whether a (coda) may come next.
+fn is_at_coda(earlier: [Symbol]) -> Bool {
+  last = earlier.last_where(symbol => symbol is not :key(_)) else return false
+  last is :coda or (last is :jump(jump) and jump.until is :coda)
+}
+
+// Reads symbols up to the end of their enclosure, which began at `start`.
+fn Reader.symbols(edit self, enclosure: Enclosure, start: Size) -> List<Symbol> {
   max_depth 500  // This keeps a damaged line from overflowing the stack.
 
   opening_key = @key
-  var items = List<Item>()
+  var symbols = List<Symbol>()
   var key_change: Size? = none  // the first mark since the last section that isn't for opening_key
   var endings = Set<List<Count>>()  // the passes of each ending since the last section or repeat
   while @input.skip_to_token() is not none {
@@ -87,12 +94,12 @@ fn Reader.items(edit self, enclosure: Enclosure, start: Size) -> List<Item> {
         fail @input.error_at(mark, lost_key_change)
       }
 
-      return items
+      return symbols
     }
 
     if @input.eat("|:") {
-      body = @items(:repeat, at)
-      items.push(@finish_repeat(body, at))
+      body = @symbols(:repeat, at)
+      symbols.push(@finish_repeat(body, at))
       key_change = none
       endings = Set()
     } else if @input.eat("[") {
@@ -104,27 +111,29 @@ fn Reader.items(edit self, enclosure: Enclosure, start: Size) -> List<Item> {
       is_new = endings.add(Set.of(passes).keys().sorted())
       if not is_new { fail @input.error_at(at, doubled_ending) }
 
-      body = @items(:ending, at)
+      body = @symbols(:ending, at)
       if not always_plays(body) { fail @input.error_at(at, "this ending has no sections") }
-      items.push(:ending(passes, body))
+      symbols.push(:ending(passes, body))
       key_change = none
     } else if @input.eat("(") {
-      is_at_coda = items.last() is some(:jump(jump)) and jump.until is :coda
-      item = @mark(at, is_at_coda) else {
-        if key_change is none and @key != opening_key { key_change = at }
-        continue
+      mark = @mark(at, symbols)
+      if mark is :key(key) {
+        @key = key
+        if key_change is none and key != opening_key { key_change = at }
       }
 
-      if item is :jump(_) and enclosure != :line {
+      if mark is :jump(_) and enclosure != :line {
         fail @input.error_at(at, "a jump can't be inside a repeat")
       }
 
-      items.push(item)
+      symbols.push(mark)
     } else if @input.eat(":|") or @input.eat("]") {
       if enclosure != :line { break }
       fail @input.error_at(at, "this {@input.text_since(at)} closes nothing")
     } else {
-      items.push(:section(read_playing(edit @input, @key)))
+      playing = read_playing(edit @input, @key)
+      suffix: Text = @input.text_since(at)[playing.section.size..]
+      symbols.push(:section(playing, suffix))
       key_change = none
       endings = Set()
     }
@@ -134,7 +143,7 @@ fn Reader.items(edit self, enclosure: Enclosure, start: Size) -> List<Item> {
     fail @input.error_at(start, "this {enclosure.name} isn't closed with {enclosure.closer}")
   }
 
-  items
+  symbols
 }
 
 // Reads an ending's numbers, such as 1,3.
@@ -148,17 +157,18 @@ fn Reader.passes(edit self) -> List<Count> {
 }
 
 // Reads the count that may follow `:|`, and checks the endings against it.
-fn Reader.finish_repeat(edit self, take body: List<Item>, start: Size) -> Item {
+fn Reader.finish_repeat(edit self, take body: List<Symbol>, start: Size) -> Symbol {
   var numbered = Set<Count>(), highest: Count = 1
-  for item in body {
-    :ending(passes, _) = item else continue
+  for symbol in body {
+    :ending(passes, _) = symbol else continue
     for pass in passes {
       numbered.add(pass)
       highest = max(highest, pass)
     }
   }
 
-  times: Count = if @input.eat("x") { read_count(edit @input, "a count") } else { max(highest, 2) }
+  shows_count = @input.eat("x")
+  times: Count = if shows_count { read_count(edit @input, "a count") } else { max(highest, 2) }
   if highest > times {
     fail @input.error_at(start, "this repeat is played x{times}, but has an ending {highest}")
   }
@@ -167,18 +177,18 @@ fn Reader.finish_repeat(edit self, take body: List<Item>, start: Size) -> Item {
     fail @input.error_at(start, "this repeat has a pass with no sections")
   }
 
-  :repeat(times, body)
+  :repeat(Repeat { place: start, times, shows_count }, body)
 }
 
-// Reads the rest of a mark in parentheses. A key mark changes `key`, and isn't an item.
-fn Reader.mark(edit self, start: Size, is_at_coda: Bool) -> Item? {
+// Reads the rest of a mark in parentheses.
+fn Reader.mark(edit self, start: Size, earlier: [Symbol]) -> Symbol {
   words = @input.eat_until(')').lower_ascii().words().list().join(" ")
   if not @input.eat(")") { fail @input.error_at(start, "this mark isn't closed with )") }
 
   if words.strip_prefix("key") is some(rest) {
-    @key = rest.trim().to_int()
+    key = rest.trim().to_int()
       else fail @input.error_at(start, "expected a key in semitones, such as (key +2) or (key 0)")
-    return none
+    return :key(key)
   }
 
   for sign in Sign.all {
@@ -194,24 +204,26 @@ fn Reader.mark(edit self, start: Size, is_at_coda: Bool) -> Item? {
 
   // The coda is whatever follows its jump, so this mark is only for the reader's eye.
   if words == "coda" {
-    if is_at_coda { return none }
+    if is_at_coda(earlier) { return :coda }
     fail @input.error_at(start, "(coda) goes right after a jump al coda")
   }
 
   fail @input.error_at(start, "expected a mark such as (segno), (to coda) or (D.S. al coda)")
 }
 
-// Reads the rest of a line as a form.
-pub fn read_form(take input: Scanner) -> List<Item> {
+// Reads the rest of a line, as it's written.
+pub fn read_line(take input: Scanner) -> List<Symbol> {
   start = input.offset()
   var reader = Reader { input }
-  items = reader.items(:line, start) catch TooDeep(_) {
+  symbols = reader.symbols(:line, start) catch TooDeep(_) {
     fail reader.input.error("the repeats are nested too deeply")
   }
 
-  if not always_plays(items) {
+  if not always_plays(symbols) {
     fail reader.input.error_at(start, "the form has no sections")
   }
 
-  items
+  symbols
 }
+
+pub fn read_form(take input: Scanner) -> List<Item> { syntax.form_of(read_line(input)) }

@@ -1,5 +1,6 @@
 // Writes a form as one line, which notation.stet reads back.
 import ./form { Count, Item, signed }
+import ./syntax { key_mark, numbers }
 
 // A key gets a mark of its own if this many written sections in a row are in it.
 const sections_for_key_mark = 3
@@ -28,8 +29,6 @@ fn written(item: Item, key: Int) -> Text {
   }
 }
 
-fn numbers(passes: [Count]) -> Text { passes.map(pass => "{pass}").join(",") }
-
 // The key to mark before the sections that have these keys, if that's clearer than suffixes.
 fn key_to_mark(upcoming: [Int]) -> Int? {
   key = try upcoming.first()
@@ -44,7 +43,7 @@ pub fn line(form: [Item]) -> Text {
     sections = keys_of(item).size
     if sections > 0 and key_to_mark(keys[done..]) is some(next) and next != key {
       key = next
-      words.push(if key == 0 { "(key 0)" } else { "(key {signed(key)})" })
+      words.push(key_mark(key))
     }
 
     words.push(written(item, key))
