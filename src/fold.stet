@@ -11,7 +11,7 @@ const window = 500
 // A jump is harder to follow than a repeat, so it has to save at least two sections.
 const jump_cost = section_cost + 2
 
-fn unfolds_to(line: Str, order: [Playing]) -> Bool {
+pub fn unfolds_to(line: Str, order: [Playing]) -> Bool {
   (form.unfold(notation.read_form(scan.new(line))).order == order) catch _ { false }
 }
 

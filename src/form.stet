@@ -83,7 +83,8 @@ pub data Pass { start: Size, end: Size, number: Count, times: Count } where star
 pub fn Pass.stretch(self) -> Stretch { Stretch { start: @start, end: @end } }
 
 // `spare_passes` are those that a cut may drop. A repeat's last pass isn't one, since it leads on
-// to what follows, and it's the one that's played again after a jump.
+// to what follows, and it's the one that's played again after a jump. They're listed in the order
+// that they end, which shorten.stet relies on.
 pub data Performance { order: List<Playing> = [], spare_passes: List<Pass> = [] }
 
 pub spec fn Performance.spares(self, pass: Pass) -> Bool { @spare_passes.has(pass) }

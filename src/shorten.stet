@@ -1,0 +1,82 @@
+// Edits the arranger's own line, for a cut that comes down to playing its repeats fewer times.
+import ./fold
+import ./form { Count, Pass, Performance }
+import ./plan { Fate }
+import ./syntax { Repeat, Symbol }
+
+// The passes that are still played, in order, for each repeat that's still played at all.
+type KeptPasses = Map<Repeat, List<Count>>
+
+// Follows the band backwards through a line, and so meets the last of `spare_passes` first.
+type Tally { spare_passes: List<Pass>, fates: [Fate], kept: KeptPasses = Map() }
+
+fn Tally.next_pass_goes(edit self) -> Bool {
+  pass = @spare_passes.pop() else panic("the spare passes are those of another line")
+  @fates[pass.start] == :pass(pass)
+}
+
+// An inner repeat may be met many times, and ends up with what it kept when it was first heard.
+fn Tally.follow(edit self, symbols: [Symbol], pass: Count, is_heard: Bool) {
+  for symbol in reverse symbols {
+    if symbol is :ending(passes, body) and passes.has(pass) {
+      @follow(body, pass, is_heard)
+    } else if symbol is :repeat(repeat, body) {
+      var kept = List<Count>()
+      for number in reverse 1..repeat.times + 1 {
+        goes = number < repeat.times and @next_pass_goes()
+        if not goes { kept.push(number) }
+        @follow(body, number, is_heard and not goes)
+      }
+
+      if is_heard { @kept[repeat] = kept.reversed() }
+    }
+  }
+}
+
+fn kept_passes(line: [Symbol], performance: Performance, fates: [Fate]) -> KeptPasses {
+  var tally = Tally { spare_passes: performance.spare_passes, fates }
+  tally.follow(line, 1, true)
+  tally.kept
+}
+
+// `passes` are those that are left of the repeat that the symbols are in.
+fn shortened(symbols: [Symbol], passes: [Count], kept: KeptPasses) -> List<Symbol> {
+  symbols.flat_map(symbol => match symbol {
+    :repeat(repeat, body) => shortened_repeat(repeat, body, kept)
+    :ending(own, body) => {
+      renumbered = own.filter_map(pass => passes.find(pass).map(at => Count(at + 1)))
+      if renumbered.is_empty() { [] } else { [:ending(renumbered, shortened(body, passes, kept))] }
+    }
+    else => [symbol]
+  })
+}
+
+fn shortened_repeat(repeat: Repeat, body: [Symbol], kept: KeptPasses) -> List<Symbol> {
+  times: Count = kept[repeat].size
+  new_body = shortened(body, kept[repeat], kept)
+  if times == repeat.times { return [:repeat(repeat, new_body)] }
+  if times == 1 { return without_brackets(new_body) }
+
+  has_last_ending = new_body.any(symbol => symbol is :ending(own, _) and own.has(times))
+  [:repeat(Repeat { ..repeat, times, shows_count: times > 2 and not has_last_ending }, new_body)]
+}
+
+fn without_brackets(symbols: [Symbol]) -> List<Symbol> {
+  symbols.flat_map(symbol => if symbol is :ending(_, body) { body } else { [symbol] })
+}
+
+// The line for what a cut leaves of `performance`, which is what `line` unfolds to.
+pub fn line_after(line: [Symbol], performance: Performance, fates: [Fate]) -> Text {
+  // Edited or folded, it unfolds to exactly the sections that are left, in the same keys.
+  claim fold.unfolds_to(result, plan.heard(performance.order, fates))
+
+  order = plan.carry_out(performance.order, fates)
+  if fates.all(fate => fate is :played | :pass(_)) {
+    edited = syntax.text_of(shortened(line, [1], kept_passes(line, performance, fates)))
+
+    // It doesn't if an inner repeat was cut unevenly, or the edit left a slip that's refused.
+    if fold.unfolds_to(edited, order) { return edited }
+  }
+
+  fold.line_for(order)
+}
