@@ -5,12 +5,14 @@ import scan
 import system
 import ./cut
 import ./fold
-import ./form { Item }
+import ./form
 import ./lists
 import ./notation
 import ./order
 import ./piece { Piece }
 import ./report
+import ./shorten
+import ./syntax { Symbol }
 import ./timing
 
 // Works out the road map of a steelband arrangement. A file named - is standard input.
@@ -65,9 +67,9 @@ fn read_piece(file: cli.FileOrDash) -> Piece {
   piece.read(text) catch e { fail mistake_in(file.text(), e) }
 }
 
-fn chosen_form(tune: Piece, other_line: Text?) -> List<Item> {
+fn chosen_line(tune: Piece, other_line: Text?) -> List<Symbol> {
   if other_line is some(line) {
-    return notation.read_form(scan.new(line)) catch e { fail mistake_in("--form", e) }
+    return notation.read_line(scan.new(line)) catch e { fail mistake_in("--form", e) }
   }
 
   tune.form else fail BadInput { message: "the piece has no line that begins with form:" }
@@ -75,7 +77,7 @@ fn chosen_form(tune: Piece, other_line: Text?) -> List<Item> {
 
 fn run_play(file: cli.FileOrDash, options: Play) -> Text {
   tune = read_piece(file)
-  played = form.unfold(chosen_form(tune, options.form)).order
+  played = form.unfold(syntax.form_of(chosen_line(tune, options.form))).order
   report.road_map(timing.lay_out(played, tune.sections))
 }
 
@@ -91,14 +93,16 @@ fn run_cut(file: cli.FileOrDash, options: Cut) -> Text {
   limit = timing.read_time(options.limit)
     else fail BadInput { message: "--limit must be a time above zero, such as 8:00 or 7:45.5" }
   tune = read_piece(file)
-  performance = form.unfold(chosen_form(tune, options.form), :cut)
+  line = chosen_line(tune, options.form)
+  performance = form.unfold(syntax.form_of(line), :cut)
   wishes = lists.read(
     options.keep,
     options.drop,
     options.offer,
     timing.lay_out(performance.order, tune.sections),
   )
-  report.suggestion(cut.suggest(performance, tune.sections, limit, wishes), limit)
+  found = cut.suggest(performance, tune.sections, limit, wishes)
+  report.suggestion(found, limit, () => shorten.line_after(line, performance, found.fates))
 }
 
 fn run(command: Command) -> Text {

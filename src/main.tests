@@ -95,7 +95,7 @@ test "cut lists each drop where it is in the uncut piece" with scenarios {
 
       That leaves 28 bars, 0:56.0.
       No longer heard: Lift
-      form: |: Turn [1 Intro] :|x3 |: Verse+2 :| Turn+2
+      form: |: Turn [1 Intro] :| (D.C.) (key +2) |: Verse [2 Turn] :|
       """)
   })
 }
@@ -270,6 +270,144 @@ test "a list is read for the form in use, even if that fits" with scenarios {
       == refuses(`--keep "Verse": the form never plays Verse`)
     expect run_command("cut tune --limit 9:00 --keep ''")
       == refuses(`--keep "": expected bars such as 5-12, or a name such as Jam or Chorus+2`)
+  })
+}
+
+test "cut gives back my own line, with its repeats shortened" with scenarios {
+  with_tool(() => {
+    expect cut_panorama("--limit 6:00") == prints("""
+      262 bars, 8:43.3: that's 2:43.3 over 6:00.0.
+
+      Drop bars      At   Saves  Pass    Sections
+          17-52  0:34.3  1:12.0  1 of 2  Verse Turn
+        137-160  4:34.3  0:49.7  1 of 2  Minor
+        185-192  6:13.6  0:15.3  1 of 4  Jam
+        193-200  6:28.9  0:15.3  2 of 4  Jam
+        201-208  6:44.1  0:15.3  3 of 4  Jam
+
+      That leaves 178 bars, 5:55.9.
+      No longer heard: Turn
+      form: Intro Verse Lift (segno) |: Chorus :| Chorus+2 (to coda) Minor Jam Break (D.S. al coda) Tail
+      """)
+  })
+}
+
+test "the line from one cut can be cut again" with scenarios {
+  with_tool(() => {
+    (_, some(line)) = cut_panorama("--limit 6:00").stdout.cut_text("form: ") else panic("no line")
+    expect cut_panorama("--limit 5:30 --form '{line.trim()}'").stdout.ends_with(
+      "form: Intro Verse Lift (segno) Chorus Chorus+2 (to coda) Minor Jam Break (D.S. al coda) Tail\n"
+    )
+  })
+}
+
+test "my line is the one from --form, with its key marks and its (coda)" with scenarios {
+  line = "Intro |: Verse [1 Turn] [2 Lift] :| (segno) |: Chorus :| (to coda) (key +2) "
+    + "|: Minor :| |: Jam :|x4 Break (D.S. al coda) (coda) (key 0) Tail"
+  with_tool(() => {
+    expect cut_panorama("--limit 6:30 --form '{line}'") == prints("""
+      230 bars, 7:39.3: that's 1:09.3 over 6:30.0.
+
+      Drop bars      At   Saves  Pass    Sections
+          17-52  0:34.3  1:12.0  1 of 2  Verse Turn
+
+      That leaves 194 bars, 6:27.3.
+      No longer heard: Turn
+      form: Intro Verse Lift (segno) |: Chorus :| (to coda) (key +2) |: Minor :| |: Jam :|x4 Break (D.S. al coda) (coda) (key 0) Tail
+      """)
+  })
+}
+
+// A, B, C and D last 2, 4, 8 and 16 seconds.
+fn cut_abcd(line: Str, options: Str) -> CommandResult {
+  input = "A 1 4 120\nB 2 4 120\nC 4 4 120\nD 8 4 120\nform: {line}\n"
+  run_command("cut - {options}", input: input)
+}
+
+test "my endings are renumbered for the passes that remain" with scenarios {
+  with_tool(() => {
+    expect cut_abcd("|: A [1,3 B] [2 C] [4 D] :|", "--limit 0:30") == prints("""
+      20 bars, 0:40.0: that's 0:10.0 over 0:30.0.
+
+      Drop bars      At   Saves  Pass    Sections
+            4-8  0:06.0  0:10.0  2 of 4  A C
+
+      That leaves 15 bars, 0:30.0.
+      No longer heard: C
+      form: |: A [1,2 B] [3 D] :|
+      """)
+    expect cut_abcd("D (fine) |: A [1 B] [2 C] :|x4 (D.C. al fine)", "--limit 0:46") == prints("""
+      26 bars, 0:52.0: that's 0:06.0 over 0:46.0.
+
+      Drop bars      At   Saves  Pass    Sections
+           9-11  0:16.0  0:06.0  1 of 4  A B
+
+      That leaves 23 bars, 0:46.0.
+      No longer heard: B
+      form: D (fine) |: A [1 C] :|x3 (D.C. al fine)
+      """)
+  })
+}
+
+test "what the cut didn't shorten stays as I wrote it" with scenarios {
+  with_tool(() => {
+    expect cut_abcd("B B B+0 |: A :|x4 |: C :|x2", "--limit 0:32") == prints("""
+      18 bars, 0:36.0: that's 0:04.0 over 0:32.0.
+
+      Drop bars      At   Saves  Pass    Sections
+            8-8  0:14.0  0:02.0  2 of 4  A
+            9-9  0:16.0  0:02.0  3 of 4  A
+
+      That leaves 16 bars, 0:32.0.
+      form: B B B+0 |: A :| |: C :|x2
+      """)
+    expect cut_abcd("|: |: A :| D :|x3", "--limit 0:40") == prints("""
+      30 bars, 1:00.0: that's 0:20.0 over 0:40.0.
+
+      Drop bars      At   Saves  Pass    Sections
+          11-20  0:20.0  0:20.0  2 of 3  A A D
+
+      That leaves 20 bars, 0:40.0.
+      form: |: |: A :| D :|
+      """)
+  })
+}
+
+test "I get my own line after --keep, or an offer that wasn't taken" with scenarios {
+  with_tool(() => {
+    expect cut_abcd("|: A :|x3 |: B :| D D D", "--limit 0:58 --keep A --offer D") == prints("""
+      31 bars, 1:02.0: that's 0:04.0 over 0:58.0.
+
+      Drop bars      At   Saves  Pass    Sections
+            4-5  0:06.0  0:04.0  1 of 2  B
+
+      That leaves 29 bars, 0:58.0.
+      form: |: A :|x3 B D D D
+      """)
+  })
+}
+
+test "a cut with an asked row gets a folded line" with scenarios {
+  with_tool(() => {
+    expect cut_abcd("B B B |: A :|x3 C", "--limit 1:00 --drop C") == prints("""
+      13 bars, 0:26.0: that fits 1:00.0.
+
+      Drop bars      At   Saves  Pass   Sections
+          10-13  0:18.0  0:08.0  asked  C
+
+      That leaves 9 bars, 0:18.0.
+      No longer heard: C
+      form: |: B :|x3 |: A :|x3
+      """)
+  })
+}
+
+test "so does a cut with an offered row, but not one where the offer is a pass" with scenarios {
+  with_tool(() => {
+    line = "B B |: A :|x3"
+    expect cut_abcd(line, "--limit 0:12 --keep 5-6 --offer 7-7").stdout
+      .ends_with("form: |: B :| |: A :|\n")
+    expect cut_abcd(line, "--limit 0:12 --offer 5-5,6-6").stdout.ends_with("form: B B |: A :|\n")
   })
 }
 
@@ -524,7 +662,8 @@ fn Sample.expect_sound_cut(self, lines: [Text], limit: Int) {
   expect not lost.any(name => @sections[name].is_essential)
   if not lost.is_empty() { closing.push("No longer heard: {lost.join(", ")}") }
   expect lines[row + 1..lines.size - 1] == closing
-  expect piece.read(lines[lines.size - 1]).form is some(items) and form.unfold(items).order == left
+  expect piece.read(lines[lines.size - 1]).form is some(line)
+    and form.unfold(syntax.form_of(line)).order == left
 }
 
 test "striking out the bars that cut lists leaves its total and its line" (seed: u64)
@@ -611,7 +750,7 @@ test "cut reads bars as the playings that have them, and prints their cut" (seed
     lines = lines_of(answer.stdout)
     rows = sample.rows_for(found.fates) + ["", "That leaves {sample.total(found.order)}."]
     expect lines[3..3 + rows.size] == rows
-    expect piece.read(lines[lines.size - 1]).form is some(items)
-      and form.unfold(items).order == found.order
+    expect piece.read(lines[lines.size - 1]).form is some(line)
+      and form.unfold(syntax.form_of(line)).order == found.order
   })
 }

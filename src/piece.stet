@@ -1,12 +1,13 @@
 // Reads a piece's file: a line for each section, and a line for the form.
 import scan { Scanner }
-import ./form { Count, Item }
+import ./form { Count }
 import ./notation
+import ./syntax { Symbol }
 
 // `beats` is the beats in a bar, and `tempo` is those beats in a minute.
 pub data Section { bars: Count, beats: Count, tempo: Count, is_essential: Bool = false }
 
-pub data Piece { sections: Map<Text, Section>, form: List<Item>? }
+pub data Piece { sections: Map<Text, Section>, form: List<Symbol>? }
 
 fn read_column(edit input: Scanner, what: Str) -> Count {
   _ = input.skip_to_token()
@@ -30,7 +31,7 @@ fn Piece.add_line(edit self, edit input: Scanner) {
   start = input.offset()
   if input.eat("form:") {
     if @form is not none { fail input.error_at(start, "the piece already has a form") }
-    @form = notation.read_form(input)
+    @form = notation.read_line(input)
   } else {
     name = notation.read_name(edit input)
     if @sections.has(name) { fail input.error_at(start, "{name} is already listed") }

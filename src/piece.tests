@@ -8,7 +8,8 @@ test "a piece has sections and a form in any order, with comments and blank line
     read("\u{feff}# Pan Night\r\nform: |: A :| B\r\n\r\n  A 8 4 120\r\nB\t2 3 90 essential\r\n")
   expect piece.sections.get("A") == Section { bars: 8, beats: 4, tempo: 120 }
   expect piece.sections.get("B") == Section { bars: 2, beats: 3, tempo: 90, is_essential: true }
-  expect piece.form == notation.read_form(scan.new("|: A :| B"))
+  expect piece.form is some(line)
+    and syntax.form_of(line) == notation.read_form(scan.new("|: A :| B"))
   expect read("A 1 1 1").form is none
 }
 

@@ -1,7 +1,6 @@
 // Words what the commands print.
 import unicode
 import ./cut { Cut }
-import ./fold
 import ./form { Stretch }
 import ./plan { Fate, Run }
 import ./timing { Tenths, Timeline }
@@ -46,7 +45,8 @@ fn names_in(timeline: Timeline) -> Set<Text> {
   Set.of(timeline.rows.map(row => row.playing.section))
 }
 
-pub fn suggestion(found: Cut, limit: Tenths) -> Text {
+// `new_line` is only asked for if something is cut.
+pub fn suggestion(found: Cut, limit: Tenths, new_line: fn() -> Text) -> Text {
   before = found.before
   allowed = before.clock(before.ticks_in(limit))
   runs = plan.dropped_runs(found.fates)
@@ -69,7 +69,7 @@ pub fn suggestion(found: Cut, limit: Tenths) -> Text {
 
   lost = names_in(before).difference(names_in(found.after))
   if not lost.is_empty() { text.add("No longer heard: {lost.keys().join(", ")}\n") }
-  text + "form: {fold.line_for(found.order)}\n"
+  text + "form: {new_line()}\n"
 }
 
 pub fn refusal(reason: cut.Refusal) -> Text {

@@ -1,8 +1,10 @@
 import ./form
+import ./syntax
 
 fn timeline_of(text: Str) -> Timeline {
   tune = piece.read(text)
-  lay_out(form.unfold(tune.form else panic("the test has no form")).order, tune.sections)
+  line = tune.form else panic("the test has no form")
+  lay_out(form.unfold(syntax.form_of(line)).order, tune.sections)
 }
 
 fn length_of(text: Str) -> Text {
