@@ -45,7 +45,11 @@ fn shortened(symbols: [Symbol], passes: [Count], kept: KeptPasses) -> List<Symbo
     :repeat(repeat, body) => shortened_repeat(repeat, body, kept)
     :ending(own, body) => {
       renumbered = own.filter_map(pass => passes.find(pass).map(at => Count(at + 1)))
-      if renumbered.is_empty() { [] } else { [:ending(renumbered, shortened(body, passes, kept))] }
+      if renumbered.is_empty() {
+        without_music(body)
+      } else {
+        [:ending(renumbered, shortened(body, passes, kept))]
+      }
     }
     else => [symbol]
   })
@@ -63,6 +67,16 @@ fn shortened_repeat(repeat: Repeat, body: [Symbol], kept: KeptPasses) -> List<Sy
 
 fn without_brackets(symbols: [Symbol]) -> List<Symbol> {
   symbols.flat_map(symbol => if symbol is :ending(_, body) { body } else { [symbol] })
+}
+
+// What's left of an ending that's no longer played. A key mark in it holds beyond its bracket.
+fn without_music(symbols: [Symbol]) -> List<Symbol> {
+  symbols.flat_map(symbol => match symbol {
+    :section(_, _) => []
+    :repeat(_, body) | :ending(_, body) => without_music(body)
+    :key(key) | :stranded_key(key) => [:stranded_key(key)]
+    :sign(_) | :jump(_) | :coda => [symbol]
+  })
 }
 
 // The line for what a cut leaves of `performance`, which is what `line` unfolds to.

@@ -42,6 +42,23 @@ test "signs stay where they were in a shortened repeat, and a coda's repeats are
   expect without([1, 2], line) == "A (segno) B D (to coda) E (D.S. al coda) (coda) |: A :|"
 }
 
+test "a key mark outlives its ending if later music is in its key" {
+  expect without([1], "|: A [1 B (key +2)] [2 C] :| D") == "A (key +2) C D"
+  expect without([1], "|: A [1 (key +1) B (key +2)] [2 C] [3 D] :|")
+    == "|: A (key +2) [1 C] [2 D] :|"
+  expect without([2], "|: [1 |: (key +2) B :|] A+0 :| (D.C.) D") == "(key +2) A+0 (D.C.) D"
+  expect without([2], "|: A [2 |: B [1 C (key +2)] :|] :| D") == "|: A [2 B (key +2)] :| D"
+  expect without([1], "|: A [1 B (key +2)] :| |: (key +5) C (key +2) :|")
+    == "A (key +2) |: (key +5) C (key +2) :|"
+}
+
+test "a key mark goes with its ending if nothing needs it" {
+  expect without([1], "D D |: A [1 (key +2) B (key 0)] [2 C] :|") == "D D A C"
+  expect without([1], "|: A [1 (key +2) B] [2 (key 0) C] :|") == "A (key 0) C"
+  expect without([1], "D D |: A [1 (key +2) B] :|x3 C+1") == "D D |: A :| C+1"
+  expect without([1, 2], "D D |: A [1 (key +2) B] [2 (key 0) C] [3 E] :|") == "D D A E"
+}
+
 test "an inner repeat is shortened if it's left the same each time that it's played" {
   line = "C C |: |: A :|x3 B :|x2"
   expect without([1, 4], line) == "C C |: |: A :| B :|x2"
@@ -57,5 +74,6 @@ test "the line is folded if an inner repeat is cut unevenly" {
 
 test "the line is folded if the edit would leave a slip that's refused" {
   expect without([1], "|: A [1,2 B] [2 C] [3 D] :|") == "|: A [1 B C] [2 D] :|"
+  expect without([1], "|: A [1 B (key +2)] :|x3 C") == "|: A :| C+2"
   expect without([1, 3], "|: |: A [2 B (key +2)] :| :| C") == "|: A B :| C+2"
 }

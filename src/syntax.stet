@@ -12,6 +12,7 @@ pub type Symbol =
   | jump(Jump)
   | coda
   | key(Int)
+  | stranded_key(Int)  // a mark from an ending that was cut, which is only written if it's needed
 
 // Whether the symbols play something on every pass.
 pub fn always_plays(symbols: [Symbol]) -> Bool {
@@ -25,7 +26,7 @@ pub fn form_of(symbols: [Symbol]) -> List<Item> {
     :ending(passes, body) => Item.ending(passes, form_of(body))
     :sign(sign) => Item.sign(sign)
     :jump(jump) => Item.jump(jump)
-    :coda | :key(_) => none
+    :coda | :key(_) | :stranded_key(_) => none
   })
 }
 
@@ -35,26 +36,47 @@ pub fn key_mark(key: Int) -> Text {
 
 pub fn numbers(passes: [Count]) -> Text { passes.map(pass => "{pass}").join(",") }
 
-type Writer { words: List<Text> = [] }
+// `key` is what the last mark in `text` says. `stranded` is a later mark that hasn't been needed
+// so far, with its place in `text`.
+type Writer { text: Text = "", key: Int = 0, stranded: (Int, Size)? = none }
+
+fn Writer.add(edit self, word: Str) { @text.add(" {word}") }
+
+// Puts the stranded mark back, for a symbol that depends on the key in force.
+fn Writer.restore_key(edit self) {
+  if @stranded.take() is some((key, place)) and key != @key {
+    @text.insert(place, " {key_mark(key)}")
+    @key = key
+  }
+}
 
 fn Writer.write(edit self, symbols: [Symbol]) {
   for symbol in symbols {
     match symbol {
-      :section(playing, suffix) => @words.push(playing.section + suffix)
+      :section(playing, suffix) => {
+        if suffix.is_empty() { @restore_key() }
+        @add(playing.section + suffix)
+      }
       :repeat(repeat, body) => {
-        @words.push("|:")
+        @restore_key()  // A mark at the repeat's end has to name the key that's in force here.
+        @add("|:")
         @write(body)
-        @words.push(if repeat.shows_count { ":|x{repeat.times}" } else { ":|" })
+        @add(if repeat.shows_count { ":|x{repeat.times}" } else { ":|" })
       }
       :ending(passes, body) => {
-        @words.push("[{numbers(passes)}")
+        @add("[{numbers(passes)}")
         @write(body)
-        @words[@words.size - 1].add("]")
+        @text.add("]")
       }
-      :sign(sign) => @words.push("({sign.mark})")
-      :jump(jump) => @words.push("({jump.mark()})")
-      :coda => @words.push("(coda)")
-      :key(key) => @words.push(key_mark(key))
+      :sign(sign) => @add("({sign.mark})")
+      :jump(jump) => @add("({jump.mark()})")
+      :coda => @add("(coda)")
+      :key(key) => {
+        @add(key_mark(key))
+        @key = key
+        @stranded = none
+      }
+      :stranded_key(key) => @stranded = (key, @text.size)
     }
   }
 }
@@ -63,5 +85,5 @@ fn Writer.write(edit self, symbols: [Symbol]) {
 pub fn text_of(symbols: [Symbol]) -> Text {
   var writer = Writer {}
   writer.write(symbols)
-  writer.words.join(" ")
+  writer.text.trim_start()
 }
