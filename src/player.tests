@@ -12,10 +12,10 @@ fn number(text: Str) -> Int { text.to_int() else panic("{text} isn't a number") 
 
 fn opens(word: Str) -> Bool { word == "|:" or word.starts_with("[") }
 
-fn passes_of(ending: Str) -> List<Int> { ending[1..].split(',').map(pass => number(pass)) }
+pub fn passes_of(ending: Str) -> List<Int> { ending[1..].split(',').map(pass => number(pass)) }
 
 // Where the repeat or the ending that begins at `open` is closed.
-fn closing(words: [Text], open: Int) -> Int {
+pub fn closing(words: [Text], open: Int) -> Int {
   var at = open + 1
   while words[at] != "]" and not words[at].starts_with(":|") {
     if opens(words[at]) { at = closing(words, at) }
@@ -26,7 +26,7 @@ fn closing(words: [Text], open: Int) -> Int {
 }
 
 // Where the repeat or the ending that's directly around this word begins.
-fn enclosing(words: [Text], at: Int) -> Int? {
+pub fn enclosing(words: [Text], at: Int) -> Int? {
   for open in reverse 0..at {
     if opens(words[open]) and closing(words, open) > at { return open }
   }
@@ -34,7 +34,7 @@ fn enclosing(words: [Text], at: Int) -> Int? {
   none
 }
 
-fn times_of(words: [Text], open: Int) -> Int {
+pub fn times_of(words: [Text], open: Int) -> Int {
   var at = open + 1, times = 2
   while not words[at].starts_with(":|") {
     if words[at].starts_with("[") {
@@ -48,7 +48,7 @@ fn times_of(words: [Text], open: Int) -> Int {
   if words[at].strip_prefix(":|x") is some(count) { number(count) } else { times }
 }
 
-fn key_at(words: [Text], at: Int) -> Int {
+pub fn key_at(words: [Text], at: Int) -> Int {
   mark = words[..at].last_where(earlier => earlier.starts_with("(key ")) else return 0
   number(mark[5..mark.size - 1])
 }

@@ -1,5 +1,8 @@
+import random
 import scan
 import ./notation
+import ./player
+import ./samples
 
 fn fates_without(passes: [Pass], size: Size) -> List<Fate> {
   var fates = List.filled(size, Fate.played)
@@ -76,4 +79,133 @@ test "the line is folded if the edit would leave a slip that's refused" {
   expect without([1], "|: A [1,2 B] [2 C] [3 D] :|") == "|: A [1 B C] [2 D] :|"
   expect without([1], "|: A [1 B (key +2)] :|x3 C") == "|: A :| C+2"
   expect without([1, 3], "|: |: A [2 B (key +2)] :| :| C") == "|: A B :| C+2"
+}
+
+// A model: an arranger who edits the words of a line by hand. `lost` has each pass that goes, as
+// the word that opens its repeat and its number.
+data HandEdit { words: List<Text>, lost: Set<(Int, Int)> }
+
+fn HandEdit.new(edit rng: random.Rng) -> HandEdit {
+  var words = samples.form_words(edit rng, 3).flat_map(word => {
+    if rng.below(8) == 0 { [["(key 0)", "(key +2)"][rng.below(2)], word] } else { [word] }
+  })
+
+  while player.first_slip(words) is some(at) { _ = words.remove(at) }
+
+  var lost = Set<(Int, Int)>()
+  for at, word in words {
+    if word != "|:" { continue }
+    for pass in 1..player.times_of(words, at) {
+      if rng.below(3) == 0 { lost.add((at, pass)) }
+    }
+  }
+
+  HandEdit { words, lost }
+}
+
+// Every playing of the lost passes. To tell which repeat a pass is of, the player reads a second
+// line, whose repeats each begin with a section that's named for its place.
+fn HandEdit.dropped(self, reading: player.Reading) -> List<Pass> {
+  var labeled = List<Text>(), dropped = List<Pass>()
+  for at, word in @words {
+    labeled.push(word)
+    if word == "|:" { labeled.push("Repeat+{at}") }
+  }
+
+  labels = player.sight_read(labeled) else panic("the form is valid")
+  for index, pass in labels.spare_passes {
+    if @lost.has((labels.order[pass.start].key, pass.number)) {
+      dropped.push(reading.spare_passes[index])
+    }
+  }
+
+  dropped
+}
+
+fn HandEdit.around(self, at: Int) -> Int {
+  player.enclosing(@words, at) else panic("the word is in no repeat")
+}
+
+fn HandEdit.new_number(self, repeat: Int, pass: Int) -> Int {
+  pass - @lost.count(((open, number)) => open == repeat and number < pass)
+}
+
+fn HandEdit.new_passes(self, ending: Int) -> List<Text> {
+  repeat = @around(ending)
+  player.passes_of(@words[ending])
+    .filter(pass => not @lost.has((repeat, pass)))
+    .map(pass => "{@new_number(repeat, pass)}")
+}
+
+// Edits each repeat and its endings in place. A word that's struck out is left as "".
+fn HandEdit.with_new_counts(self) -> List<Text> {
+  var words = @words
+  for open in Set.of(@lost.map(((repeat, _)) => repeat)) {
+    close = player.closing(@words, open)
+    times = @new_number(open, player.times_of(@words, open))
+    var needs_count = times != 2
+    for at in open..close {
+      if not @words[at].starts_with("[") or @around(at) != open { continue }
+      if @new_passes(at).has("{times}") { needs_count = false }
+      words[at] = if times == 1 { "" } else { "[{@new_passes(at).join(",")}" }
+      if times == 1 { words[player.closing(@words, at)] = "" }
+    }
+
+    words[close] = if times == 1 { "" } else if needs_count { ":|x{times}" } else { ":|" }
+    if times == 1 { words[open] = "" }
+  }
+
+  words
+}
+
+fn HandEdit.edited(self) -> List<Text> {
+  var words = @with_new_counts(), stranded = Set<Int>()
+  for open, word in @words {
+    if not word.starts_with("[") or not @new_passes(open).is_empty() { continue }
+    for at in open..=player.closing(@words, open) {
+      if words[at].starts_with("(key") { stranded.add(at) } else { words[at] = "" }
+    }
+  }
+
+  var edited = List<Text>()
+  for at, word in words {
+    if stranded.has(at) {
+      next = words[at + 1..].first_where(
+        later => later.starts_with("(key") or later == "|:" or samples.names.has(later)
+      ) else continue
+      key = player.key_at(@words, at + 1)
+      if next.starts_with("(key") or key == player.key_at(edited, edited.size) { continue }
+    }
+
+    if word != "" { edited.push(word) }
+  }
+
+  edited
+}
+
+test "a line is edited as it would be by hand, and is only folded if that leaves a slip" (
+  seed: u64,
+) {
+  var rng = random.new(seed)
+  by_hand = HandEdit.new(edit rng)
+  reading = player.sight_read(by_hand.words) else panic("the form is valid")
+  fates = fates_without(by_hand.dropped(reading), reading.order.size)
+  left = plan.carry_out(reading.order, fates)
+
+  line = notation.read_line(scan.new(by_hand.words.join(" ")))
+  printed = line_after(line, form.unfold(syntax.form_of(line)), fates)
+  edited = by_hand.edited()
+  if player.first_slip(edited) is none {
+    expect printed == edited.join(" ").replace(" ]", "]")
+    expect player.sight_read(edited)?.order == left
+  } else {
+    expect printed == fold.line_for(left)
+  }
+}
+
+test "most of those lines are changed, and a few are left with a slip" {
+  var rng = random.new(1)
+  edits = List.filled_by(100, _ => HandEdit.new(edit rng))
+  expect edits.count(by_hand => by_hand.edited() != by_hand.words) >= 60
+  expect 2 <= edits.count(by_hand => player.first_slip(by_hand.edited()) is not none) <= 10
 }
