@@ -1,4 +1,6 @@
 // Edits the arranger's own line, for a cut that comes down to playing its repeats fewer times.
+part proofs/shorten
+
 import ./fold
 import ./form { Count, Pass, Performance }
 import ./plan { Fate }
@@ -41,6 +43,8 @@ fn kept_passes(line: [Symbol], performance: Performance, fates: [Fate]) -> KeptP
 
 // `passes` are those that are left of the repeat that the symbols are in.
 fn shortened(symbols: [Symbol], passes: [Count], kept: KeptPasses) -> List<Symbol> {
+  claim keeps_road_map(result, symbols)
+
   symbols.flat_map(symbol => match symbol {
     :repeat(repeat, body) => shortened_repeat(repeat, body, kept)
     :ending(own, body) => {
@@ -56,6 +60,8 @@ fn shortened(symbols: [Symbol], passes: [Count], kept: KeptPasses) -> List<Symbo
 }
 
 fn shortened_repeat(repeat: Repeat, body: [Symbol], kept: KeptPasses) -> List<Symbol> {
+  claim keeps_road_map(result, [:repeat(repeat, body)])
+
   times: Count = kept[repeat].size
   new_body = shortened(body, kept[repeat], kept)
   if times == repeat.times { return [:repeat(repeat, new_body)] }
@@ -66,11 +72,22 @@ fn shortened_repeat(repeat: Repeat, body: [Symbol], kept: KeptPasses) -> List<Sy
 }
 
 fn without_brackets(symbols: [Symbol]) -> List<Symbol> {
-  symbols.flat_map(symbol => if symbol is :ending(_, body) { body } else { [symbol] })
+  claim keeps_road_map(result, symbols)
+
+  var bare = List<Symbol>()
+  for at, symbol in symbols {
+    invariant keeps_road_map(bare, symbols[..at])
+
+    if symbol is :ending(_, body) { bare.extend(body) } else { bare.push(symbol) }
+  }
+
+  bare
 }
 
 // What's left of an ending that's no longer played. A key mark in it holds beyond its bracket.
 fn without_music(symbols: [Symbol]) -> List<Symbol> {
+  claim keeps_road_map(result, symbols)
+
   symbols.flat_map(symbol => match symbol {
     :section(_, _) => []
     :repeat(_, body) | :ending(_, body) => without_music(body)
@@ -83,6 +100,9 @@ fn without_music(symbols: [Symbol]) -> List<Symbol> {
 pub fn line_after(line: [Symbol], performance: Performance, fates: [Fate]) -> Text {
   // Edited or folded, it unfolds to exactly the sections that are left, in the same keys.
   claim fold.unfolds_to(result, plan.heard(performance.order, fates))
+
+  // An edited line has every jump and sign that was written, and no repeat that wasn't.
+  claim before syntax.text_of(printed) { keeps_road_map(printed, line) }
 
   order = plan.carry_out(performance.order, fates)
   if fates.all(fate => fate is :played | :pass(_)) {
