@@ -27,3 +27,9 @@ test "$line" = '|: A :|x36'
 form='|: A B :|x5000'
 line=$("$PROGRAM" cut long --limit 8:00 --form "$form" --keep 1-1 --drop B --offer A | sed -n 's/^form: //p')
 test "$line" = '|: A :|x36'
+
+# A repeat with 10,000 endings comes back with those that are left renumbered.
+endings() { printf '|:'; printf ' [%s A]' $(seq "$1"); echo ' :|'; }
+printf 'A 1 4 120\nform: %s\n' "$(endings 10000)" > numbered
+line=$("$PROGRAM" cut numbered --limit 333:00 | sed -n 's/^form: //p')
+test "$line" = "$(endings 9990)"
