@@ -42,8 +42,7 @@ Move, copy or delete its lines, and `fold` will read it, ignoring the old bars a
 reads plain names with spaces between them, such as `Intro Verse Verse+2`.
 
 An order can't show whether its music came from a repeat. So a folded line may write an old repeat
-out in full or as a jump, and `cut` can't then drop it. The line that `cut` prints is folded too, so
-keep your own line if you may need a deeper cut.
+out in full or as a jump, and `cut` can't then drop it.
 
 A name with a combining mark is refused. That rules out most words in Devanagari or Thai, and an `é`
 that's stored as `e` and an accent. An `é` that's stored as one character is fine.
@@ -67,6 +66,31 @@ played once, with its last ending. NOTES.md has the finer rules.
 `|: A (key +2) :|` is refused as a slip, since each pass starts in the key of the `|:`. To lift the
 second time through, write `A A+2`. To lift what follows, put the mark after the `:|`.
 `|: A [1 B] [1 C] :|` is refused too, since two endings side by side name the same passes.
+
+## The line after a cut
+If a cut comes down to playing your repeats fewer times, `cut` prints your own line with those
+repeats shortened, and you can cut that line again. With `--form`, it's the line that you gave there.
+
+| You wrote | Without | You get |
+|-|-|-|
+| `\|: Jam :\|x4` | one pass | `\|: Jam :\|x3` |
+| `\|: Jam :\|x4` | two passes | `\|: Jam :\|` |
+| `\|: A [1,3 B] [2 C] [4 D] :\|` | the second pass | `\|: A [1,2 B] [3 D] :\|` |
+| `\|: Verse [1 Turn] [2 Lift] :\|` | the first pass | `Verse Lift` |
+| `\|: A [1 B (key +2)] [2 C] :\|` | the first pass | `A (key +2) C` |
+
+The rest stays where and as you wrote it, apart from spacing and the spelling of marks. At 6:00, the
+sample becomes:
+
+    form: Intro Verse Lift (segno) |: Chorus :| Chorus+2 (to coda) Minor Jam Break (D.S. al coda) Tail
+
+Any other cut gets a line that's folded afresh, so there keep your own if you may need a deeper cut.
+That happens if:
+- the table has an `asked` or `offered` row.
+- an inner repeat is cut unevenly, as when `|: |: A :| B :|` loses just one A.
+- your edited line would be refused as a slip. Without its first pass, `|: A [1,2 B] [2 C] [3 D] :|`
+  would have two first endings side by side, and `|: A [1 B (key +2)] :|x3 C` would have a key change
+  just before its `:|`.
 
 ## Steering a cut
 
@@ -131,14 +155,17 @@ whole piece.
   and it names the shortest of them. It only refuses otherwise if an essential section is never
   played, your drops take all of one or the whole piece, a section isn't listed, or there are too
   many bars to number.
+- Shortening your line's repeats leaves every jump, sign and `(coda)` that you wrote, in the same
+  order, and adds no repeat. Writing the result out as text is only tested.
 
 These proofs don't rule out a crash or running out of memory. They begin after a piece and the
 lists have been read, and stop before the answer is put into tables and sentences.
 
 **Checked on every call**
-- A folded line, including the one that `cut` prints, unfolds to exactly the same sections in the
-  same keys. It's proved that this check can't be skipped. If it failed, the program would crash and
-  print no line. The check starts from the order as it was read, so it can't catch a misreading.
+- A line that `fold` or `cut` prints, folded or edited, unfolds to exactly the same sections in the
+  same keys. It's proved that this check can't be skipped. An edited line that fails it gives way to
+  a folded one. If a folded one failed, the program would crash and print no line. The check starts
+  from the order as it was read, so it can't catch a misreading.
 - Each spare pass plays at least one section, and no playing is both kept and dropped.
 
 **Only tested**
@@ -155,6 +182,8 @@ lists have been read, and stop before the answer is put into tables and sentence
 - That a cut keeps as much music as will fit (to within a tenth of a second), and that a tie goes to
   fewer drops, against trying every choice on small forms, with and without keeps, drops and
   offers.
+- That you get your own line when you should, with the right counts, endings and key marks and the
+  rest left alone, against a model who edits the line's words by hand (src/shorten.tests).
 - That a folded line is short. It isn't always the shortest possible.
 
 ## Size
