@@ -135,11 +135,13 @@ section is left. It's a mistake to drop a kept bar, every playing of an essentia
 whole piece.
 
 ## What's proved, and what isn't
+A *playing* is one time through a section. A *spare* pass is any pass of a repeat but its last.
+
 **Proved**
 - Unfolding any form ends, and goes back exactly as many times as there are jumps written.
 - Once a line has been read, the order is the one that src/meaning.stet defines: each pass with its
-  endings, and after each jump the last passes between its signs. The *spare* passes, which a cut
-  may drop, are just the whole passes of its repeats, other than each repeat's last.
+  endings, and after each jump the last passes between its signs. The passes that a cut may
+  choose from are just the spare ones.
 - No form plays over 1,000,000 sections, and `cut` never looks for a cut in over 10,000. Unfolding
   doesn't refuse a form as too long unless it's over the limit that the command asked for.
 - Each section's bar numbers and times are the exact totals of what's played before it and of its
@@ -149,23 +151,26 @@ whole piece.
 - A cut's order is the uncut order less the runs that it lists, which don't overlap. It has every
   playing that you kept and none that you dropped, and loses nothing else but spare passes and your
   offers, each all or nothing. Two that still share a playing after your drops never both go.
-- A cut meets the limit, and has every essential section and at least one section. If the piece fits
-  once your drops have gone, nothing more goes.
+- A cut meets the limit and leaves at least one section. Every essential section is still heard,
+  though perhaps only once, and in any key. If the piece fits once your drops have gone, nothing
+  more goes.
 - The search for a cut ends. If it says that no cut fits, then none that follows those rules does,
   and it names the shortest of them. It only refuses otherwise if an essential section is never
   played, your drops take all of one or the whole piece, a section isn't listed, or there are too
   many bars to number.
 - Shortening your line's repeats leaves every jump, sign and `(coda)` that you wrote, in the same
-  order, and adds no repeat. Writing the result out as text is only tested.
+  order, and adds no repeat. It's only tested that `cut` prints that line when it should. Where it
+  prints a folded line instead, it doesn't say so, and your jumps, signs and repeats may all change.
 
-These proofs don't rule out a crash or running out of memory. They begin after a piece and the
-lists have been read, and stop before the answer is put into tables and sentences.
+These proofs don't rule out a crash or running out of memory. They begin after the piece and your
+keeps, drops and offers have been read, and stop before the answer is written out as tables,
+sentences and a line.
 
 **Checked on every call**
-- A line that `fold` or `cut` prints, folded or edited, unfolds to exactly the same sections in the
-  same keys. It's proved that this check can't be skipped. An edited line that fails it gives way to
-  a folded one. If a folded one failed, the program would crash and print no line. The check starts
-  from the order as it was read, so it can't catch a misreading.
+- `fold`'s line unfolds to exactly the order that it read, and `cut`'s to exactly what the cut leaves,
+  in the same keys. It's proved that this check can't be skipped. An edited line that fails it gives
+  way to a folded one. If a folded one failed, the program would crash and print no line. The check
+  relies on the program's own reading of orders and lines, so it can't catch a misreading.
 - Each spare pass plays at least one section, and no playing is both kept and dropped.
 
 **Only tested**
