@@ -51,3 +51,70 @@ README.md or NOTES.md already allows each of these.
   folder, a missing file and a full disk.
 - Repeats 500 deep, cuts of 10,000 and 10,001 sections, 3,333 jumps, and 1,000,000 sections through
   `play` (under a second) and `fold` (49 seconds).
+
+## 2027-01-08, a second review of the same program
+One bug, in speed and memory. I found no wrong answer and no crash.
+
+### Bug: a cut of 56 playings takes a minute and a half, and 4.7 GB
+This medley.txt has 14 sections at five tempos, and lasts 16:36.4:
+
+    A  8 4 112 essential
+    B  4 4 116 essential
+    C 16 4 120 essential
+    D  8 4 126 essential
+    E  4 4 132 essential
+    F 16 4 112 essential
+    G  8 4 116 essential
+    H  4 4 120 essential
+    I 16 4 126 essential
+    J  8 4 132 essential
+    K  4 4 112 essential
+    L 16 4 116 essential
+    M  8 4 120 essential
+    N  4 4 126 essential
+    form: |: A B C D E F G H I J K L M N :|x4
+
+I let `cut` take anything, so long as each section is still heard:
+
+    roadmap cut medley.txt --limit 8:00 --offer A,B,C,D,E,F,G,H,I,J,K,L,M,N
+
+- **Right:** a cut within seconds. Adding `--keep 373-496` gives one that also leaves 240 bars,
+  8:00.0, in as many drops, and takes 0.1 seconds and 3 MB. README.md says that a real piece takes
+  milliseconds, and warns only of "more than about 15" essential sections.
+- **Seen:** a good cut, after 87 seconds and 4.7 GB in the release build. With a fifteenth section,
+  `O 16 4 132 essential`, played and offered too, I stopped it at 8 GB. A to L alone take 7 seconds
+  and 570 MB.
+
+This is question 3 above, but on pieces that README.md doesn't warn of. With every section 8 bars at
+120, the same cut takes 1.3 seconds. README.md's advice to "offer bars" doesn't help if they're the
+same playings: A to L still take 570 MB.
+
+### For the owner to decide
+README.md, NOTES.md or a ticket already allows each of these.
+1. **Should an offer that gains nothing cost me my own line?** On the sample, `--limit 5:30` keeps
+   my D.S. al coda. Add `--offer Jam`, and it drops Jams 2 to 4 in place of 1 to 3. That leaves the
+   very same music, but the last Jam is `offered`, so the line becomes
+   `Intro Verse Lift |: Chorus Chorus+2 [1 Minor Jam Break] [2 Tail] :|`, much like the one that the
+   ticket complains of. Of the 200 whole seconds from 5:24 to 8:43, `--offer Jam` loses the D.S. at 28
+   where the total is no better for it, and `--offer Chorus` at 43.
+2. **Should a key change just before a jump be refused?** I write `A (fine) B (key +2) (D.C. al fine)`
+   to lift the way back. It plays A B A, and the mark does nothing, with no warning. The same goes for
+   `A B (key +2) (D.C.)`. It's the slip that's refused in `|: A (key +2) :|`.
+3. **Should `fold` be able to check names against the piece?** It takes any name for a section.
+   `Intro Jam x4 Tail` has one called `x4`, the sample's table cut short gives a line that ends in
+   `Chor`, and a heading that has lost its `#` gives `Section Bars Start End`. Only a later `play` or
+   `cut` refuses them.
+
+### What I tried
+- Why a form is refused: 80,000 random forms, with up to four jumps, against a model of README.md's
+  and NOTES.md's rules. Each of the 59,000 refusals gave a true reason, and the rest played rightly.
+- Folding orders that no form made: 30,000 with stretches copied, lifted, added and deleted, some of
+  499 to 501 and 1,000 or 1,001 sections. Each line played its order, and folded to itself again.
+- 20,000 sets of keeps, drops and offers on the sample, for which mistake is reported first and its
+  item. Odd limits, and options that are empty, missing or given twice.
+- 3,000 second cuts of the sample's edited lines. Each kept its signs and played its stated total.
+- 131,756 Unicode letters as names, through `play` and `fold`, and combining marks, digits,
+  punctuation, spaces and control characters inside a name.
+- A piece and a table cut short at every byte, doubled, and given to the wrong command. Links, a pipe,
+  closed input and output, lone CRs, UTF-16, and the largest bars, beats, tempos and counts.
+- The time and memory of about 40 cuts with 8 to 15 essential sections, most at several tempos.
