@@ -1,10 +1,7 @@
 # Notes
 
 ## Open questions
-- May `cut` mend my line, where shortening its repeats leaves a slip that would be refused? Without
-  its first pass, `|: A [1,2 B] [2 C] [3 D] :|` has `[1 B] [1 C]`, and `|: A [1 B (key +2)] :|x3 C`
-  has a key change just before its `:|`. Joining the endings or moving the mark isn't leaving the
-  rest where and as I wrote it, so for now these get the folded line, which keeps rule 1.
+None.
 
 ## Rules that must always hold
 1. Every line that `fold` or `cut` prints is accepted, and unfolds to exactly the same sections in
@@ -27,6 +24,7 @@
   but not in marks. A name with a combining mark is refused.
 - In an order, a word that begins with a digit is skipped if all of it is bars (`5-12`) or a time
   (`0:08` or `0:08.0`). Any other, such as `2`, `1:` or `12-bar`, is refused.
+- `fold` takes any name for a section, so `Jam x4` has one called `x4`.
 - Bars, beats and tempo are whole numbers from 1 up. A section needn't be used in the form.
 - A key mark works like a key signature: it holds for what's written to its right, so going back
   also goes back to the earlier key. Marks and suffixes don't add up: each counts from the section's
@@ -61,10 +59,13 @@
   of them comes before the refusal of a form that never plays an essential section.
 - Of two cuts that save the same time, `cut` takes the one with fewer drops. It may also take fewer
   drops over a closer fit, if the time that it prints is still exactly the limit.
+- A tie between passes needn't go to the cut that keeps my line.
 - A cut's bar numbers and times are those of the uncut piece.
 - An inner repeat is shortened in my line by the passes that it lost the first time that it's still
   played. If the line then plays just what the cut leaves, it doesn't matter that other passes went
   on a later time round. Otherwise the line is folded.
+- `cut` doesn't mend an edited line that would be refused, as by joining two endings or moving a key
+  mark. It gets the folded line.
 - An offer that's shown as an earlier pass counts as that pass, so I still get my own line.
 - A key mark goes with an ending that's no longer played, unless that would change the key of a later
   section, or the key in force at a later `|:`. Then it stays, where the ending was.

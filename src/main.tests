@@ -64,6 +64,12 @@ test "fold refuses a name or a label that only begins like bars or a time" with 
   })
 }
 
+test "fold takes any name for a section" with scenarios {
+  with_tool(() => {
+    expect run_command("fold -", input: "Intro Jam x4 Chor") == prints("Intro Jam x4 Chor")
+  })
+}
+
 test "cut shows which bars to drop, and the form that's left" with scenarios {
   with_tool(() => {
     expect run_command("cut tune --limit 1:03.9") == prints("""
