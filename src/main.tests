@@ -325,9 +325,10 @@ test "my line is the one from --form, with its key marks and its (coda)" with sc
 }
 
 // A, B, C and D last 2, 4, 8 and 16 seconds.
+fn abcd(line: Str) -> Text { "A 1 4 120\nB 2 4 120\nC 4 4 120\nD 8 4 120\nform: {line}\n" }
+
 fn cut_abcd(line: Str, options: Str) -> CommandResult {
-  input = "A 1 4 120\nB 2 4 120\nC 4 4 120\nD 8 4 120\nform: {line}\n"
-  run_command("cut - {options}", input: input)
+  run_command("cut - {options}", input: abcd(line))
 }
 
 test "my endings are renumbered for the passes that remain" with scenarios {
@@ -479,6 +480,30 @@ test "a key mark may restore a repeat's key, or close an ending" with scenarios 
       C+2        11-13  0:20.0  0:26.0
       A+4        14-14  0:26.0  0:28.0
       # 14 bars, 0:28.0
+      """)
+  })
+}
+
+test "a key change just before a jump is refused, with what to write instead" with scenarios {
+  message = "this mark won't change the key after the jump goes back: "
+    + "write the way back out in full, or put the mark after the jump"
+  with_tool(() => {
+    expect_mistake("A (fine) B (key +2) (D.C. al fine)", 12, message)
+    expect_mistake("A (segno) B (to coda) C (key +2) (D.S. al coda) A", 25, message)
+  })
+}
+
+test "a key mark before a jump may name the key that it goes back to" with scenarios {
+  line = "(key +2) A (segno) B (to coda) (key +5) C (key +2) (D.S. al coda) (key +4) D"
+  with_tool(() => {
+    expect run_command("play -", input: abcd(line)) == prints("""
+      # Section   Bars   Start     End
+      A+2          1-1  0:00.0  0:02.0
+      B+2          2-3  0:02.0  0:06.0
+      C+5          4-7  0:06.0  0:14.0
+      B+2          8-9  0:14.0  0:18.0
+      D+4        10-17  0:18.0  0:34.0
+      # 17 bars, 0:34.0
       """)
   })
 }
