@@ -140,3 +140,23 @@ test "every short repeat is played as a player would, or refused at its slip" {
     expect_read_as_player(words)
   }
 }
+
+test "every short run of key marks and jumps is played as a player would, or refused at its slip" {
+  parts: List<List<Text>> = [
+    ["A"],
+    ["B+2"],
+    ["(key +2)"],
+    ["(key 0)"],
+    ["(segno)"],
+    ["(D.C.)"],
+    ["(D.S.)"],
+    ["|:", "C", "(segno)", "[2", "(key +2)", "D", "(key 0)", "]", ":|"],
+  ]
+
+  jump = each("(D.C.)", "(D.S.)")
+  for code in 0..parts.size.pow(4) {
+    var words = List<Text>()
+    for place in 0..4 { words += parts[code / parts.size.pow(place) % parts.size] }
+    expect_read_as_player(words + [jump, "E"])
+  }
+}

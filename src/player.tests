@@ -63,13 +63,31 @@ fn playing_at(words: [Text], at: Int) -> Playing {
   Playing { section: word, key: key_at(words, at) }
 }
 
-// Whether this mark changes the key for a repeat's next pass, which goes back to its old key.
+fn is_section(word: Str) -> Bool { word[0].is_letter() }
+
+// Where the finger goes back to, if it does so after this word with no section written between.
+fn turns_back_to(words: [Text], at: Int) -> Int? {
+  if enclosing(words, at) is some(open) {
+    is_last = words[open] == "|:" and not words[at..closing(words, open)].any(is_section)
+    return if is_last { open } else { none }
+  }
+
+  next = at + try words[at..].find_where(word => is_section(word) or word.starts_with("(D."))
+  if is_section(words[next]) { return none }
+  from = if words[next].starts_with("(D.C.") {
+    0
+  } else {
+    try words[..next].find_last_where(word => word == "(segno)")
+  }
+
+  from + try words[from..next].find_where(is_section)
+}
+
+// Whether this mark changes the key for music that's played again, which goes back to its old key.
 fn is_lost_key_change(words: [Text], at: Int) -> Bool {
-  if not words[at].starts_with("(key ") { return false }
-  open = enclosing(words, at) else return false
-  words[open] == "|:"
-    and not words[at..closing(words, open)].any(word => word[0].is_letter())
-    and key_at(words, at + 1) != key_at(words, open)
+  words[at].starts_with("(key ")
+    and turns_back_to(words, at) is some(back)
+    and key_at(words, at + 1) != key_at(words, back)
 }
 
 // Whether an earlier ending has just this one's passes, with only endings and marks between them.
