@@ -32,6 +32,10 @@ None.
 - A key mark that's directly inside a repeat, outside its endings, is refused if no section is
   written between it and the `:|`, unless it names the key in force at the `|:`. Each mark is judged
   alone, so `|: A (key +2) (key 0) :|` is refused at the first.
+- A key mark that's outside every repeat is refused if no section is written between it and the next
+  jump, unless it names the key in force at the first section written after that jump's segno, or at
+  the very first for a D.C. Each mark is judged alone. Only marks set the key in force, and suffixes
+  don't, so `A+2 B (key +2) (D.C.)` is refused.
 - A repeat with no count is played twice, or as often as its highest ending says. A pass needn't have
   an ending, but has to play something. Repeats and endings can be nested about 500 deep.
 - Two endings of one repeat that name exactly the same passes are refused, unless a section or an

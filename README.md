@@ -65,6 +65,8 @@ played once, with its last ending. NOTES.md has the finer rules.
 
 `|: A (key +2) :|` is refused as a slip, since each pass starts in the key of the `|:`. To lift the
 second time through, write `A A+2`. To lift what follows, put the mark after the `:|`.
+So is `A B (key +2) (D.C.)`, since the way back is in the keys that are written there. Write the way
+back out, as in `A B (key +2) A B`, or put the mark after the jump.
 `|: A [1 B] [1 C] :|` is refused too, since two endings side by side name the same passes.
 
 ## The line after a cut
@@ -90,7 +92,7 @@ That happens if:
 - an inner repeat is cut unevenly, as when `|: |: A :| B :|` loses just one A.
 - your edited line would be refused as a slip. Without its first pass, `|: A [1,2 B] [2 C] [3 D] :|`
   would have two first endings side by side, and `|: A [1 B (key +2)] :|x3 C` would have a key change
-  just before its `:|`.
+  just before its `:|`. One that's left just before a jump is a slip too.
 
 ## Steering a cut
 

@@ -2,7 +2,7 @@
 import scan { ParseError, Scanner }
 import unicode
 import ./form { Count, Goal, Item, Jump, Origin, Playing, Sign }
-import ./syntax { Repeat, Symbol, always_plays }
+import ./syntax { Landings, Repeat, Symbol, always_plays }
 
 const digits = ascii_set("0123456789")
 
@@ -57,8 +57,10 @@ pub fn read_playing(edit input: Scanner, key: Int) -> Playing {
   Playing { section, key: shift else key }
 }
 
-// `key` is what the last key mark to the left said.
-type Reader { input: Scanner, key: Int = 0 }
+// `key` is what the last key mark to the left said, and `landings` has the keys that jumps go to.
+type Reader { input: Scanner, key: Int = 0, landings: Landings }
+
+data KeyMark { at: Size, key: Int }
 
 // What a run of symbols is directly inside.
 table Enclosure | closer: Str {
@@ -67,8 +69,11 @@ table Enclosure | closer: Str {
   ending        | "]"
 }
 
-const lost_key_change: Text = "this mark won't change the key of the repeat's next pass: "
+const lost_at_repeat: Text = "this mark won't change the key of the repeat's next pass: "
   + "write the passes out, as in A A+2, or put the mark after the :|"
+
+const lost_at_jump: Text = "this mark won't change the key after the jump goes back: "
+  + "write the way back out in full, or put the mark after the jump"
 
 const doubled_ending =
   "this ending names the same passes as an earlier one: renumber it, or join the two"
@@ -79,28 +84,32 @@ fn is_at_coda(earlier: [Symbol]) -> Bool {
   last is :coda or (last is :jump(jump) and jump.until is :coda)
 }
 
+// The music goes back to `key` right after these marks, so any that names another would be lost.
+fn Reader.refuse_key_change(self, marks: [KeyMark], key: Int, message: Str) {
+  if marks.first_where(mark => mark.key != key) is some(lost) {
+    fail @input.error_at(lost.at, message)
+  }
+}
+
 // Reads symbols up to the end of their enclosure, which began at `start`.
 fn Reader.symbols(edit self, enclosure: Enclosure, start: Size) -> List<Symbol> {
   max_depth 500  // This keeps a damaged line from overflowing the stack.
 
   opening_key = @key
   var symbols = List<Symbol>()
-  var key_change: Size? = none  // the first mark since the last section that isn't for opening_key
+  var key_marks = List<KeyMark>()   // those since the last section, repeat, ending or jump
   var endings = Set<List<Count>>()  // the passes of each ending since the last section or repeat
   while @input.skip_to_token() is not none {
     at = @input.offset()
     if enclosure != :line and @input.eat(enclosure.closer) {
-      if enclosure == :repeat and key_change is some(mark) {
-        fail @input.error_at(mark, lost_key_change)
-      }
-
+      if enclosure == :repeat { @refuse_key_change(key_marks, opening_key, lost_at_repeat) }
       return symbols
     }
 
     if @input.eat("|:") {
       body = @symbols(:repeat, at)
       symbols.push(@finish_repeat(body, at))
-      key_change = none
+      key_marks.clear()
       endings = Set()
     } else if @input.eat("[") {
       if enclosure != :repeat {
@@ -114,16 +123,18 @@ fn Reader.symbols(edit self, enclosure: Enclosure, start: Size) -> List<Symbol> 
       body = @symbols(:ending, at)
       if not always_plays(body) { fail @input.error_at(at, "this ending has no sections") }
       symbols.push(:ending(passes, body))
-      key_change = none
+      key_marks.clear()
     } else if @input.eat("(") {
       mark = @mark(at, symbols)
       if mark is :key(key) {
         @key = key
-        if key_change is none and key != opening_key { key_change = at }
-      }
-
-      if mark is :jump(_) and enclosure != :line {
-        fail @input.error_at(at, "a jump can't be inside a repeat")
+        key_marks.push(KeyMark { at, key })
+      } else if mark is :sign(:segno) {
+        @landings.pass_segno()
+      } else if mark is :jump(jump) {
+        if enclosure != :line { fail @input.error_at(at, "a jump can't be inside a repeat") }
+        if @landings.of(jump) is some(key) { @refuse_key_change(key_marks, key, lost_at_jump) }
+        key_marks.clear()
       }
 
       symbols.push(mark)
@@ -134,7 +145,8 @@ fn Reader.symbols(edit self, enclosure: Enclosure, start: Size) -> List<Symbol> 
       playing = read_playing(edit @input, @key)
       suffix: Text = @input.text_since(at)[playing.section.size..]
       symbols.push(:section(playing, suffix))
-      key_change = none
+      @landings.pass_section(@key)
+      key_marks.clear()
       endings = Set()
     }
   }
@@ -214,7 +226,7 @@ fn Reader.mark(edit self, start: Size, earlier: [Symbol]) -> Symbol {
 // Reads the rest of a line, as it's written.
 pub fn read_line(take input: Scanner) -> List<Symbol> {
   start = input.offset()
-  var reader = Reader { input }
+  var reader = Reader { input, landings: Landings() }
   symbols = reader.symbols(:line, start) catch TooDeep(_) {
     fail reader.input.error("the repeats are nested too deeply")
   }

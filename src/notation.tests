@@ -45,10 +45,24 @@ test "a repeat may end with a key mark only if that restores the key of its star
   expect played("|: A (key +2) B (key 0) :| C") == "A B+2 A B+2 C"
   expect played("|: A (key +2) [2 B] :| C") == "A A B+2 C+2"
   expect played("|: A (key +2) |: B (key +2) :| :|x1") == "A B+2 B+2"
-  expect mistake("(key +2) |: A (key 0) :|") == "15: {lost_key_change}"
-  expect mistake("|: (key +2) A (key +2) :|") == "15: {lost_key_change}"
-  expect mistake("|: A (key +2) (key 0) :|") == "6: {lost_key_change}"
-  expect mistake("|: A (key +2) (fine) :| B (D.C. al fine)") == "6: {lost_key_change}"
+  expect mistake("(key +2) |: A (key 0) :|") == "15: {lost_at_repeat}"
+  expect mistake("|: (key +2) A (key +2) :|") == "15: {lost_at_repeat}"
+  expect mistake("|: A (key +2) (key 0) :|") == "6: {lost_at_repeat}"
+  expect mistake("|: A (key +2) (fine) :| B (D.C. al fine)") == "6: {lost_at_repeat}"
+}
+
+test "a key mark may come just before a jump only if it names the key that the jump goes to" {
+  expect played("A (key +2) B (key 0) (D.C.) C") == "A B+2 A B+2 C"
+  expect played("A (segno) (key +2) B (key +2) (D.S.) (D.C.)") == "A B+2 B+2 A B+2"
+  expect played("|: (key +2) A :| (key +2) (D.C.)") == "A+2 A+2 A+2"
+  expect played("A (D.C.) (key +2) B") == "A A B+2"
+  expect played("|: A [2 B (key +2)] :| (D.C.) C") == "A A B A B C+2"
+  expect mistake("A (key +2) (key 0) (D.C.)") == "3: {lost_at_jump}"
+  expect mistake("A (key 0) (key +2) (D.C.)") == "11: {lost_at_jump}"
+  expect mistake("A (key +2) (fine) (D.C. al fine)") == "3: {lost_at_jump}"
+  expect mistake("A (D.C.) (key +2) (D.C.)") == "10: {lost_at_jump}"
+  expect mistake("(segno) A (D.S.) (segno) (key +2) B (key 0) (D.S.)") == "37: {lost_at_jump}"
+  expect mistake("A+2 B (key +2) (D.C.)") == "7: {lost_at_jump}"
 }
 
 test "a mistake is reported with its column" {

@@ -79,6 +79,7 @@ test "the line is folded if the edit would leave a slip that's refused" {
   expect without([1], "|: A [1,2 B] [2 C] [3 D] :|") == "|: A [1 B C] [2 D] :|"
   expect without([1], "|: A [1 B (key +2)] :|x3 C") == "|: A :| C+2"
   expect without([1, 3], "|: |: A [2 B (key +2)] :| :| C") == "|: A B :| C+2"
+  expect without([1], "|: A [2 B (key +2)] :| (D.C.) C") == "|: A B :| C+2"
 }
 
 // A model: an arranger who edits the words of a line by hand. `lost` has each pass that goes, as
