@@ -394,6 +394,22 @@ test "I get my own line after --keep, or an offer that wasn't taken" with scenar
   })
 }
 
+test "a key mark that nothing needs goes with its ending, and I keep my jump" with scenarios {
+  line = "D (fine) |: A [1 (key +2) B] :|x3 |: (key 0) C :| (D.C. al fine)"
+  with_tool(() => {
+    expect cut_abcd(line, "--limit 0:52") == prints("""
+      29 bars, 0:58.0: that's 0:06.0 over 0:52.0.
+
+      Drop bars      At   Saves  Pass    Sections
+           9-11  0:16.0  0:06.0  1 of 3  A B+2
+
+      That leaves 26 bars, 0:52.0.
+      No longer heard: B
+      form: D (fine) |: A :| |: (key 0) C :| (D.C. al fine)
+      """)
+  })
+}
+
 test "a cut with an asked row gets a folded line" with scenarios {
   with_tool(() => {
     expect cut_abcd("B B B |: A :|x3 C", "--limit 1:00 --drop C") == prints("""
