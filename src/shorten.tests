@@ -91,6 +91,11 @@ fn HandEdit.new(edit rng: random.Rng) -> HandEdit {
     if rng.below(8) == 0 { [["(key 0)", "(key +2)"][rng.below(2)], word] } else { [word] }
   })
 
+  HandEdit.of(edit rng, words)
+}
+
+// Strikes out the line's slips, and chooses some passes to lose.
+fn HandEdit.of(edit rng: random.Rng, take words: List<Text>) -> HandEdit {
   while player.first_slip(words) is some(at) { _ = words.remove(at) }
 
   var lost = Set<(Int, Int)>()
@@ -159,54 +164,103 @@ fn HandEdit.with_new_counts(self) -> List<Text> {
   words
 }
 
-fn HandEdit.edited(self) -> List<Text> {
-  var words = @with_new_counts(), stranded = Set<Int>()
+// An edited line, with the places of the key marks that were in endings that have gone.
+data Draft { words: List<Text>, stranded: List<Int> }
+
+fn HandEdit.draft(self) -> Draft {
+  var words = @with_new_counts(), stranded = List<Int>()
   for open, word in @words {
     if not word.starts_with("[") or not @new_passes(open).is_empty() { continue }
     for at in open..=player.closing(@words, open) {
-      if words[at].starts_with("(key") { stranded.add(at) } else { words[at] = "" }
+      if words[at].starts_with("(key") { stranded.push_unique(at) } else { words[at] = "" }
     }
   }
 
-  var edited = List<Text>()
-  for at, word in words {
-    if stranded.has(at) {
-      next = words[at + 1..].first_where(
-        later => later.starts_with("(key") or later == "|:" or samples.names.has(later)
-      ) else continue
-      key = player.key_at(@words, at + 1)
-      if next.starts_with("(key") or key == player.key_at(edited, edited.size) { continue }
-    }
+  Draft { words, stranded }
+}
 
-    if word != "" { edited.push(word) }
+// Each way to choose the stranded marks that stay.
+fn Draft.choices(self) -> List<List<Int>> {
+  var choices: List<List<Int>> = [[]]
+  for mark in @stranded { choices += choices.map(staying => staying + [mark]) }
+  choices
+}
+
+fn Draft.keeping(self, staying: [Int]) -> List<Text> {
+  var words = @words
+  for at in @stranded {
+    if not staying.has(at) { words[at] = "" }
   }
 
-  edited
+  words.filter(word => word != "")
+}
+
+fn Draft.plays(self, staying: [Int], order: [form.Playing]) -> Bool {
+  words = @keeping(staying)
+  player.sight_read(words)?.order == order and player.first_slip(words) is none
+}
+
+// It has to be the edited line if any choice of marks makes that right, with none that could go.
+fn HandEdit.expect_same_line(self) {
+  reading = player.sight_read(@words) else panic("the form is valid")
+  fates = fates_without(@dropped(reading), reading.order.size)
+  left = plan.carry_out(reading.order, fates)
+
+  line = notation.read_line(scan.new(@words.join(" ")))
+  printed = line_after(line, form.unfold(syntax.form_of(line)), fates)
+  draft = @draft()
+  choices = draft.choices()
+  if choices.any(staying => draft.plays(staying, left)) {
+    staying = choices.first_where(
+      each => draft.keeping(each).join(" ").replace(" ]", "]") == printed
+    ) else panic("{printed} isn't an edit of {@words.join(" ")}")
+    expect draft.plays(staying, left)
+    expect not staying.any(mark => draft.plays(staying.filter(other => other != mark), left))
+  } else {
+    expect printed == fold.line_for(left)
+  }
 }
 
 test "a line is edited as it would be by hand, and is only folded if that leaves a slip" (
   seed: u64,
 ) {
   var rng = random.new(seed)
-  by_hand = HandEdit.new(edit rng)
-  reading = player.sight_read(by_hand.words) else panic("the form is valid")
-  fates = fates_without(by_hand.dropped(reading), reading.order.size)
-  left = plan.carry_out(reading.order, fates)
+  HandEdit.new(edit rng).expect_same_line()
+}
 
-  line = notation.read_line(scan.new(by_hand.words.join(" ")))
-  printed = line_after(line, form.unfold(syntax.form_of(line)), fates)
-  edited = by_hand.edited()
-  if player.first_slip(edited) is none {
-    expect printed == edited.join(" ").replace(" ]", "]")
-    expect player.sight_read(edited)?.order == left
-  } else {
-    expect printed == fold.line_for(left)
+// A few repeats with many key marks. Most sections have a suffix, and so don't need a mark.
+fn crowded_words(edit rng: random.Rng, depth: Int) -> List<Text> {
+  var words = List<Text>()
+  for _ in 0..=rng.below(2) {
+    key: Text = ["(key 0)", "(key +2)"][rng.below(2)]
+    if rng.below(3) == 0 { words.push(key) }
+    if depth == 0 or rng.below(4) == 0 {
+      words.push(["A", "B+1", "C+1"][rng.below(3)])
+    } else {
+      words += ["|:"] + crowded_words(edit rng, depth - 1)
+      words += ["[1", "D+1", ["(key 0)", "(key +2)"][rng.below(2)], "]"]
+      if rng.below(3) == 0 { words.push(key) }
+      words.push([":|", ":|x3"][rng.below(2)])
+    }
+  }
+
+  words
+}
+
+test "so is a short line that's crowded with key marks" (seed: u64) {
+  var rng = random.new(seed)
+  for _ in 0..10 {
+    var words = crowded_words(edit rng, 1 + rng.below(2)) + ["(segno)"] + crowded_words(edit rng, 1)
+    words += [["(key 0)", "(key +2)"][rng.below(2)], "(D.S.)"] + crowded_words(edit rng, 0)
+    HandEdit.of(edit rng, words).expect_same_line()
   }
 }
 
-test "most of those lines are changed, and a few are left with a slip" {
+test "most of the random lines are changed, and a few are left with a slip" {
   var rng = random.new(1)
   edits = List.filled_by(100, _ => HandEdit.new(edit rng))
-  expect edits.count(by_hand => by_hand.edited() != by_hand.words) >= 60
-  expect 2 <= edits.count(by_hand => player.first_slip(by_hand.edited()) is not none) <= 10
+  expect edits.count(by_hand => by_hand.draft().keeping([]) != by_hand.words) >= 60
+  expect 2
+    <= edits.count(by_hand => player.first_slip(by_hand.draft().keeping([])) is not none)
+    <= 10
 }
