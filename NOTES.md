@@ -71,8 +71,9 @@ None.
 - `cut` doesn't mend an edited line that would be refused, as by joining two endings or moving a key
   mark. It gets the folded line.
 - An offer that's shown as an earlier pass counts as that pass, so I still get my own line.
-- A key mark goes with an ending that's no longer played, unless that would change the key of a later
-  section, or the key in force at a later `|:`. Then it stays, where the ending was.
+- A key mark goes with an ending that's no longer played, unless my edited line would then be refused
+  or play another key. Then it stays, where the ending was. If several such marks name the key that's
+  needed, just one stays: the last that isn't just before a `:|` or a jump, if there is one.
 - A renumbered ending keeps its place and the order of its numbers, so `[3,1` may become `[2,1`.
 - `cut` refuses a form that plays over 10,000 sections, even if it fits, and even if `fold` wrote
   it. `play` and `fold` take up to 1,000,000. What's played after a jump counts too.

@@ -80,6 +80,7 @@ repeats shortened, and you can cut that line again. With `--form`, it's the line
 | `\|: A [1,3 B] [2 C] [4 D] :\|` | the second pass | `\|: A [1,2 B] [3 D] :\|` |
 | `\|: Verse [1 Turn] [2 Lift] :\|` | the first pass | `Verse Lift` |
 | `\|: A [1 B (key +2)] [2 C] :\|` | the first pass | `A (key +2) C` |
+| `\|: A [1 B (key +2)] [2 C+5] :\|` | the first pass | `A C+5` |
 
 The rest stays where and as you wrote it, apart from spacing and the spelling of marks. At 6:00, the
 sample becomes:

@@ -60,6 +60,22 @@ test "a key mark goes with its ending if nothing needs it" {
   expect without([1], "|: A [1 (key +2) B] [2 (key 0) C] :|") == "A (key 0) C"
   expect without([1], "D D |: A [1 (key +2) B] :|x3 C+1") == "D D |: A :| C+1"
   expect without([1, 2], "D D |: A [1 (key +2) B] [2 (key 0) C] [3 E] :|") == "D D A E"
+  expect without([1], "D D |: A [1 (key +2) B] :| |: (key +5) C :|") == "D D A |: (key +5) C :|"
+}
+
+test "a key mark stays if a mark before a jump or a :| would be refused without it" {
+  expect without([1], "|: A [1 B (key +2)] :| (segno) C+1 (key +2) (D.S.)")
+    == "A (key +2) (segno) C+1 (key +2) (D.S.)"
+  expect without([1, 2], "|: A [1 B (key +2)] :| |: (key +5) C [1 D (key +2)] :|x3 E")
+    == "A (key +2) |: (key +5) C (key +2) :| E"
+  expect without([1, 2], "|: A [1 B (key +2)] :| |: (key +5) C [1 D (key 0)] :|x3 E")
+    == "A |: (key +5) C (key 0) :| E"
+}
+
+test "of two marks that name the key that's needed, the later stays unless it would be refused" {
+  line = "|: A [1 B (key +2)] [2 C+1] [3 D (key +2)] :|x4 E"
+  expect without([1, 3], line) == "|: A (key +2) [1 C+1] :| E"
+  expect without([1, 3], line.replace(":|", "C+1 :|")) == "|: A [1 C+1] (key +2) C+1 :| E"
 }
 
 test "an inner repeat is shortened if it's left the same each time that it's played" {

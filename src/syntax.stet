@@ -1,5 +1,6 @@
 // A line just as the arranger wrote it. A form's items have only what decides the playing order.
 import ./form { Count, Item, Jump, Origin, Playing, Sign, signed }
+import ./stranded
 
 // `place` is where its `|:` was read, which tells it from the line's other repeats.
 pub data Repeat { place: Size, times: Count, shows_count: Bool }
@@ -54,29 +55,16 @@ pub fn key_mark(key: Int) -> Text {
 
 pub fn numbers(passes: [Count]) -> Text { passes.map(pass => "{pass}").join(",") }
 
-// `key` is what the last mark in `text` says. `stranded` is a later mark that hasn't been needed
-// so far, with its place in `text`.
-type Writer { text: Text = "", key: Int = 0, stranded: (Int, Size)? = none }
+// `is_written` has an answer for each of the line's key marks, and `marks` counts those so far.
+type Writer { text: Text = "", is_written: List<Bool>, marks: Size = 0 }
 
 fn Writer.add(edit self, word: Str) { @text.add(" {word}") }
-
-// Puts the stranded mark back, for a symbol that depends on the key in force.
-fn Writer.restore_key(edit self) {
-  if @stranded.take() is some((key, place)) and key != @key {
-    @text.insert(place, " {key_mark(key)}")
-    @key = key
-  }
-}
 
 fn Writer.write(edit self, symbols: [Symbol]) {
   for symbol in symbols {
     match symbol {
-      :section(playing, suffix) => {
-        if suffix.is_empty() { @restore_key() }
-        @add(playing.section + suffix)
-      }
+      :section(playing, suffix) => @add(playing.section + suffix)
       :repeat(repeat, body) => {
-        @restore_key()  // A mark at the repeat's end has to name the key that's in force here.
         @add("|:")
         @write(body)
         @add(if repeat.shows_count { ":|x{repeat.times}" } else { ":|" })
@@ -89,19 +77,17 @@ fn Writer.write(edit self, symbols: [Symbol]) {
       :sign(sign) => @add("({sign.mark})")
       :jump(jump) => @add("({jump.mark()})")
       :coda => @add("(coda)")
-      :key(key) => {
-        @add(key_mark(key))
-        @key = key
-        @stranded = none
+      :key(key) | :stranded_key(key) => {
+        if @is_written[@marks] { @add(key_mark(key)) }
+        @marks += 1
       }
-      :stranded_key(key) => @stranded = (key, @text.size)
     }
   }
 }
 
 // The spacing and the spelling of marks are those of a folded line.
 pub fn text_of(symbols: [Symbol]) -> Text {
-  var writer = Writer {}
+  var writer = Writer { is_written: stranded.marks_to_write(symbols) }
   writer.write(symbols)
   writer.text.trim_start()
 }
