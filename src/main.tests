@@ -22,6 +22,13 @@ fn with_tool(scene: fn()) {
 
 fn prints(lines: Str) -> CommandResult { CommandResult { stdout: "{lines}\n" } }
 
+const fold_warning: Text =
+  "roadmap: the new line is folded afresh, so your repeats, jumps and signs may have changed\n"
+
+fn prints_folded(lines: Str) -> CommandResult {
+  CommandResult { ..prints(lines), stderr: fold_warning }
+}
+
 fn refuses(message: Str) -> CommandResult {
   CommandResult { exit_code: 2, stderr: "roadmap: {message}\n" }
 }
@@ -406,6 +413,31 @@ test "a key mark that nothing needs goes with its ending, and I keep my jump" wi
       That leaves 26 bars, 0:52.0.
       No longer heard: B
       form: D (fine) |: A :| |: (key 0) C :| (D.C. al fine)
+      """)
+  })
+}
+
+test "I'm told when my line has been replaced by a folded one" with scenarios {
+  line = "D (fine) |: A [1,2 B] [2 C] [3 D] :| (D.C. al fine)"
+  with_tool(() => {
+    expect cut_abcd(line, "--limit 1:04") == prints_folded("""
+      35 bars, 1:10.0: that's 0:06.0 over 1:04.0.
+
+      Drop bars      At   Saves  Pass    Sections
+           9-11  0:16.0  0:06.0  1 of 3  A B
+
+      That leaves 32 bars, 1:04.0.
+      form: D |: A [1 B C] :| |: D :|
+      """)
+    expect cut_abcd("D |: C :| B", "--limit 0:32 --offer B") == prints_folded("""
+      18 bars, 0:36.0: that's 0:04.0 over 0:32.0.
+
+      Drop bars      At   Saves  Pass     Sections
+          17-18  0:32.0  0:04.0  offered  B
+
+      That leaves 16 bars, 0:32.0.
+      No longer heard: B
+      form: D |: C :|
       """)
   })
 }
