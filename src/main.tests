@@ -183,7 +183,7 @@ test "cut takes no pass that has a kept bar" with scenarios {
 
 test "my drops go even if the piece fits, and an unbroken run of them is one row" with scenarios {
   with_tool(() => {
-    expect cut_panorama("--limit 9:00 --drop Break,209-216") == prints("""
+    expect cut_panorama("--limit 9:00 --drop Break,209-216") == prints_folded("""
       262 bars, 8:43.3: that fits 9:00.0.
 
       Drop bars      At   Saves  Pass   Sections
@@ -199,7 +199,7 @@ test "my drops go even if the piece fits, and an unbroken run of them is one row
 test "a pass that my drops split has a row for each run" with scenarios {
   input = "A 1 4 120\nB 2 4 120\nC 4 4 120\nD 8 4 120\nform: |: A B C :| D\n"
   with_tool(() => {
-    expect run_command("cut - --limit 0:30 --drop 2-3", input: input) == prints("""
+    expect run_command("cut - --limit 0:30 --drop 2-3", input: input) == prints_folded("""
       22 bars, 0:44.0: that's 0:14.0 over 0:30.0.
 
       Drop bars      At   Saves  Pass    Sections
@@ -215,15 +215,16 @@ test "a pass that my drops split has a row for each run" with scenarios {
 
 test "cut may take an offer, such as the way back from a jump" with scenarios {
   with_tool(() => {
-    expect cut_panorama("--limit 7:40 --keep Jam,20-21 --offer 219-250 --keep Minor") == prints("""
-      262 bars, 8:43.3: that's 1:03.3 over 7:40.0.
+    expect cut_panorama("--limit 7:40 --keep Jam,20-21 --offer 219-250 --keep Minor")
+      == prints_folded("""
+        262 bars, 8:43.3: that's 1:03.3 over 7:40.0.
 
-      Drop bars      At   Saves  Pass     Sections
-        219-250  7:17.5  1:04.0  offered  Chorus Chorus+2
+        Drop bars      At   Saves  Pass     Sections
+          219-250  7:17.5  1:04.0  offered  Chorus Chorus+2
 
-      That leaves 230 bars, 7:39.3.
-      form: Intro |: Verse [1 Turn] [2 Lift] :| |: Chorus :| Chorus+2 |: Minor :| |: Jam :|x4 Break Tail
-      """)
+        That leaves 230 bars, 7:39.3.
+        form: Intro |: Verse [1 Turn] [2 Lift] :| |: Chorus :| Chorus+2 |: Minor :| |: Jam :|x4 Break Tail
+        """)
   })
 }
 
@@ -238,7 +239,7 @@ test "the sample is cut to 5:00 by offering its D.S., as README.md shows" with s
 test "an offer of just an earlier pass's bars is shown as that pass" with scenarios {
   input = "A 1 4 120\nB 2 4 120\nC 4 4 120 essential\nD 8 4 120\nform: |: A :| C B B+2 D\n"
   with_tool(() => {
-    expect run_command("cut - --limit 0:30 --offer B+2,C,1-1", input: input) == prints("""
+    expect run_command("cut - --limit 0:30 --offer B+2,C,1-1", input: input) == prints_folded("""
       18 bars, 0:36.0: that's 0:06.0 over 0:30.0.
 
       Drop bars      At   Saves  Pass     Sections
@@ -444,7 +445,7 @@ test "I'm told when my line has been replaced by a folded one" with scenarios {
 
 test "a cut with an asked row gets a folded line" with scenarios {
   with_tool(() => {
-    expect cut_abcd("B B B |: A :|x3 C", "--limit 1:00 --drop C") == prints("""
+    expect cut_abcd("B B B |: A :|x3 C", "--limit 1:00 --drop C") == prints_folded("""
       13 bars, 0:26.0: that fits 1:00.0.
 
       Drop bars      At   Saves  Pass   Sections
@@ -831,5 +832,28 @@ test "cut reads bars as the playings that have them, and prints their cut" (seed
     expect lines[3..3 + rows.size] == rows
     expect piece.read(lines[lines.size - 1]).form is some(line)
       and form.unfold(syntax.form_of(line)).order == found.order
+  })
+}
+
+// Only the arranger's own line has this mark, since a folded one never ends with a key change.
+const signature = "(key +7)"
+
+test "I'm warned just when the line after a cut isn't mine" (seed: u64, is_steered: Bool)
+    with scenarios {
+  var rng = random.new(seed)
+  sample = Sample.new(edit rng)
+  text = sample.text.lines()[0] + " {signature}\n" + sample.text.lines()[1..].join("\n")
+  wishes = samples.wishes(edit rng, sample.reading.order.size)
+  options = sample.option("drop", wishes.drop) + sample.option("offer", wishes.offer)
+
+  with_tool(() => {
+    for tenths in [6, 8, 9, 11] {
+      limit = shown(sample.ticks(sample.reading.order) * tenths / 10)
+      answer =
+        run_command("cut - --limit {limit}{if is_steered { options } else { "" }}", input: text)
+      if answer.exit_code != 0 { continue }
+      is_folded = answer.stdout.contains("form: ") and not answer.stdout.contains(signature)
+      expect answer.stderr == if is_folded { fold_warning } else { "" }
+    }
   })
 }
