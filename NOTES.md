@@ -18,6 +18,7 @@ None.
    didn't write.
 9. Whether my line can be edited has no bearing on which bars `cut` chooses, or on anything that it
    prints above the `form:` line.
+10. I'm warned just when the line after a cut is a folded one.
 
 ## Other rules
 - A name begins with a letter, and goes on with letters, digits, `_` or `'`. Case matters in names,
@@ -70,6 +71,7 @@ None.
   on a later time round. Otherwise the line is folded.
 - `cut` doesn't mend an edited line that would be refused, as by joining two endings or moving a key
   mark. It gets the folded line.
+- The warning comes with every folded line after a cut, even one that happens to read like mine.
 - An offer that's shown as an earlier pass counts as that pass, so I still get my own line.
 - A key mark goes with an ending that's no longer played, unless my edited line would then be refused
   or play another key. Then it stays, where the ending was. If several such marks name the key that's

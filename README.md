@@ -88,7 +88,8 @@ sample becomes:
     form: Intro Verse Lift (segno) |: Chorus :| Chorus+2 (to coda) Minor Jam Break (D.S. al coda) Tail
 
 Any other cut gets a line that's folded afresh, so there keep your own if you may need a deeper cut.
-That happens if:
+`cut` then says on standard error that the line is folded, and that your repeats, jumps and signs may
+have changed. It still exits with 0. That happens if:
 - the table has an `asked` or `offered` row.
 - an inner repeat is cut unevenly, as when `|: |: A :| B :|` loses just one A.
 - your edited line would be refused as a slip. Without its first pass, `|: A [1,2 B] [2 C] [3 D] :|`
@@ -127,6 +128,7 @@ The sample's repeats can't get it under 5:23.9, but offering the way back from i
     That leaves 146 bars, 4:51.9.
     No longer heard: Turn
     form: Intro Verse Lift |: Chorus :| Chorus+2 Minor Jam Break Tail
+    roadmap: the new line is folded afresh, so your repeats, jumps and signs may have changed
 
 Your drops go first, and are marked `asked`. If that isn't enough, `cut` chooses among the earlier
 passes and your offers: most music kept, then fewer drops. Where your drops took part of a pass or
@@ -163,7 +165,7 @@ A *playing* is one time through a section. A *spare* pass is any pass of a repea
   many bars to number.
 - Shortening your line's repeats leaves every jump, sign and `(coda)` that you wrote, in the same
   order, and adds no repeat. It's only tested that `cut` prints that line when it should. Where it
-  prints a folded line instead, it doesn't say so, and your jumps, signs and repeats may all change.
+  prints a folded line instead, your jumps, signs and repeats may all change.
 
 These proofs don't rule out a crash or running out of memory. They begin after the piece and your
 keeps, drops and offers have been read, and stop before the answer is written out as tables,
@@ -191,7 +193,9 @@ sentences and a line.
   fewer drops, against trying every choice on small forms, with and without keeps, drops and
   offers.
 - That you get your own line when you should, with the right counts, endings and key marks and the
-  rest left alone, against a model who edits the line's words by hand (src/shorten.tests).
+  rest left alone, against a model who edits the line's words by hand (src/shorten.tests). The
+  model tries every choice of the key marks from endings that have gone.
+- That you're warned just when the line is a folded one.
 - That a folded line is short. It isn't always the shortest possible.
 
 ## Size

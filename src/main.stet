@@ -10,7 +10,7 @@ import ./lists
 import ./notation
 import ./order
 import ./piece { Piece }
-import ./report
+import ./report { Output }
 import ./shorten
 import ./syntax { Symbol }
 import ./timing
@@ -89,7 +89,7 @@ fn run_fold(file: cli.FileOrDash) -> Text {
   "{fold.line_for(played)}\n"
 }
 
-fn run_cut(file: cli.FileOrDash, options: Cut) -> Text {
+fn run_cut(file: cli.FileOrDash, options: Cut) -> Output {
   limit = timing.read_time(options.limit)
     else fail BadInput { message: "--limit must be a time above zero, such as 8:00 or 7:45.5" }
   tune = read_piece(file)
@@ -105,10 +105,10 @@ fn run_cut(file: cli.FileOrDash, options: Cut) -> Text {
   report.suggestion(found, limit, () => shorten.line_after(line, performance, found.fates))
 }
 
-fn run(command: Command) -> Text {
+fn run(command: Command) -> Output {
   match command {
-    :play(file, options) => run_play(file, options)
-    :fold(file) => run_fold(file)
+    :play(file, options) => Output { text: run_play(file, options) }
+    :fold(file) => Output { text: run_fold(file) }
     :cut(file, options) => run_cut(file, options)
   }
 }
@@ -133,9 +133,10 @@ fn main() -> u8 {
     }
   }
 
-  io.with_stdout(add => add(output)) catch e {
+  io.with_stdout(add => add(output.text)) catch e {
     return report_error(3, "the output is incomplete: {e}")
   }
 
+  if output.warning is some(warning) { Log.line("roadmap: {system.unquoted_line(warning)}") }
   0
 }

@@ -3,7 +3,14 @@ import unicode
 import ./cut { Cut }
 import ./form { Stretch }
 import ./plan { Fate, Run }
+import ./shorten { NewLine }
 import ./timing { Tenths, Timeline }
+
+// `warning` is for standard error.
+pub data Output { text: Text, warning: Text? = none }
+
+const fold_warning =
+  "the new line is folded afresh, so your repeats, jumps and signs may have changed"
 
 fn total(timeline: Timeline) -> Text {
   "{timeline.bars().with_noun("bar", "bars")}, {timeline.clock(timeline.length())}"
@@ -46,12 +53,12 @@ fn names_in(timeline: Timeline) -> Set<Text> {
 }
 
 // `new_line` is only asked for if something is cut.
-pub fn suggestion(found: Cut, limit: Tenths, new_line: fn() -> Text) -> Text {
+pub fn suggestion(found: Cut, limit: Tenths, new_line: fn() -> NewLine) -> Output {
   before = found.before
   allowed = before.clock(before.ticks_in(limit))
   runs = plan.dropped_runs(found.fates)
   if runs.is_empty() {
-    return "{total(before)}: that fits {allowed}, so nothing needs cutting.\n"
+    return Output { text: "{total(before)}: that fits {allowed}, so nothing needs cutting.\n" }
   }
 
   var rows: List<List<Text>> = [["Drop bars", "At", "Saves", "Pass", "Sections"]]
@@ -69,7 +76,10 @@ pub fn suggestion(found: Cut, limit: Tenths, new_line: fn() -> Text) -> Text {
 
   lost = names_in(before).difference(names_in(found.after))
   if not lost.is_empty() { text.add("No longer heard: {lost.keys().join(", ")}\n") }
-  text + "form: {new_line()}\n"
+
+  line = new_line()
+  text.add("form: {line.text}\n")
+  Output { text, warning: if line.is_folded { fold_warning } else { none } }
 }
 
 pub fn refusal(reason: cut.Refusal) -> Text {

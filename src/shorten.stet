@@ -96,10 +96,15 @@ fn without_music(symbols: [Symbol]) -> List<Symbol> {
   })
 }
 
+pub data NewLine { text: Text, is_folded: Bool }
+
 // The line for what a cut leaves of `performance`, which is what `line` unfolds to.
-pub fn line_after(line: [Symbol], performance: Performance, fates: [Fate]) -> Text {
+pub fn line_after(line: [Symbol], performance: Performance, fates: [Fate]) -> NewLine {
   // Edited or folded, it unfolds to exactly the sections that are left, in the same keys.
-  claim fold.unfolds_to(result, plan.heard(performance.order, fates))
+  claim fold.unfolds_to(result.text, plan.heard(performance.order, fates))
+
+  // It says truly which it is.
+  claim result.is_folded == (fold.line_for.calls.size > 0)
 
   // An edited line has every jump and sign that was written, and no repeat that wasn't.
   claim before syntax.text_of(printed) { keeps_road_map(printed, line) }
@@ -109,8 +114,8 @@ pub fn line_after(line: [Symbol], performance: Performance, fates: [Fate]) -> Te
     edited = syntax.text_of(shortened(line, [1], kept_passes(line, performance, fates)))
 
     // It doesn't if an inner repeat was cut unevenly, or the edit left a slip that's refused.
-    if fold.unfolds_to(edited, order) { return edited }
+    if fold.unfolds_to(edited, order) { return NewLine { text: edited, is_folded: false } }
   }
 
-  fold.line_for(order)
+  NewLine { text: fold.line_for(order), is_folded: true }
 }

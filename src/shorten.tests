@@ -18,7 +18,7 @@ fn without(numbers: [Int], text: Str) -> Text {
   line = notation.read_line(scan.new(text))
   performance = form.unfold(syntax.form_of(line))
   dropped = numbers.map(number => performance.spare_passes[number - 1])
-  line_after(line, performance, fates_without(dropped, performance.order.size))
+  line_after(line, performance, fates_without(dropped, performance.order.size)).text
 }
 
 test "a shortened repeat shows a count only if it needs one" {
@@ -226,14 +226,15 @@ fn HandEdit.expect_same_line(self) {
   printed = line_after(line, form.unfold(syntax.form_of(line)), fates)
   draft = @draft()
   choices = draft.choices()
-  if choices.any(staying => draft.plays(staying, left)) {
+  expect printed.is_folded == not choices.any(staying => draft.plays(staying, left))
+  if not printed.is_folded {
     staying = choices.first_where(
-      each => draft.keeping(each).join(" ").replace(" ]", "]") == printed
-    ) else panic("{printed} isn't an edit of {@words.join(" ")}")
+      each => draft.keeping(each).join(" ").replace(" ]", "]") == printed.text
+    ) else panic("{printed.text} isn't an edit of {@words.join(" ")}")
     expect draft.plays(staying, left)
     expect not staying.any(mark => draft.plays(staying.filter(other => other != mark), left))
   } else {
-    expect printed == fold.line_for(left)
+    expect printed.text == fold.line_for(left)
   }
 }
 
