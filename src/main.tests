@@ -418,6 +418,41 @@ test "a key mark that nothing needs goes with its ending, and I keep my jump" wi
   })
 }
 
+test "an offer that gains nothing doesn't cost me my D.S." with scenarios {
+  with_tool(() => {
+    expect cut_panorama("--limit 5:30 --offer Jam") == prints("""
+      262 bars, 8:43.3: that's 3:13.3 over 5:30.0.
+
+      Drop bars      At   Saves  Pass    Sections
+          17-52  0:34.3  1:12.0  1 of 2  Verse Turn
+         89-104  2:58.3  0:32.0  1 of 2  Chorus
+        137-160  4:34.3  0:49.7  1 of 2  Minor
+        185-192  6:13.6  0:15.3  1 of 4  Jam
+        193-200  6:28.9  0:15.3  2 of 4  Jam
+        201-208  6:44.1  0:15.3  3 of 4  Jam
+
+      That leaves 162 bars, 5:23.9.
+      No longer heard: Turn
+      form: Intro Verse Lift (segno) Chorus Chorus+2 (to coda) Minor Jam Break (D.S. al coda) Tail
+      """)
+  })
+}
+
+test "an offer isn't taken just to make fewer drops" with scenarios {
+  with_tool(() => {
+    expect cut_abcd("|: A :|x3 B", "--limit 0:06 --offer B") == prints("""
+      5 bars, 0:10.0: that's 0:04.0 over 0:06.0.
+
+      Drop bars      At   Saves  Pass    Sections
+            1-1  0:00.0  0:02.0  1 of 3  A
+            2-2  0:02.0  0:02.0  2 of 3  A
+
+      That leaves 3 bars, 0:06.0.
+      form: A B
+      """)
+  })
+}
+
 test "I'm told when my line has been replaced by a folded one" with scenarios {
   line = "D (fine) |: A [1,2 B] [2 C] [3 D] :| (D.C. al fine)"
   with_tool(() => {
