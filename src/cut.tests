@@ -190,6 +190,19 @@ fn model_refusal(shortest: ModelCut, sections: Map<Text, Section>, wishes: Wishe
     + "{tenths / 600}:{(tenths / 10 % 60).zero_pad(2)}.{tenths % 10}"
 }
 
+// It's none if there are no offers to leave out, or no cut fits without them.
+fn cut_without_offers(
+  performance: Performance,
+  sections: Map<Text, Section>,
+  limit: Tenths,
+  wishes: Wishes,
+) -> Cut? {
+  if wishes.offer.is_empty() { return none }
+  suggest(performance, sections, limit, Wishes { ..wishes, offer: [] }) catch Refusal(_) {
+    return none
+  }
+}
+
 fn expect_best_of(
   cuts: [ModelCut],
   performance: Performance,
@@ -209,9 +222,21 @@ fn expect_best_of(
 
   length = model_length(cut.order, sections)
   expect cuts.has(ModelCut { fates: cut.fates, order: cut.order, length })
-  expect best is some(longest) and longest - model_tenth <= length <= longest
-  expect cuts.filter(each => each.length == length).map(each => drop_count(each.fates)).min()
-    == drop_count(cut.fates)
+  longest = best else panic("no cut fits")
+  var rivals = cuts.filter(each => each.length == length)
+
+  // The cut without the offers stands, unless they make the printed time longer.
+  plain = cut_without_offers(performance, sections, limit, wishes)
+  printed = length.ceil_div(model_tenth)
+  if plain is some(same) and model_length(same.order, sections).ceil_div(model_tenth) >= printed {
+    expect cut.fates == same.fates
+    expect longest.ceil_div(model_tenth) - 1 <= printed
+    rivals.retain(each => not each.fates.any(fate => fate is :offered(_)))
+  } else {
+    expect longest - model_tenth <= length <= longest
+  }
+
+  expect rivals.map(each => drop_count(each.fates)).min() == drop_count(cut.fates)
 }
 
 // A random piece that's small enough to try every choice in.
@@ -291,5 +316,20 @@ test "among cuts that are very close in length, a tie still goes to fewer drops"
   performance = performance_of(words.join(" "))
   for limit in 1..=cuts[0].length / model_tenth + 1 {
     expect_best_of(cuts, performance, sections, limit)
+  }
+}
+
+test "an offer is only taken if it gains a printed tenth, even among cuts that close" (seed: u64) {
+  var rng = random.new(seed), words = List<Text>(), sections = Map<Text, Section>()
+  for number in 0..4 {
+    sections["S{number}"] = Section { bars: 1 + rng.below(15), beats: 1, tempo: 3600 }
+    words += ["|:", "S{number}", ":|"]
+  }
+
+  wishes = Wishes { offer: [span(1, 2), span(3, 5), span(6, 8)] }
+  cuts = model_cuts(player.sight_read(words) else panic("the form is valid"), sections, wishes)
+  performance = performance_of(words.join(" "))
+  for limit in 1..=cuts[0].length / model_tenth + 1 {
+    expect_best_of(cuts, performance, sections, limit, wishes)
   }
 }
