@@ -64,6 +64,8 @@ None.
   of them comes before the refusal of a form that never plays an essential section.
 - Of two cuts that save the same time, `cut` takes the one with fewer drops. It may also take fewer
   drops over a closer fit, if the time that it prints is still exactly the limit.
+- If the same command without `--offer` gives a cut whose printed time is at least as long, I get
+  exactly that answer, even if it has more drops or is a fraction of a tenth shorter.
 - A tie between passes needn't go to the cut that keeps my line.
 - A cut's bar numbers and times are those of the uncut piece.
 - An inner repeat is shortened in my line by the passes that it lost the first time that it's still

@@ -135,6 +135,9 @@ passes and your offers: most music kept, then fewer drops. Where your drops took
 an offer, the rest may still go as one drop, with a row for each unbroken run. Two that still share
 a bar never both go. An offer of just the same bars as an earlier pass is shown as that pass.
 
+An offer is only taken if it gains something. If the same command without `--offer` gives a cut whose
+printed time is at least as long, you get exactly that answer, even if it has more drops.
+
 Whatever you offer, what you kept stays, each essential section is still heard, and at least one
 section is left. It's a mistake to drop a kept bar, every playing of an essential section, or the
 whole piece.
@@ -191,7 +194,8 @@ sentences and a line.
   for longer edited orders. The model player has to be able to follow the line too.
 - That a cut keeps as much music as will fit (to within a tenth of a second), and that a tie goes to
   fewer drops, against trying every choice on small forms, with and without keeps, drops and
-  offers.
+  offers. Where offers gain nothing, the cut is compared with the one without them, and it's the
+  printed time that's within a tenth of the best's.
 - That you get your own line when you should, with the right counts, endings and key marks and the
   rest left alone, against a model who edits the line's words by hand (src/shorten.tests). The
   model tries every choice of the key marks from endings that have gone.

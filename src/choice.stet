@@ -41,6 +41,16 @@ pub spec fn is_cut(
     and every need in needs { plays(less(order, stretches), need) }
 }
 
+// A choice among some of the spare stretches is a choice among them all.
+pub proof fn is_still_a_choice(stretches: [Stretch], few: [Stretch], spare: [Stretch], end: Int) {
+  require is_choice(stretches, few, end), every stretch in few { spare.has(stretch) }
+  claim is_choice(stretches, spare, end)
+
+  if stretches.last() is some(last) {
+    is_still_a_choice(stretches[..stretches.size - 1], few, spare, last.start)
+  }
+}
+
 // No choice loses a playing that's outside every spare stretch.
 pub proof fn keeps_the_rest(order: [Playing], stretches: [Stretch], spare: [Stretch], at: Int) {
   require is_choice(stretches, spare, order.size), 0 <= at < order.size

@@ -1,6 +1,7 @@
 // Suggests what to drop for a time limit.
 part proofs/cut
 
+import big { Nat }
 import ./choice { Need, is_choice, less, plays }
 import ./form { Performance, Playing, Stretch }
 import ./piece { Section }
@@ -71,6 +72,27 @@ fn needs_of(uncut: [Playing], rest: [Playing], sections: Map<Text, Section>) -> 
   if rest.is_empty() { fail DropsTooMuch.whole_piece }
   if missing.first() is some(name) { fail Refusal.never_played(name) }
   essential.map(name => Need.section(name)) + [Need.anything]
+}
+
+// The passes alone give the same cut as if there were no offers, which may keep the arranger's own
+// line. So that cut stands, unless the offers make the printed time longer.
+fn choose(rest: Remainder, remaining: Timeline, needs: [Need], excess: Nat) -> List<Stretch> {
+  proved require remaining.rows.size == rest.order.size
+  proved require every need in needs { plays(rest.order, need) }
+  claim search.is_answer(result, rest.order, rest.spare.keys(), remaining, needs, excess.value())
+
+  spare = rest.spare.keys()
+  passes = spare.filter(stretch => rest.spare[stretch] is :pass(_))
+  plain = search.stretches_to_drop(rest.order, passes, remaining, needs, excess)
+  proof choice.is_still_a_choice(plain, passes, spare, rest.order.size)
+  plain_under = remaining.tenths_under(plain, excess)
+  if passes == spare or plain_under == Nat.zero() { return plain }
+
+  offered = search.stretches_to_drop(rest.order, spare, remaining, needs, excess)
+  is_plain_as_long = plain_under is some(under)
+    and remaining.tenths_under(offered, excess) is some(offered_under)
+    and under.compare(offered_under) <= 0
+  if is_plain_as_long { plain } else { offered }
 }
 
 pub fn suggest(
@@ -178,7 +200,7 @@ pub fn suggest(
   remaining = timing.lay_out(rest.order, sections)
   var chosen = List<Stretch>()
   if remaining.excess_over(limit) is some(excess) {
-    chosen = search.stretches_to_drop(rest.order, rest.spare.keys(), remaining, needs, excess)
+    chosen = choose(rest, remaining, needs, excess)
   }
 
   fates = rest.plan_for(chosen)

@@ -280,6 +280,23 @@ fn Search.finished_ways(self) -> List<Way> {
   places[@order.size].get(List<Need>()) else panic("the uncut order is always a way")
 }
 
+// Whether these are whole spare stretches that leave in all that's needed. They also have to save
+// enough if any such stretches do, and otherwise no others may save more.
+pub spec fn is_answer(
+  stretches: [Stretch],
+  order: [Playing],
+  spare: [Stretch],
+  timeline: Timeline,
+  needs: [Need],
+  excess: Int,
+) -> Bool {
+  is_cut(stretches, order, spare, needs) and every other: List<Stretch> {
+    if is_cut(other, order, spare, needs) {
+      timeline.saved_by(stretches) >= min(timeline.saved_by(other), excess)
+    }
+  }
+}
+
 // Returns the stretches that save the least time that's at least `excess`, to within a tenth of a
 // second. If no choice saves that much, returns the one that saves most.
 pub fn stretches_to_drop(
@@ -292,15 +309,7 @@ pub fn stretches_to_drop(
   proved require timeline.rows.size == order.size
   proved require every need in needs { plays(order, need) }
 
-  // They're whole spare stretches, and all that's needed is left in.
-  claim is_cut(result, order, spare, needs)
-
-  // They save enough if any such stretches do, and otherwise no others save more.
-  claim every other: List<Stretch> {
-    if is_cut(other, order, spare, needs) {
-      timeline.saved_by(result) >= min(timeline.saved_by(other), excess.value())
-    }
-  }
+  claim is_answer(result, order, spare, timeline, needs, excess.value())
 
   search = Search.new(order, spare, timeline, at_risk(order, spare, needs), excess)
   ways = thinned(search.finished_ways(), search.aim)

@@ -184,6 +184,23 @@ pub fn Timeline.excess_over(self, limit: Tenths) -> Nat? {
   if excess.is_zero() { none } else { excess }
 }
 
+// How many tenths under the limit the printed time is without these stretches, for a piece that's
+// `excess` ticks over it. Returns none if it's still over.
+pub fn Timeline.tenths_under(self, dropped: [Stretch], excess: Nat) -> Nat? {
+  claim (result is not none) == (@saved_by(dropped) >= excess.value())
+
+  var saved = Nat.zero()
+  for at, stretch in dropped {
+    invariant saved.value() == @saved_by(dropped[..at])
+
+    saved = saved.add(@length_of(stretch))
+  }
+
+  under = try saved.checked_sub(excess)
+  tenths = under.div_rem(@ticks_per_tenth) else panic("a tenth has at least one tick")
+  tenths.quotient
+}
+
 spec fn is_digit(byte: u8) -> Bool { '0' <= byte <= '9' }
 
 // The seconds that m:ss stands for.
