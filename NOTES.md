@@ -64,6 +64,8 @@ None.
   of them comes before the refusal of a form that never plays an essential section.
 - Of two cuts that save the same time, `cut` takes the one with fewer drops. It may also take fewer
   drops over a closer fit, if the time that it prints is still exactly the limit.
+- If over ten essential sections have every playing in an earlier pass or an offer, a tie needn't go
+  to fewer drops. Playings that I dropped don't count.
 - If the same command without `--offer` gives a cut whose printed time is at least as long, I get
   exactly that answer, even if it has more drops or is a fraction of a tenth shorter.
 - A tie between passes needn't go to the cut that keeps my line.

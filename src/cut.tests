@@ -190,6 +190,17 @@ fn model_refusal(shortest: ModelCut, sections: Map<Text, Section>, wishes: Wishe
     + "{tenths / 600}:{(tenths / 10 % 60).zero_pad(2)}.{tenths % 10}"
 }
 
+// How many essential sections have all that's left of them in earlier passes and offers.
+fn count_at_risk(performance: Performance, sections: Map<Text, Section>, wishes: Wishes) -> Int {
+  may_go = performance.spare_passes.map(pass => pass.stretch()) + wishes.offer + wishes.drop
+  var safe = Set<Text>()
+  for at, playing in performance.order {
+    if not is_in(may_go, at) { safe.add(playing.section) }
+  }
+
+  sections.count((name, section) => section.is_essential and not safe.has(name))
+}
+
 // It's none if there are no offers to leave out, or no cut fits without them.
 fn cut_without_offers(
   performance: Performance,
@@ -236,7 +247,9 @@ fn expect_best_of(
     expect longest - model_tenth <= length <= longest
   }
 
-  expect rivals.map(each => drop_count(each.fates)).min() == drop_count(cut.fates)
+  if printed < limit or count_at_risk(performance, sections, wishes) <= 10 {
+    expect rivals.map(each => drop_count(each.fates)).min() == drop_count(cut.fates)
+  }
 }
 
 // A random piece that's small enough to try every choice in.
@@ -332,4 +345,29 @@ test "an offer is only taken if it gains a printed tenth, even among cuts that c
   for limit in 1..=cuts[0].length / model_tenth + 1 {
     expect_best_of(cuts, performance, sections, limit, wishes)
   }
+}
+
+test "a medley of about ten essential sections, all of them offered, is cut as well" (seed: u64) {
+  var rng = random.new(seed), sections = Map<Text, Section>()
+  count = 10 + rng.below(3)
+  for number in 0..count {
+    sections["S{number}"] = Section {
+      bars: 1 + rng.below(3),
+      beats: 1,
+      tempo: model_tempos[rng.below(model_tempos.size)],
+      is_essential: true,
+    }
+  }
+
+  // Each of the three rounds is offered in two parts.
+  var offer = List<Stretch>()
+  for start in 0..3 * count by count {
+    middle = start + 1 + rng.below(count - 1)
+    offer += [span(start, middle), span(middle, start + count)]
+  }
+
+  words: List<Text> = ["|:"] + sections.keys() + [":|x3"]
+  reading = player.sight_read(words) else panic("the form is valid")
+  trial = Trial { reading, performance: performance_of(words.join(" ")), sections }
+  trial.expect_best_cuts(edit rng, Wishes { offer })
 }

@@ -11,6 +11,9 @@ import ./choice { Need, is_choice, is_cut, less, plays }
 import ./form { Playing, Stretch }
 import ./timing { Timeline }
 
+// Each section that's at risk may double the search, so with more than this it tries a shortcut.
+const few_at_risk = 10
+
 // The stretches that have been dropped, latest first. Many ways share their earlier drops.
 type Drops = nothing | after(latest: Stretch, earlier: Frozen<Drops>, count: Int)
 
@@ -297,6 +300,35 @@ pub spec fn is_answer(
   }
 }
 
+fn full_search(
+  order: [Playing],
+  spare: [Stretch],
+  timeline: Timeline,
+  needs: [Need],
+  excess: Nat,
+) -> List<Stretch> {
+  proved require timeline.rows.size == order.size
+  proved require every need in needs { plays(order, need) }
+  claim is_answer(result, order, spare, timeline, needs, excess.value())
+
+  search = Search.new(order, spare, timeline, at_risk(order, spare, needs), excess)
+  ways = thinned(search.finished_ways(), search.aim)
+  stretches = stretches_of(ways[ways.size - 1].drops)
+  prove every need in needs { plays(less(order, stretches), need) } by {
+    safe_is_kept(need, order, spare, stretches)
+  }
+
+  stretches
+}
+
+// The spare stretches that don't have the last playing of any of these sections.
+fn keeping_last(order: [Playing], spare: [Stretch], sections: [Need]) -> List<Stretch> {
+  claim every stretch in result { spare.has(stretch) }
+
+  kept = sections.filter_map(need => order.find_last_where(playing => need.is_met_by(playing)))
+  spare.filter(stretch => not kept.any(at => stretch.start <= at < stretch.end))
+}
+
 // Returns the stretches that save the least time that's at least `excess`, to within a tenth of a
 // second. If no choice saves that much, returns the one that saves most.
 pub fn stretches_to_drop(
@@ -308,15 +340,17 @@ pub fn stretches_to_drop(
 ) -> List<Stretch> {
   proved require timeline.rows.size == order.size
   proved require every need in needs { plays(order, need) }
-
   claim is_answer(result, order, spare, timeline, needs, excess.value())
 
-  search = Search.new(order, spare, timeline, at_risk(order, spare, needs), excess)
-  ways = thinned(search.finished_ways(), search.aim)
-  stretches = stretches_of(ways[ways.size - 1].drops)
-  prove every need in needs { plays(less(order, stretches), need) } by {
-    safe_is_kept(need, order, spare, stretches)
+  // With one playing of each kept, nothing is at risk. If that cut's printed time is the limit, no
+  // other is longer, though one may have fewer drops.
+  sections = at_risk(order, spare, needs).filter(need => need is :section(_))
+  if sections.size > few_at_risk {
+    fewer = keeping_last(order, spare, sections)
+    quick = full_search(order, fewer, timeline, needs, excess)
+    proof choice.is_still_a_choice(quick, fewer, spare, order.size)
+    if timeline.tenths_under(quick, excess) == Nat.zero() { return quick }
   }
 
-  stretches
+  full_search(order, spare, timeline, needs, excess)
 }
