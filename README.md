@@ -12,7 +12,8 @@ for a time limit.
     out/roadmap play examples/panorama.txt --form 'Intro |: Verse :| Tail'   # try another line
 
 `cut` takes `--form` too, and a file named `-` is standard input. The exit code is 1 if no cut will
-do, 2 for a mistake in the input, and 3 if the output couldn't be written.
+do, 2 for a mistake in the input or a cut with too many choices, and 3 if the output couldn't be
+written.
 
 Unless you steer it, a cut drops only the earlier passes of repeats, and never a last pass or a
 jump. So if B is essential, `|: A [1 B] :|` can't be cut to `A B` until you drop or offer the last A.
@@ -164,8 +165,8 @@ A *playing* is one time through a section. A *spare* pass is any pass of a repea
   more goes.
 - The search for a cut ends. If it says that no cut fits, then none that follows those rules does,
   and it names the shortest of them. It only refuses otherwise if an essential section is never
-  played, your drops take all of one or the whole piece, a section isn't listed, or there are too
-  many bars to number.
+  played, your drops take all of one or the whole piece, a section isn't listed, there are too
+  many bars to number, or it says that there are too many choices. When it says that is only tested.
 - Shortening your line's repeats leaves every jump, sign and `(coda)` that you wrote, in the same
   order, and adds no repeat. It's only tested that `cut` prints that line when it should. Where it
   prints a folded line instead, your jumps, signs and repeats may all change.
@@ -195,7 +196,10 @@ sentences and a line.
 - That a cut keeps as much music as will fit (to within a tenth of a second), and that a tie goes to
   fewer drops, against trying every choice on small forms, with and without keeps, drops and
   offers. Where offers gain nothing, the cut is compared with the one without them, and it's the
-  printed time that's within a tenth of the best's.
+  printed time that's within a tenth of the best's. A tie needn't go to fewer drops if over ten
+  essential sections have every playing in an earlier pass or an offer.
+- That a cut is refused for too many choices before it takes over about 1 GB or half a minute, and
+  not when it takes a few seconds, on nine kinds of large piece (slow/runaways.sh).
 - That you get your own line when you should, with the right counts, endings and key marks and the
   rest left alone, against a model who edits the line's words by hand (src/shorten.tests). The
   model tries every choice of the key marks from endings that have gone.
@@ -210,11 +214,21 @@ minute.
 `cut` refuses a form that plays over 10,000 sections, even if it fits. Cutting `|: A :|x10000`,
 where A lasts 2 seconds, takes half a second and 120 MB for a limit of 8:00.
 
-A cut can still be slow, or run out of memory, on a piece far beyond any real one:
-- if it has thousands of spare passes and a limit of hours. Halving that same repeat takes 7 seconds
-  and 600 MB. With 5,000 repeats of different lengths, a cut hadn't finished after 40 seconds.
-- if more than about 15 essential sections are each played several times, but only in spare passes
-  or offers. Twenty solos in two rounds take 13 seconds and 1.5 GB, and each further one can double
-  that. Offering them by name is the quickest way there: with each repeated and then a D.C., 12
-  essential sections take under a second, and 16 take 15 seconds and 3 GB. To avoid it, offer bars,
-  or keep one playing of each.
+**A cut is limited to about 1 GB and half a minute.** One that would take more exits with 2 and says
+"too many choices". `cut` counts its work and reads no clock, so the same input gets the same answer
+on any machine. It stops at an estimated 1.15 GB, or after about 110 million steps, each of which
+makes or sorts one partial cut. Those take 10 to 25 seconds. A step counts for more if there are many
+tempos or many essential sections to keep track of.
+
+You may meet the limit:
+- if a dozen or so essential sections have every playing in an earlier pass or an offer, as when you
+  offer them all by name, or fewer that come round many times. With over ten, `cut` first tries
+  keeping the last playing of each, and is done if that leaves just the limit. So a medley of 15,
+  played four times, is cut to 8:00 in a tenth of a second. But at 5:30 that leaves 5:29.9, and the
+  search for something better is refused. `--keep` one playing of each to get an answer at once.
+- with many hundreds of spare passes and a limit of hours, or thousands of tempos or overlapping
+  offers. Halving `|: A :|x10000` is within the limit, at 10 seconds and 600 MB. Offer less, or settle
+  some of the cut with `--keep` or `--drop`.
+
+Reading the piece and writing the answer aren't counted. They only matter for a file of megabytes, or
+names that are thousands of letters long.

@@ -2,6 +2,7 @@
 part proofs/cut
 
 import big { Nat }
+import ./budget { Budget, TooManyChoices }
 import ./choice { Need, is_choice, less, plays }
 import ./form { Performance, Playing, Stretch }
 import ./piece { Section }
@@ -76,19 +77,27 @@ fn needs_of(uncut: [Playing], rest: [Playing], sections: Map<Text, Section>) -> 
 
 // The passes alone give the same cut as if there were no offers, which may keep the arranger's own
 // line. So that cut stands, unless the offers make the printed time longer.
-fn choose(rest: Remainder, remaining: Timeline, needs: [Need], excess: Nat) -> List<Stretch> {
+fn choose(
+  rest: Remainder,
+  remaining: Timeline,
+  needs: [Need],
+  excess: Nat,
+  edit budget: Budget,
+) -> List<Stretch> {
   proved require remaining.rows.size == rest.order.size
   proved require every need in needs { plays(rest.order, need) }
-  claim search.is_answer(result, rest.order, rest.spare.keys(), remaining, needs, excess.value())
+  claim if succeeds {
+    search.is_answer(result, rest.order, rest.spare.keys(), remaining, needs, excess.value())
+  }
 
   spare = rest.spare.keys()
   passes = spare.filter(stretch => rest.spare[stretch] is :pass(_))
-  plain = search.stretches_to_drop(rest.order, passes, remaining, needs, excess)
+  plain = search.stretches_to_drop(rest.order, passes, remaining, needs, excess, edit budget)
   proof choice.is_still_a_choice(plain, passes, spare, rest.order.size)
   plain_under = remaining.tenths_under(plain, excess)
   if passes == spare or plain_under == Nat.zero() { return plain }
 
-  offered = search.stretches_to_drop(rest.order, spare, remaining, needs, excess)
+  offered = search.stretches_to_drop(rest.order, spare, remaining, needs, excess, edit budget)
   is_plain_as_long = plain_under is some(under)
     and remaining.tenths_under(offered, excess) is some(offered_under)
     and under.compare(offered_under) <= 0
@@ -100,6 +109,7 @@ pub fn suggest(
   sections: Map<Text, Section>,
   limit: Tenths,
   wishes: Wishes = Wishes {},
+  allowed: Budget = Budget(),
 ) -> Cut {
   // What's left meets the limit, by its sections' own bars, beats and tempos.
   claim if succeeds {
@@ -184,9 +194,10 @@ pub fn suggest(
 
   claim if fails DropsTooMuch.whole_piece { undropped(performance.order, wishes.drop) == [] }
 
-  // There's no other way to go without an answer, if the piece can be played at all.
+  // There's no other way to go without an answer, if the piece can be played at all, but for the
+  // search to outgrow its budget.
   claim if timing.can_lay_out(performance.order, sections) {
-    succeeds or fails Refusal or fails DropsTooMuch
+    succeeds or fails Refusal or fails DropsTooMuch or fails TooManyChoices
   }
 
   claim terminates
@@ -200,7 +211,8 @@ pub fn suggest(
   remaining = timing.lay_out(rest.order, sections)
   var chosen = List<Stretch>()
   if remaining.excess_over(limit) is some(excess) {
-    chosen = choose(rest, remaining, needs, excess)
+    var budget = allowed
+    chosen = choose(rest, remaining, needs, excess, edit budget)
   }
 
   fates = rest.plan_for(chosen)

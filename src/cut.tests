@@ -96,8 +96,15 @@ test "the search leaves the shortest section, if all are spare and none fits" {
   order = performance_of("A B A").order
   timeline = timing.lay_out(order, tune.sections)
   spare = List.filled_by(3, at => Stretch { start: at, end: at + 1 })
-  expect search.stretches_to_drop(order, spare, timeline, [:anything], timeline.length())
-    == [spare[0], spare[2]]
+  var allowed = Budget()
+  expect search.stretches_to_drop(
+    order,
+    spare,
+    timeline,
+    [:anything],
+    timeline.length(),
+    edit allowed,
+  ) == [spare[0], spare[2]]
 }
 
 // In the model, a second has this many ticks, so that a beat at each tempo is a whole number.
@@ -370,4 +377,44 @@ test "a medley of about ten essential sections, all of them offered, is cut as w
   reading = player.sight_read(words) else panic("the form is valid")
   trial = Trial { reading, performance: performance_of(words.join(" ")), sections }
   trial.expect_best_cuts(edit rng, Wishes { offer })
+}
+
+// The plan of the cut, or none if no cut fits.
+fn Trial.plan(self, limit: Tenths, allowed: Budget) -> List<Fate>? {
+  cut = suggest(@performance, @sections, limit, Wishes {}, allowed) catch Refusal(_) { return none }
+  cut.fates
+}
+
+test "a search that's short of time or memory gives the same answer, or else none" (seed: u64) {
+  var rng = random.new(seed)
+  trial = Trial.new(edit rng, 1, 9)
+  for _ in 0..5 {
+    limit = 1 + rng.below(model_length(trial.reading.order, trial.sections) / model_tenth + 1)
+    small = Budget(time: rng.below(50_000), bytes: rng.below(5000))
+    answer = trial.plan(limit, small) catch TooManyChoices(_) { continue }
+    expect answer == trial.plan(limit, Budget())
+  }
+}
+
+fn drops_within(allowed: Budget, limit: Tenths, line: Str, wishes: Wishes = Wishes {}) -> Int {
+  sections = piece.read("A 1 4 120").sections
+  drop_count(suggest(performance_of(line), sections, limit, wishes, allowed).fates)
+}
+
+test "a search stops when it's out of time or memory, but a piece that fits needs neither" {
+  line = "|: A :|x200"
+  expect drops_within(Budget(time: 10_000_000, bytes: 1_000_000), 2000, line) == 100
+  expect drops_within(Budget(time: 1_000_000), 2000, line) fails TooManyChoices(_)
+  expect drops_within(Budget(bytes: 100_000), 2000, line) fails TooManyChoices(_)
+  expect drops_within(Budget(time: 0, bytes: 0), 4000, line) == 0
+}
+
+test "memory that a search has freed is no longer counted" {
+  expect drops_within(Budget(bytes: 20_000), 39_980, "|: A :|x2000") == 1
+}
+
+test "the searches with and without my offers share their time" {
+  (line, wishes) = ("|: A :|x200", Wishes { offer: [span(199, 200)] })
+  expect drops_within(Budget(time: 6_000_000), 2001, line) == 100
+  expect drops_within(Budget(time: 6_000_000), 2001, line, wishes) fails TooManyChoices(_)
 }

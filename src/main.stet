@@ -3,6 +3,7 @@ import cli
 import io
 import scan
 import system
+import ./budget { Budget }
 import ./cut
 import ./fold
 import ./form
@@ -48,8 +49,8 @@ Cut is cli.Cli {
   offer as "--offer LIST"
 }
 
-// A cut's search can take gigabytes, so it's never given more than this.
-claim before cut.suggest(performance, _, _, _) { performance.order.size <= 10_000 }
+// A cut's work grows much faster than its order, so it's never given more than this.
+claim before cut.suggest(performance, _, _, _, _) { performance.order.size <= 10_000 }
 
 type BadInput { message: Text }
 
@@ -95,13 +96,15 @@ fn run_cut(file: cli.FileOrDash, options: Cut) -> Output {
   tune = read_piece(file)
   line = chosen_line(tune, options.form)
   performance = form.unfold(syntax.form_of(line), :cut)
+  var allowed = Budget()
+  allowed.lay_out(performance.order.size, tune.sections)
   wishes = lists.read(
     options.keep,
     options.drop,
     options.offer,
     timing.lay_out(performance.order, tune.sections),
   )
-  found = cut.suggest(performance, tune.sections, limit, wishes)
+  found = cut.suggest(performance, tune.sections, limit, wishes, allowed)
   report.suggestion(found, limit, () => shorten.line_after(line, performance, found.fates))
 }
 
@@ -126,6 +129,7 @@ fn main() -> u8 {
       BadInput(e) => report_error(2, e.message)
       lists.Mistake(e) => report_error(2, e.message)
       cut.DropsTooMuch(e) => report_error(2, report.too_much(e))
+      budget.TooManyChoices(_) => report_error(2, report.too_many_choices)
       form.Problem(problem) => report_error(2, problem.message)
       form.TooLong(e) => report_error(2, e.message())
       timing.UnknownSection(e) => report_error(2, "the piece lists no section called {e.name}")

@@ -97,6 +97,9 @@ pub fn refusal(reason: cut.Refusal) -> Text {
   }
 }
 
+pub const too_many_choices: Text = "too many choices to search: try --keep on one playing of each "
+  + "essential section, offering less, or settling some of the cut with --keep or --drop"
+
 pub fn too_much(dropped: cut.DropsTooMuch) -> Text {
   match dropped {
     :essential(name) => "--drop takes every playing of {name}, which is marked essential"

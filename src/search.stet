@@ -7,6 +7,7 @@
 part proofs/search
 
 import big { Nat }
+import ./budget { Budget, Load, TooManyChoices }
 import ./choice { Need, is_choice, is_cut, less, plays }
 import ./form { Playing, Stretch }
 import ./timing { Timeline }
@@ -62,6 +63,18 @@ fn Way.dropping(self, stretch: Stretch, ticks: Nat) -> Way {
   Way { saved: @saved.add(ticks), drops: Frozen.of(:after(stretch, @drops, @count() + 1)) }
 }
 
+// What the ways to one place take in memory. A drop is new if it ends there.
+fn load_of(ways: [Way], at: Size) -> Load {
+  var load = Load { ways: ways.size }
+  for way in ways {
+    :after(latest, _, count) = way.drops else continue
+    load.all_drops += count
+    if latest.end == at { load.new_drops += 1 }
+  }
+
+  load
+}
+
 fn Aim.is_met_by(self, way: Way) -> Bool { way.saved.compare(@excess) >= 0 }
 
 // Whether the way between two others can be left out. Both have to stay, or the error would add up
@@ -109,16 +122,6 @@ fn thinned(take ways: List<Way>, aim: Aim) -> List<Way> {
   }
 
   kept
-}
-
-// Leaves out the ways that have already played more than the limit, given the ticks that are still
-// to come. The one that saves most always stays, since a refusal names the shortest cut.
-fn give_up_late(edit ways: List<Way>, to_come: Nat, aim: Aim) {
-  claim ways.size > 0 and most(ways) == most(old ways) and every way in ways { (old ways).has(way) }
-
-  late =
-    ways[..ways.size - 1].partition_point(way => way.saved.add(to_come).compare(aim.excess) < 0)
-  ways.remove_range(0, late)
 }
 
 // Leaves out the needs that are met somewhere that no cut can reach.
@@ -185,45 +188,94 @@ fn Search.new(
   Search { order, spare, timeline, aim, at_risk: owed, starting, last_chance }
 }
 
-fn Search.arrive(self, edit places: List<Place>, at: Size, owed: Owed, take ways: List<Way>) {
+// Leaves out the ways that have already played more than the limit. The one that saves most always
+// stays, since a refusal names the shortest cut.
+fn Search.give_up_late(self, edit ways: List<Way>, at: Size, edit budget: Budget) {
+  claim ways.size > 0 and most(ways) == most(old ways) and every way in ways { (old ways).has(way) }
+
+  to_come = @timeline.length_from(at)
+  late =
+    ways[..ways.size - 1].partition_point(way => way.saved.add(to_come).compare(@aim.excess) < 0)
+  if late == 0 { return }
+  budget.move_ways(ways.size)
+  budget.free(load_of(ways[..late], at))
+  ways.remove_range(0, late)
+}
+
+fn Search.arrive(
+  self,
+  edit places: List<Place>,
+  at: Size,
+  owed: Owed,
+  take ways: List<Way>,
+  edit budget: Budget,
+) {
   proved require @are_real(places) and @are_real_ways(ways, owed, at)
-  claim @are_real(places) and @loses_nothing(old places, places, 0)
-  claim @best(places, at, owed) >= min(most(old ways), @aim.excess.value())
+  claim if succeeds { @are_real(places) and @loses_nothing(old places, places, 0) }
+  claim if succeeds {
+    @best(places, at, owed) >= min(most(old ways), @aim.excess.value())
+  }
 
   edit there = places[at].get_or_insert(owed, [])
-  there = if there.is_empty() { ways } else { thinned(replace(edit there, []) + ways, @aim) }
+  if there.is_empty() {
+    budget.hold_list(owed)
+    there = ways
+  } else {
+    budget.sort_ways(there.size + ways.size)
+    both = replace(edit there, []) + ways
+    budget.free(load_of(both, at))
+    there = thinned(both, @aim)
+    budget.hold(load_of(there, at))
+  }
 }
 
 // Carries some ways on by dropping a stretch, unless it has the last chance to play what they owe.
-fn Search.drop(self, edit places: List<Place>, stretch: Stretch, owed: Owed, ways: [Way]) {
+fn Search.drop(
+  self,
+  edit places: List<Place>,
+  stretch: Stretch,
+  owed: Owed,
+  ways: [Way],
+  edit budget: Budget,
+) {
   proved require @are_real(places)
     and @are_real_ways(ways, owed, stretch.start)
     and @spare.has(stretch)
-  claim @are_real(places) and @loses_nothing(old places, places, 0)
-  claim @has_dropped(places, owed, most(ways), stretch)
+  claim if succeeds { @are_real(places) and @loses_nothing(old places, places, 0) }
+  claim if succeeds { @has_dropped(places, owed, most(ways), stretch) }
 
   if owed.any(need => @last_chance[need] < stretch.end) { return }
+  budget.make_ways(ways.size)
   ticks = @timeline.length_of(stretch)
   shorter = ways.map(way => way.dropping(stretch, ticks))
   prove every i in 0..ways.size { @is_real(shorter[i], owed, stretch.end) } by {
     dropping_pays_nothing(self, listed(ways[i].drops), stretch)
   }
 
-  @arrive(edit places, stretch.end, owed, shorter)
+  budget.hold(load_of(shorter, stretch.end))
+  @arrive(edit places, stretch.end, owed, shorter, edit budget)
 }
 
 // Carries ways on by playing the section at `at`, and by dropping each stretch that starts there.
-fn Search.go_on(self, edit places: List<Place>, at: Size, owed: Owed, take ways: List<Way>) {
+fn Search.go_on(
+  self,
+  edit places: List<Place>,
+  at: Size,
+  owed: Owed,
+  take ways: List<Way>,
+  edit budget: Budget,
+) {
   proved require @are_real(places) and @are_real_ways(ways, owed, at)
-  claim @are_real(places) and @loses_nothing(old places, places, 0)
-  claim @has_gone_on(places, at, owed, most(old ways))
+  claim if succeeds { @are_real(places) and @loses_nothing(old places, places, 0) }
+  claim if succeeds { @has_gone_on(places, at, owed, most(old ways)) }
 
-  give_up_late(edit ways, @timeline.length_from(at), @aim)
+  budget.go_on(owed, @starting[at].size + 1)
+  @give_up_late(edit ways, at, edit budget)
   for done, stretch in @starting[at] {
     invariant @are_real(places) and @loses_nothing(old places, places, 0)
     invariant every each in @starting[at][..done] { @has_dropped(places, owed, most(ways), each) }
 
-    @drop(edit places, stretch, owed, ways)
+    @drop(edit places, stretch, owed, ways, edit budget)
   }
 
   still_owed = owed.filter(need => not need.is_met_by(@order[at]))
@@ -231,14 +283,19 @@ fn Search.go_on(self, edit places: List<Place>, at: Size, owed: Owed, take ways:
     playing_pays(self, listed(way.drops), at)
   }
 
-  @arrive(edit places, at + 1, still_owed, ways)
+  @arrive(edit places, at + 1, still_owed, ways, edit budget)
 }
 
 // Carries on all the ways to one place, and frees them.
-fn Search.leave(self, edit places: List<Place>, at: Size) {
+fn Search.leave(self, edit places: List<Place>, at: Size, edit budget: Budget) {
   proved require @are_real(places) and at < @order.size
-  claim @are_real(places) and @loses_nothing(old places, places, at + 1)
-  claim every owed, ways in (old places)[at] { @has_gone_on(places, at, owed, most(ways)) }
+  claim if succeeds {
+    @are_real(places) and @loses_nothing(old places, places, at + 1)
+  }
+
+  claim if succeeds {
+    every owed, ways in (old places)[at] { @has_gone_on(places, at, owed, most(ways)) }
+  }
 
   var here = replace(edit places[at], Map())
   for owed, edit ways in here {
@@ -247,28 +304,33 @@ fn Search.leave(self, edit places: List<Place>, at: Size) {
       _rest.has(key) or @has_gone_on(places, at, key, most(each))
     }
 
-    @go_on(edit places, at, owed, replace(edit ways, []))
+    @go_on(edit places, at, owed, replace(edit ways, []), edit budget)
   }
+
+  for owed, _ in here { budget.free_list(owed) }
 }
 
 // The ways through the whole order that owe nothing.
-fn Search.finished_ways(self) -> List<Way> {
+fn Search.finished_ways(self, edit budget: Budget) -> List<Way> {
   proved require every need in @at_risk { plays(@order, need) }
-  claim @are_real_ways(result, [], @order.size)
-  claim every stretches: List<Stretch> {
-    if is_choice(stretches, @spare, @order.size) and @owed_at(stretches, @order.size) == [] {
-      most(result) >= min(@timeline.saved_by(stretches), @aim.excess.value())
+  claim if succeeds { @are_real_ways(result, [], @order.size) }
+  claim if succeeds {
+    every stretches: List<Stretch> {
+      if is_choice(stretches, @spare, @order.size) and @owed_at(stretches, @order.size) == [] {
+        most(result) >= min(@timeline.saved_by(stretches), @aim.excess.value())
+      }
     }
   }
 
   var places = List.filled(@order.size + 1, Map<Owed, List<Way>>())
   places[0][@at_risk] = [Way { saved: Nat.zero(), drops: Frozen.of(:nothing) }]
+  budget.begin_search(@at_risk)
   for at in 0..@order.size {
     invariant @are_real(places)
     invariant every stretches: List<Stretch> { @matches(places, at, stretches) }
 
     spec earlier = places
-    @leave(edit places, at)
+    @leave(edit places, at, edit budget)
     prove every stretches: List<Stretch> { @matches(places, at + 1, stretches) } by {
       still_matches(self, earlier, places, at, stretches)
     }
@@ -280,7 +342,7 @@ fn Search.finished_ways(self) -> List<Way> {
     prove @owed_at([], @order.size) == []
   }
 
-  places[@order.size].get(List<Need>()) else panic("the uncut order is always a way")
+  places[@order.size].swap_remove(List<Need>()) else panic("the uncut order is always a way")
 }
 
 // Whether these are whole spare stretches that leave in all that's needed. They also have to save
@@ -306,13 +368,16 @@ fn full_search(
   timeline: Timeline,
   needs: [Need],
   excess: Nat,
+  edit budget: Budget,
 ) -> List<Stretch> {
   proved require timeline.rows.size == order.size
   proved require every need in needs { plays(order, need) }
-  claim is_answer(result, order, spare, timeline, needs, excess.value())
+  claim if succeeds {
+    is_answer(result, order, spare, timeline, needs, excess.value())
+  }
 
   search = Search.new(order, spare, timeline, at_risk(order, spare, needs), excess)
-  ways = thinned(search.finished_ways(), search.aim)
+  ways = thinned(search.finished_ways(edit budget), search.aim)
   stretches = stretches_of(ways[ways.size - 1].drops)
   prove every need in needs { plays(less(order, stretches), need) } by {
     safe_is_kept(need, order, spare, stretches)
@@ -337,20 +402,27 @@ pub fn stretches_to_drop(
   timeline: Timeline,
   needs: [Need],
   excess: Nat,
+  edit budget: Budget,
 ) -> List<Stretch> {
   proved require timeline.rows.size == order.size
   proved require every need in needs { plays(order, need) }
-  claim is_answer(result, order, spare, timeline, needs, excess.value())
+  claim if succeeds {
+    is_answer(result, order, spare, timeline, needs, excess.value())
+  }
 
-  // With one playing of each kept, nothing is at risk. If that cut's printed time is the limit, no
-  // other is longer, though one may have fewer drops.
   sections = at_risk(order, spare, needs).filter(need => need is :section(_))
   if sections.size > few_at_risk {
+    // With one playing of each kept, none is at risk. If that cut's printed time is the limit, no
+    // other's is longer, though one may have fewer drops.
     fewer = keeping_last(order, spare, sections)
-    quick = full_search(order, fewer, timeline, needs, excess)
+    var share = budget.for_shortcut()
+    quick = full_search(order, fewer, timeline, needs, excess, edit share) catch TooManyChoices(_) {
+      return full_search(order, spare, timeline, needs, excess, edit budget)
+    }
+
     proof choice.is_still_a_choice(quick, fewer, spare, order.size)
     if timeline.tenths_under(quick, excess) == Nat.zero() { return quick }
   }
 
-  full_search(order, spare, timeline, needs, excess)
+  full_search(order, spare, timeline, needs, excess, edit budget)
 }

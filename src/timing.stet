@@ -104,7 +104,7 @@ pub spec fn can_lay_out(order: [Playing], sections: Map<Text, Section>) -> Bool 
     and bars_to_play(order, sections) <= Int.max_value()
 }
 
-fn ticks_per_tenth_for(sections: Map<Text, Section>) -> Nat {
+pub fn ticks_per_tenth_for(sections: Map<Text, Section>) -> Nat {
   common_multiple(sections.values().map(section => section.tempo))
 }
 

@@ -1,5 +1,6 @@
 #!/bin/sh
-# The built program, $PROGRAM, cuts a medley whose essential sections are all offered.
+# The built program, $PROGRAM, cuts a medley whose essential sections are all offered, or
+# refuses in good time.
 set -eu
 
 # Cuts these sections, played four times, to 8:00.
@@ -22,3 +23,24 @@ cut_medley() {
 
 cut_medley A B C D E F G H I J K L M N
 cut_medley A B C D E F G H I J K L M N O
+
+refused() {
+  code=0
+  "$PROGRAM" cut "$@" > answer 2> error || code=$?
+  test "$code" = 2
+  test ! -s answer
+  grep -q '^roadmap: too many choices to search: try --keep' error
+}
+
+# No cut of these 16-second sections is just at the limit, so all the choices would have to be tried.
+seq -f 'S%g 8 4 120 essential' 30 > long
+echo "form: |: $(seq -s ' ' -f 'S%g' 30) :|x4" >> long
+refused long --limit 12:01 --offer "$(seq -s , -f 'S%g' 30)"
+
+# The refusal's advice works.
+"$PROGRAM" cut long --limit 12:01 --offer "$(seq -s , -f 'S%g' 30)" --keep 721-960 > answer 2> error
+grep -q '^That leaves 360 bars, 12:00\.0\.$' answer
+
+# With this many huge tempos, just timing the piece would take over 1 GB.
+for n in $(seq 4000); do echo "S$n 1 4 $(((1 << 62) + n))"; done > odd
+refused odd --limit 8:00 --form '|: S1 :|x10000'
