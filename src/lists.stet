@@ -74,9 +74,10 @@ fn Item.find(self, timeline: Timeline) -> List<Stretch> {
 
 // Each stretch in an option's lists, with the first item that stands for it.
 fn find_all(option: Option, lists: [Text], timeline: Timeline) -> Map<Stretch, Item> {
-  var found = Map<Stretch, Item>()
+  var found = Map<Stretch, Item>(), seen = Set<Text>()
   for list in lists {
     for text in list.split(',') {
+      if not seen.add(text) { continue }  // A name is looked for in the whole order.
       item = Item { option, text }
       for stretch in item.find(timeline) {
         if not found.has(stretch) { found[stretch] = item }
