@@ -216,9 +216,9 @@ where A lasts 2 seconds, takes half a second and 120 MB for a limit of 8:00.
 
 **A cut is limited to about 1 GB and half a minute.** One that would take more exits with 2 and says
 "too many choices". `cut` counts its work and reads no clock, so the same input gets the same answer
-on any machine. It stops at an estimated 1.15 GB, or after about 110 million steps, each of which
-makes or sorts one partial cut. Those take 10 to 25 seconds. A step counts for more if there are many
-tempos or many essential sections to keep track of.
+on any machine. It stops at an estimated 1.15 GB, which was 0.9 to 1.25 GB when measured, or after
+about 110 million steps, which took 10 to 25 seconds. A step makes or sorts one partial cut, and
+counts for more if there are many tempos or many essential sections to keep track of.
 
 You may meet the limit:
 - if a dozen or so essential sections have every playing in an earlier pass or an offer, as when you

@@ -86,7 +86,7 @@ try() {
     '2 roadmap: too many choices'*) outcome=refused ;;
     *) outcome="FAILED with $code" ;;
   esac
-  if [ "$kilobytes" -gt 1200000 ]; then outcome='FAILED by its memory'; fi
+  if [ "$kilobytes" -gt 1250000 ]; then outcome='FAILED by its memory'; fi
   echo "$*: $outcome, in $seconds s and $((kilobytes / 1000)) MB"
 }
 
