@@ -33,3 +33,9 @@ endings() { printf '|:'; printf ' [%s A]' $(seq "$1"); echo ' :|'; }
 printf 'A 1 4 120\nform: %s\n' "$(endings 10000)" > numbered
 line=$("$PROGRAM" cut numbered --limit 333:00 | sed -n 's/^form: //p')
 test "$line" = "$(endings 9990)"
+
+# If each of them changes the key at its end, the marks go with the endings that go.
+marked() { printf '|:'; printf ' [%s A+1 (key +2)]' $(seq "$1"); echo ' :|'; }
+printf 'A 1 4 120\nform: %s\n' "$(marked 10000)" > numbered
+line=$("$PROGRAM" cut numbered --limit 8:00 | sed -n 's/^form: //p')
+test "$line" = "$(marked 240)"
