@@ -2,8 +2,8 @@
 
 ## Open questions
 - Which comes first, if a cut that took under five seconds before there was a limit needs well over
-  1 GB? The only pieces that I found have 23 or more repeats whose lengths keep doubling, to millions
-  of bars. For now the limit on memory wins.
+  1 GB? The only pieces that come near have two dozen repeats whose lengths keep doubling, to
+  millions of bars. For now the limit on memory wins.
 
 ## Rules that must always hold
 1. Every line that `fold` or `cut` prints is accepted, and unfolds to exactly the same sections in
@@ -79,9 +79,9 @@
   mark. It gets the folded line.
 - The warning comes with every folded line after a cut, even one that happens to read like mine.
 - An offer that's shown as an earlier pass counts as that pass, so I still get my own line.
-- A key mark goes with an ending that's no longer played, unless my edited line would then be refused
-  or play another key. Then it stays, where the ending was. If several such marks name the key that's
-  needed, just one stays: the last that isn't just before a `:|` or a jump, if there is one.
+- A key mark goes with an ending that's no longer played, unless my edited line would then be
+  refused or play another key. Then it stays, where the ending was. If several such marks name the
+  key that's needed, just one stays: the last that isn't just before a `:|` or a jump, if any.
 - A renumbered ending keeps its place and the order of its numbers, so `[3,1` may become `[2,1`.
 - `cut` refuses a form that plays over 10,000 sections, even if it fits, and even if `fold` wrote
   it. `play` and `fold` take up to 1,000,000. What's played after a jump counts too.

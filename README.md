@@ -227,8 +227,8 @@ You may meet the limit:
   played four times, is cut to 8:00 in a tenth of a second. But at 5:30 that leaves 5:29.9, and the
   search for something better is refused. `--keep` one playing of each to get an answer at once.
 - with many hundreds of spare passes and a limit of hours, or thousands of tempos or overlapping
-  offers. Halving `|: A :|x10000` is within the limit, at 10 seconds and 600 MB. Offer less, or settle
-  some of the cut with `--keep` or `--drop`.
+  offers. Halving `|: A :|x10000` is within the limit, at 10 seconds and 600 MB. Offer less, or
+  settle some of the cut with `--keep` or `--drop`.
 
-Reading the piece and writing the answer aren't counted. They only matter for a file of megabytes, or
-names that are thousands of letters long.
+Reading the input and writing the answer aren't counted. They only matter for a piece or lists of
+megabytes, or names that are thousands of letters long.
