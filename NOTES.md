@@ -1,10 +1,5 @@
 # Notes
 
-## Open questions
-- Which comes first, if a cut that took under five seconds before there was a limit needs well over
-  1 GB? The only pieces that come near have two dozen repeats whose lengths keep doubling, to
-  millions of bars. For now the limit on memory wins.
-
 ## Rules that must always hold
 1. Every line that `fold` or `cut` prints is accepted, and unfolds to exactly the same sections in
    the same keys.
@@ -87,7 +82,8 @@
   it. `play` and `fold` take up to 1,000,000. What's played after a jump counts too.
 - `cut` refuses with "too many choices" before it takes over about 1 GB or half a minute. It goes by
   the work that it has counted, so the same input always gets the same answer. That refusal says
-  nothing of whether a cut fits, and it may come even if there's a cut without my offers.
+  nothing of whether a cut fits, and it may come even if there's a cut without my offers. The limit
+  on memory comes first: a cut that needs well over 1 GB is refused, however quick it would be.
 - `cut` refuses a form that never plays an essential section, even if it fits. `play` doesn't mind.
 - `fold` writes at most one jump, and no earlier ending that's over one section longer than what's
   repeated. An order of over 500 sections is folded 500 at a time, with no jump.
