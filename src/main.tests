@@ -50,6 +50,29 @@ test "play prints the order with running bar numbers and times" with scenarios {
   })
 }
 
+test "play takes comments, a form before its sections, and marks in either case" with scenarios {
+  input = """
+    # Pan Night
+    form: |: A [1 B] [2 B+2 (Fine)] :| A-1 (d.c. al fine)
+
+    A 8 4 144
+    B 3 3 97 essential
+    """
+  with_tool(() => {
+    expect run_command("play -", input: input) == prints("""
+      # Section   Bars   Start     End
+      A            1-8  0:00.0  0:13.4
+      B           9-11  0:13.4  0:19.0
+      A          12-19  0:19.0  0:32.3
+      B+2        20-22  0:32.3  0:37.9
+      A-1        23-30  0:37.9  0:51.2
+      A          31-38  0:51.2  1:04.5
+      B+2        39-41  1:04.5  1:10.1
+      # 41 bars, 1:10.1
+      """)
+  })
+}
+
 test "fold reads what play prints, edited or not" with scenarios {
   with_tool(() => {
     road_map = run_command("play tune").stdout
@@ -57,9 +80,32 @@ test "fold reads what play prints, edited or not" with scenarios {
       == prints("Intro |: Verse [1 Turn] [2 Lift] :| Verse+2")
     expect run_command("fold -", input: road_map.replace("Lift", "Turn") + "Verse+2")
       == prints("Intro |: Verse Turn :| |: Verse+2 :|")
+    again = "Verse+2    25-32  0:48.0  1:04.0\n"
+    expect run_command("fold -", input: road_map.replace(again, again.repeat(2)))
+      == prints("Intro |: Verse [1 Turn] [2 Lift] :| |: Verse+2 :|")
     expect run_command("fold -", input: "# Nothing") == refuses("the order has no sections")
     expect run_command("fold -", input: "A\nB 2")
       == refuses("-:2:3: expected a section's name, bars such as 5-12 or a time")
+  })
+}
+
+test "fold reads an order from a file, and names that file in a mistake" with scenarios {
+  with_tool(() => {
+    scenarios.write_file(
+      "order.txt",
+      """
+        Intro Verse Chorus Minor Jam Break Bridge
+        Verse Chorus
+        Jam+2 Chorus+2 Tail+2
+        """,
+    )
+    expect run_command("fold order.txt") == prints(
+      "Intro (segno) Verse Chorus (to coda) Minor Jam Break Bridge (D.S. al coda) (key +2) Jam Chorus Tail"
+    )
+
+    scenarios.write_file("order.txt", "Intro\nVerse 12-bar Tail\n")
+    expect run_command("fold order.txt")
+      == refuses("order.txt:2:7: expected a section's name, bars such as 5-12 or a time")
   })
 }
 
@@ -94,6 +140,23 @@ test "cut shows which bars to drop, and the form that's left" with scenarios {
   })
 }
 
+test "a piece fits just when its printed time does" with scenarios {
+  input = "A 8 4 144\nform: |: A :|\n"
+  with_tool(() => {
+    expect run_command("cut - --limit 0:26.7", input: input)
+      == prints("16 bars, 0:26.7: that fits 0:26.7, so nothing needs cutting.")
+    expect run_command("cut - --limit 0:26.6", input: input) == prints("""
+      16 bars, 0:26.7: that's 0:00.1 over 0:26.6.
+
+      Drop bars      At   Saves  Pass    Sections
+            1-8  0:00.0  0:13.4  1 of 2  A
+
+      That leaves 8 bars, 0:13.4.
+      form: A
+      """)
+  })
+}
+
 test "cut lists each drop where it is in the uncut piece" with scenarios {
   with_tool(() => {
     line = "|: |: Turn :| [1 Intro] :| (D.C.) (key +2) |: Verse [1,3 Lift] [4 Turn] :|"
@@ -124,6 +187,12 @@ test "cut exits with 1 if no cut will do" with scenarios {
     expect run_command("cut tune --limit 8:00 --form Verse") == CommandResult {
       exit_code: 1,
       stderr: "roadmap: Intro is marked essential, but the form never plays it\n",
+    }
+
+    no_solo = "A 1 4 120\nSolo 2 4 120 essential\nform: |: A :|\n"
+    expect run_command("cut - --limit 8:00", input: no_solo) == CommandResult {
+      exit_code: 1,
+      stderr: "roadmap: Solo is marked essential, but the form never plays it\n",
     }
 
     expect run_command("cut tune --limit 8")
@@ -270,6 +339,9 @@ test "a drop that can't be made is a mistake, even if the piece fits" with scena
       expect cut_panorama("--limit {limit} --drop Minor")
         == refuses("--drop takes every playing of Minor, which is marked essential")
     }
+
+    expect cut_abcd("A B C D", "--limit 8:00 --keep 3-3 --drop B")
+      == refuses(`--keep "3-3" and --drop "B" share a bar`)
 
     // This form never plays the essential Intro, but that isn't the fault of a drop.
     no_intro = "cut tune --limit 9:00 --form 'Verse Turn'"
