@@ -2,7 +2,8 @@
 import scan { ParseError, Scanner }
 import unicode
 import ./form { Count, Goal, Item, Jump, Origin, Playing, Sign }
-import ./syntax { Landings, Repeat, Symbol, always_plays }
+import ./key_tracker { KeyTracker }
+import ./syntax { Repeat, Symbol, always_plays }
 
 const digits = ascii_set("0123456789")
 
@@ -57,8 +58,7 @@ pub fn read_playing(edit input: Scanner, key: Int) -> Playing {
   Playing { section, key: shift else key }
 }
 
-// `key` is what the last key mark to the left said, and `landings` has the keys that jumps go to.
-type Reader { input: Scanner, key: Int = 0, landings: Landings }
+type Reader { input: Scanner, keys: KeyTracker }
 
 data KeyMark { at: Size, key: Int }
 
@@ -95,7 +95,7 @@ fn Reader.refuse_key_change(self, marks: [KeyMark], key: Int, message: Str) {
 fn Reader.symbols(edit self, enclosure: Enclosure, start: Size) -> List<Symbol> {
   max_depth 500  // This keeps a damaged line from overflowing the stack.
 
-  opening_key = @key
+  opening_key = @keys.here.key
   var symbols = List<Symbol>()
   var key_marks = List<KeyMark>()   // those since the last section, repeat, ending or jump
   var endings = Set<List<Count>>()  // the passes of each ending since the last section or repeat
@@ -127,13 +127,13 @@ fn Reader.symbols(edit self, enclosure: Enclosure, start: Size) -> List<Symbol> 
     } else if @input.eat("(") {
       mark = @mark(at, symbols)
       if mark is :key(key) {
-        @key = key
         key_marks.push(KeyMark { at, key })
-      } else if mark is :sign(:segno) {
-        @landings.pass_segno()
       } else if mark is :jump(jump) {
         if enclosure != :line { fail @input.error_at(at, "a jump can't be inside a repeat") }
-        if @landings.of(jump) is some(key) { @refuse_key_change(key_marks, key, lost_at_jump) }
+        if @keys.landing(jump) is some(spot) {
+          @refuse_key_change(key_marks, spot.key, lost_at_jump)
+        }
+
         key_marks.clear()
       }
 
@@ -142,13 +142,14 @@ fn Reader.symbols(edit self, enclosure: Enclosure, start: Size) -> List<Symbol> 
       if enclosure != :line { break }
       fail @input.error_at(at, "this {@input.text_since(at)} closes nothing")
     } else {
-      playing = read_playing(edit @input, @key)
+      playing = read_playing(edit @input, @keys.here.key)
       suffix: Text = @input.text_since(at)[playing.section.size..]
       symbols.push(:section(playing, suffix))
-      @landings.pass_section(@key)
       key_marks.clear()
       endings = Set()
     }
+
+    @keys.move_past(symbols[symbols.size - 1])
   }
 
   if enclosure != :line {
@@ -226,7 +227,7 @@ fn Reader.mark(edit self, start: Size, earlier: [Symbol]) -> Symbol {
 // Reads the rest of a line, as it's written.
 pub fn read_line(take input: Scanner) -> List<Symbol> {
   start = input.offset()
-  var reader = Reader { input, landings: Landings() }
+  var reader = Reader { input, keys: KeyTracker() }
   symbols = reader.symbols(:line, start) catch TooDeep(_) {
     fail reader.input.error("the repeats are nested too deeply")
   }

@@ -2,7 +2,8 @@
 //
 // A section with no suffix needs its key to be in force. So does the place that a repeat or a jump
 // goes back to, if a mark just before the `:|` or the jump names a key, or that mark is refused.
-import ./syntax { Landings, Symbol }
+import ./key_tracker { KeyTracker }
+import ./syntax { Symbol }
 
 // A place in the line is known by the last mark to its left.
 data Mark {
@@ -13,7 +14,7 @@ data Mark {
 }
 
 // The first mark stands for the key that every line starts in.
-type Survey { marks: List<Mark> = [Mark { key: 0, is_written: true }], landings: Landings }
+type Survey { marks: List<Mark> = [Mark { key: 0, is_written: true }], keys: KeyTracker }
 
 // Notes that the music goes back to `place` right after the marks from `first` on.
 fn Survey.turn_back(edit self, first: Size, place: Size) {
@@ -27,21 +28,18 @@ fn Survey.turn_back(edit self, first: Size, place: Size) {
 fn Survey.follow(edit self, symbols: [Symbol]) -> Size {
   var first = @marks.size
   for symbol in symbols {
-    here: Size = @marks.size - 1
+    here = @keys.here.marks
     match symbol {
-      :section(playing, suffix) => {
-        if suffix.is_empty() { @marks[here].wanted = playing.key }
-        @landings.pass_section(here)
-      }
+      :section(playing, suffix) => if suffix.is_empty() { @marks[here].wanted = playing.key }
       :repeat(_, body) => @turn_back(@follow(body), here)
       :ending(_, body) => _ = @follow(body)
-      :jump(jump) => if @landings.of(jump) is some(place) { @turn_back(first, place) }
-      :sign(:segno) => @landings.pass_segno()
+      :jump(jump) => if @keys.landing(jump) is some(spot) { @turn_back(first, spot.marks) }
       :sign(_) | :coda => {}
       :key(key) => @marks.push(Mark { key, is_written: true })
       :stranded_key(key) => @marks.push(Mark { key, is_written: false })
     }
 
+    @keys.move_past(symbol)
     if symbol is :section(_, _) | :repeat(_, _) | :ending(_, _) | :jump(_) { first = @marks.size }
   }
 
@@ -72,7 +70,7 @@ fn Survey.supply(edit self, key: Int, place: Size) {
 
 // Says whether to write each of the line's key marks, stranded or not, from left to right.
 pub fn marks_to_write(line: [Symbol]) -> List<Bool> {
-  var survey = Survey { landings: Landings() }
+  var survey = Survey { keys: KeyTracker() }
   _ = survey.follow(line)
 
   // Writing a mark can only add to what's wanted on its left.

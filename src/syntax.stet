@@ -1,5 +1,5 @@
 // A line just as the arranger wrote it. A form's items have only what decides the playing order.
-import ./form { Count, Item, Jump, Origin, Playing, Sign, signed }
+import ./form { Count, Item, Jump, Playing, Sign, signed }
 import ./stranded
 
 // `place` is where its `|:` was read, which tells it from the line's other repeats.
@@ -30,24 +30,6 @@ pub fn form_of(symbols: [Symbol]) -> List<Item> {
     :coda | :key(_) | :stranded_key(_) => none
   })
 }
-
-// Follows a line from the left, and notes what's in force at the first section that a D.C. or a
-// D.S. would go back to.
-pub type Landings { in_force: Map<Origin, Int> = Map(), waiting: List<Origin> = [:start] }
-
-pub fn Landings.new() -> Landings { Landings {} }
-
-pub fn Landings.pass_segno(edit self) {
-  _ = @in_force.swap_remove(:segno)
-  @waiting.push(:segno)
-}
-
-pub fn Landings.pass_section(edit self, in_force: Int) {
-  while @waiting.pop() is some(origin) { @in_force[origin] = in_force }
-}
-
-// It's none if the jump has no section to go back to.
-pub fn Landings.of(self, jump: Jump) -> Int? { @in_force.get(jump.from) }
 
 pub fn key_mark(key: Int) -> Text {
   if key == 0 { "(key 0)" } else { "(key {signed(key)})" }
