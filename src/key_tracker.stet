@@ -21,7 +21,7 @@ pub fn KeyTracker.move_past(edit self, symbol: Symbol) {
       _ = @landings.swap_remove(:segno)
       @waiting.push(:segno)
     }
-    :key(key) | :stranded_key(key) => @here = Spot { marks: @here.marks + 1, key }
+    :key(mark) => @here = Spot { marks: @here.marks + 1, key: mark.key }
     :repeat(_, _) | :ending(_, _) | :sign(_) | :jump(_) | :coda => {}
   }
 }

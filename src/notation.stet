@@ -3,7 +3,7 @@ import scan { ParseError, Scanner }
 import unicode
 import ./form { Count, Goal, Item, Jump, Origin, Playing, Sign }
 import ./key_tracker { KeyTracker }
-import ./syntax { Repeat, Symbol, always_plays }
+import ./syntax { KeyMark, Repeat, Symbol, always_plays }
 
 const digits = ascii_set("0123456789")
 
@@ -60,8 +60,6 @@ pub fn read_playing(edit input: Scanner, key: Int) -> Playing {
 
 type Reader { input: Scanner, keys: KeyTracker }
 
-data KeyMark { at: Size, key: Int }
-
 // What a run of symbols is directly inside.
 table Enclosure | closer: Str {
   line          | ""
@@ -87,7 +85,7 @@ fn is_at_coda(earlier: [Symbol]) -> Bool {
 // The music goes back to `key` right after these marks, so any that names another would be lost.
 fn Reader.refuse_key_change(self, marks: [KeyMark], key: Int, message: Str) {
   if marks.first_where(mark => mark.key != key) is some(lost) {
-    fail @input.error_at(lost.at, message)
+    fail @input.error_at(lost.place, message)
   }
 }
 
@@ -126,8 +124,8 @@ fn Reader.symbols(edit self, enclosure: Enclosure, start: Size) -> List<Symbol> 
       key_marks.clear()
     } else if @input.eat("(") {
       mark = @mark(at, symbols)
-      if mark is :key(key) {
-        key_marks.push(KeyMark { at, key })
+      if mark is :key(key_mark) {
+        key_marks.push(key_mark)
       } else if mark is :jump(jump) {
         if enclosure != :line { fail @input.error_at(at, "a jump can't be inside a repeat") }
         if @keys.landing(jump) is some(spot) {
@@ -201,7 +199,7 @@ fn Reader.mark(edit self, start: Size, earlier: [Symbol]) -> Symbol {
   if words.strip_prefix("key") is some(rest) {
     key = rest.trim().to_int()
       else fail @input.error_at(start, "expected a key in semitones, such as (key +2) or (key 0)")
-    return :key(key)
+    return :key(KeyMark { place: start, key })
   }
 
   for sign in Sign.all {

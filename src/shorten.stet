@@ -1,10 +1,9 @@
 // Edits the arranger's own line, for a cut that comes down to playing its repeats fewer times.
-part proofs/shorten
-
 import ./fold
 import ./form { Count, Pass, Performance }
 import ./plan { Fate }
-import ./syntax { Repeat, Symbol }
+import ./stranded
+import ./syntax { KeyMark, Repeat, Symbol, keeps_road_map }
 
 // The passes that are still played, in order, for each repeat that's still played at all.
 type KeptPasses = Map<Repeat, List<Count>>
@@ -41,29 +40,40 @@ fn kept_passes(line: [Symbol], performance: Performance, fates: [Fate]) -> KeptP
   tally.kept
 }
 
-// `passes` are those that are left of the repeat that the symbols are in.
-fn shortened(symbols: [Symbol], passes: [Count], kept: KeptPasses) -> List<Symbol> {
+// `passes` are those that are left of the repeat that the symbols are in. Every key mark stays
+// for now, and those from endings that go are added to `stranded_marks`.
+fn shortened(
+  symbols: [Symbol],
+  passes: [Count],
+  kept: KeptPasses,
+  edit stranded_marks: Set<KeyMark>,
+) -> List<Symbol> {
   claim keeps_road_map(result, symbols)
 
   symbols.flat_map(symbol => match symbol {
-    :repeat(repeat, body) => shortened_repeat(repeat, body, kept)
+    :repeat(repeat, body) => shortened_repeat(repeat, body, kept, edit stranded_marks)
     :ending(own, body) => {
       renumbered = own.filter_map(pass => passes.find(pass).map(at => Count(at + 1)))
       if renumbered.is_empty() {
-        without_music(body)
+        without_music(body, edit stranded_marks)
       } else {
-        [:ending(renumbered, shortened(body, passes, kept))]
+        [:ending(renumbered, shortened(body, passes, kept, edit stranded_marks))]
       }
     }
     else => [symbol]
   })
 }
 
-fn shortened_repeat(repeat: Repeat, body: [Symbol], kept: KeptPasses) -> List<Symbol> {
+fn shortened_repeat(
+  repeat: Repeat,
+  body: [Symbol],
+  kept: KeptPasses,
+  edit stranded_marks: Set<KeyMark>,
+) -> List<Symbol> {
   claim keeps_road_map(result, [:repeat(repeat, body)])
 
   times: Count = kept[repeat].size
-  new_body = shortened(body, kept[repeat], kept)
+  new_body = shortened(body, kept[repeat], kept, edit stranded_marks)
   if times == repeat.times { return [:repeat(repeat, new_body)] }
   if times == 1 { return without_brackets(new_body) }
 
@@ -85,15 +95,26 @@ fn without_brackets(symbols: [Symbol]) -> List<Symbol> {
 }
 
 // What's left of an ending that's no longer played. A key mark in it holds beyond its bracket.
-fn without_music(symbols: [Symbol]) -> List<Symbol> {
+fn without_music(symbols: [Symbol], edit stranded_marks: Set<KeyMark>) -> List<Symbol> {
   claim keeps_road_map(result, symbols)
 
   symbols.flat_map(symbol => match symbol {
     :section(_, _) => []
-    :repeat(_, body) | :ending(_, body) => without_music(body)
-    :key(key) | :stranded_key(key) => [:stranded_key(key)]
+    :repeat(_, body) | :ending(_, body) => without_music(body, edit stranded_marks)
+    :key(mark) => {
+      stranded_marks.add(mark)
+      [symbol]
+    }
     :sign(_) | :jump(_) | :coda => [symbol]
   })
+}
+
+fn edited_line(line: [Symbol], performance: Performance, fates: [Fate]) -> List<Symbol> {
+  claim keeps_road_map(result, line)
+
+  var stranded_marks = Set<KeyMark>()
+  draft = shortened(line, [1], kept_passes(line, performance, fates), edit stranded_marks)
+  stranded.without_needless_marks(draft, stranded_marks)
 }
 
 pub data NewLine { text: Text, is_folded: Bool }
@@ -111,7 +132,7 @@ pub fn line_after(line: [Symbol], performance: Performance, fates: [Fate]) -> Ne
 
   order = plan.carry_out(performance.order, fates)
   if fates.all(fate => fate is :played | :pass(_)) {
-    edited = syntax.text_of(shortened(line, [1], kept_passes(line, performance, fates)))
+    edited = syntax.text_of(edited_line(line, performance, fates))
 
     // It doesn't if an inner repeat was cut unevenly, or the edit left a slip that's refused.
     if fold.unfolds_to(edited, order) { return NewLine { text: edited, is_folded: false } }

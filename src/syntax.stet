@@ -1,9 +1,13 @@
 // A line just as the arranger wrote it. A form's items have only what decides the playing order.
+part proofs/syntax
+
 import ./form { Count, Item, Jump, Playing, Sign, signed }
-import ./stranded
 
 // `place` is where its `|:` was read, which tells it from the line's other repeats.
 pub data Repeat { place: Size, times: Count, shows_count: Bool }
+
+// `place` is where it was read, which tells it from the line's other key marks.
+pub data KeyMark { place: Size = 0, key: Int }
 
 pub type Symbol =
   | section(Playing, suffix: Text)
@@ -12,8 +16,7 @@ pub type Symbol =
   | sign(Sign)
   | jump(Jump)
   | coda
-  | key(Int)
-  | stranded_key(Int)  // a mark from an ending that was cut, which is only written if it's needed
+  | key(KeyMark)
 
 // Whether the symbols play something on every pass.
 pub fn always_plays(symbols: [Symbol]) -> Bool {
@@ -27,7 +30,7 @@ pub fn form_of(symbols: [Symbol]) -> List<Item> {
     :ending(passes, body) => Item.ending(passes, form_of(body))
     :sign(sign) => Item.sign(sign)
     :jump(jump) => Item.jump(jump)
-    :coda | :key(_) | :stranded_key(_) => none
+    :coda | :key(_) => none
   })
 }
 
@@ -37,39 +40,33 @@ pub fn key_mark(key: Int) -> Text {
 
 pub fn numbers(passes: [Count]) -> Text { passes.map(pass => "{pass}").join(",") }
 
-// `is_written` has an answer for each of the line's key marks, and `marks` counts those so far.
-type Writer { text: Text = "", is_written: List<Bool>, marks: Size = 0 }
-
-fn Writer.add(edit self, word: Str) { @text.add(" {word}") }
-
-fn Writer.write(edit self, symbols: [Symbol]) {
+// Adds each symbol to the text, after a space.
+fn write(edit text: Text, symbols: [Symbol]) {
   for symbol in symbols {
+    text.add(" ")
     match symbol {
-      :section(playing, suffix) => @add(playing.section + suffix)
+      :section(playing, suffix) => text.add(playing.section + suffix)
       :repeat(repeat, body) => {
-        @add("|:")
-        @write(body)
-        @add(if repeat.shows_count { ":|x{repeat.times}" } else { ":|" })
+        text.add("|:")
+        write(edit text, body)
+        text.add(if repeat.shows_count { " :|x{repeat.times}" } else { " :|" })
       }
       :ending(passes, body) => {
-        @add("[{numbers(passes)}")
-        @write(body)
-        @text.add("]")
+        text.add("[{numbers(passes)}")
+        write(edit text, body)
+        text.add("]")
       }
-      :sign(sign) => @add("({sign.mark})")
-      :jump(jump) => @add("({jump.mark()})")
-      :coda => @add("(coda)")
-      :key(key) | :stranded_key(key) => {
-        if @is_written[@marks] { @add(key_mark(key)) }
-        @marks += 1
-      }
+      :sign(sign) => text.add("({sign.mark})")
+      :jump(jump) => text.add("({jump.mark()})")
+      :coda => text.add("(coda)")
+      :key(mark) => text.add(key_mark(mark.key))
     }
   }
 }
 
 // The spacing and the spelling of marks are those of a folded line.
 pub fn text_of(symbols: [Symbol]) -> Text {
-  var writer = Writer { is_written: stranded.marks_to_write(symbols) }
-  writer.write(symbols)
-  writer.text.trim_start()
+  var text = ""
+  write(edit text, symbols)
+  text.trim_start()
 }

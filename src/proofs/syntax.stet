@@ -1,11 +1,12 @@
-part of shorten
+// What an edit has to leave of a line, for the claims in shorten.stet and stranded.stet.
+part of syntax
 
 // A line's jumps, signs and (coda) marks, in written order.
 spec fn directions(symbols: [Symbol]) -> [Symbol] {
   symbols.flat_map(symbol => match symbol {
     :sign(_) | :jump(_) | :coda => [symbol]
     :repeat(_, body) | :ending(_, body) => directions(body)
-    :section(_, _) | :key(_) | :stranded_key(_) => []
+    :section(_, _) | :key(_) => []
   })
 }
 
@@ -21,7 +22,7 @@ spec fn copies(symbols: [Symbol], place: Int) -> Int {
 }
 
 // Whether `edited` has just the line's jumps and signs, in order, and no repeat of its own.
-spec fn keeps_road_map(edited: [Symbol], line: [Symbol]) -> Bool {
+pub spec fn keeps_road_map(edited: [Symbol], line: [Symbol]) -> Bool {
   directions(edited) == directions(line)
     and every place: Int { copies(edited, place) <= copies(line, place) }
 }
