@@ -3,7 +3,8 @@ import scan { ParseError, Scanner }
 import unicode
 import ./form { Count, Goal, Item, Jump, Origin, Playing, Sign }
 import ./key_tracker { KeyTracker }
-import ./syntax { KeyMark, Repeat, Symbol, always_plays }
+import ./slips { Slip, SlipFinder }
+import ./syntax { KeyMark, Repeat, Symbol }
 
 const digits = ascii_set("0123456789")
 
@@ -67,26 +68,10 @@ table Enclosure | closer: Str {
   ending        | "]"
 }
 
-const lost_at_repeat: Text = "this mark won't change the key of the repeat's next pass: "
-  + "write the passes out, as in A A+2, or put the mark after the :|"
-
-const lost_at_jump: Text = "this mark won't change the key after the jump goes back: "
-  + "write the way back out in full, or put the mark after the jump"
-
-const doubled_ending =
-  "this ending names the same passes as an earlier one: renumber it, or join the two"
-
 // Whether a (coda) may come next.
 fn is_at_coda(earlier: [Symbol]) -> Bool {
   last = earlier.last_where(symbol => symbol is not :key(_)) else return false
   last is :coda or (last is :jump(jump) and jump.until is :coda)
-}
-
-// The music goes back to `key` right after these marks, so any that names another would be lost.
-fn Reader.refuse_key_change(self, marks: [KeyMark], key: Int, message: Str) {
-  if marks.first_where(mark => mark.key != key) is some(lost) {
-    fail @input.error_at(lost.place, message)
-  }
 }
 
 // Reads symbols up to the end of their enclosure, which began at `start`.
@@ -94,67 +79,71 @@ fn Reader.symbols(edit self, enclosure: Enclosure, start: Size) -> List<Symbol> 
   max_depth 500  // This keeps a damaged line from overflowing the stack.
 
   opening_key = @keys.here.key
-  var symbols = List<Symbol>()
-  var key_marks = List<KeyMark>()   // those since the last section, repeat, ending or jump
-  var endings = Set<List<Count>>()  // the passes of each ending since the last section or repeat
-  while @input.skip_to_token() is not none {
-    at = @input.offset()
-    if enclosure != :line and @input.eat(enclosure.closer) {
-      if enclosure == :repeat { @refuse_key_change(key_marks, opening_key, lost_at_repeat) }
-      return symbols
-    }
-
-    if @input.eat("|:") {
-      body = @symbols(:repeat, at)
-      symbols.push(@finish_repeat(body, at))
-      key_marks.clear()
-      endings = Set()
-    } else if @input.eat("[") {
-      if enclosure != :repeat {
-        fail @input.error_at(at, "an ending goes inside a repeat, as in |: A [1 B] [2 C] :|")
-      }
-
-      passes = @passes()
-      is_new = endings.add(Set.of(passes).keys().sorted())
-      if not is_new { fail @input.error_at(at, doubled_ending) }
-
-      body = @symbols(:ending, at)
-      if not always_plays(body) { fail @input.error_at(at, "this ending has no sections") }
-      symbols.push(:ending(passes, body))
-      key_marks.clear()
-    } else if @input.eat("(") {
-      mark = @mark(at, symbols)
-      if mark is :key(key_mark) {
-        key_marks.push(key_mark)
-      } else if mark is :jump(jump) {
-        if enclosure != :line { fail @input.error_at(at, "a jump can't be inside a repeat") }
-        if @keys.landing(jump) is some(spot) {
-          @refuse_key_change(key_marks, spot.key, lost_at_jump)
-        }
-
-        key_marks.clear()
-      }
-
-      symbols.push(mark)
-    } else if @input.eat(":|") or @input.eat("]") {
-      if enclosure != :line { break }
-      fail @input.error_at(at, "this {@input.text_since(at)} closes nothing")
-    } else {
-      playing = read_playing(edit @input, @keys.here.key)
-      suffix: Text = @input.text_since(at)[playing.section.size..]
-      symbols.push(:section(playing, suffix))
-      key_marks.clear()
-      endings = Set()
-    }
-
-    @keys.move_past(symbols[symbols.size - 1])
+  var symbols = List<Symbol>(), finder = SlipFinder()
+  while not @close(enclosure, start) {
+    symbol = @symbol(enclosure, symbols, edit finder)
+    @keys.move_past(symbol)
+    finder.move_past(symbol)
+    symbols.push(symbol)
   }
 
-  if enclosure != :line {
-    fail @input.error_at(start, "this {enclosure.name} isn't closed with {enclosure.closer}")
-  }
-
+  if enclosure == :repeat { finder.turn_back(opening_key, slips.lost_at_repeat) }
   symbols
+}
+
+// Reads the end of the enclosure if that comes next, and says whether it did.
+fn Reader.close(edit self, enclosure: Enclosure, start: Size) -> Bool {
+  is_at_end = @input.skip_to_token() is none
+  at = @input.offset()
+  if not (is_at_end or @input.eat(":|") or @input.eat("]")) { return false }
+
+  found = @input.text_since(at)
+  if found == enclosure.closer { return true }
+  if enclosure == :line { fail @input.error_at(at, "this {found} closes nothing") }
+  fail @input.error_at(start, "this {enclosure.name} isn't closed with {enclosure.closer}")
+}
+
+// Reads the symbol that follows `earlier` in their enclosure.
+fn Reader.symbol(
+  edit self,
+  enclosure: Enclosure,
+  earlier: [Symbol],
+  edit finder: SlipFinder,
+) -> Symbol {
+  at = @input.offset()
+  if @input.eat("|:") { return @repeat(at) }
+  if @input.eat("[") { return @ending(at, enclosure, edit finder) }
+  if not @input.eat("(") { return @section(at) }
+
+  mark = @mark(at, earlier)
+  if mark is :jump(jump) {
+    if enclosure != :line { fail @input.error_at(at, "a jump can't be inside a repeat") }
+    if @keys.landing(jump) is some(spot) { finder.turn_back(spot.key, slips.lost_at_jump) }
+  }
+
+  mark
+}
+
+fn Reader.section(edit self, start: Size) -> Symbol {
+  playing = read_playing(edit @input, @keys.here.key)
+  suffix: Text = @input.text_since(start)[playing.section.size..]
+  :section(playing, suffix)
+}
+
+// Reads the rest of an ending, after its `[`.
+fn Reader.ending(edit self, start: Size, enclosure: Enclosure, edit finder: SlipFinder) -> Symbol {
+  if enclosure != :repeat {
+    fail @input.error_at(start, "an ending goes inside a repeat, as in |: A [1 B] [2 C] :|")
+  }
+
+  passes = @passes()
+  finder.open_ending(passes, start)
+  body = @symbols(:ending, start)
+  if not body.any(symbol => symbol.always_plays()) {
+    fail @input.error_at(start, "this ending has no sections")
+  }
+
+  :ending(passes, body)
 }
 
 // Reads an ending's numbers, such as 1,3.
@@ -167,8 +156,10 @@ fn Reader.passes(edit self) -> List<Count> {
   }
 }
 
-// Reads the count that may follow `:|`, and checks the endings against it.
-fn Reader.finish_repeat(edit self, take body: List<Symbol>, start: Size) -> Symbol {
+// Reads the rest of a repeat, with the count that may follow its `:|`, and checks the endings
+// against that.
+fn Reader.repeat(edit self, start: Size) -> Symbol {
+  body = @symbols(:repeat, start)
   var numbered = Set<Count>(), highest: Count = 1
   for symbol in body {
     :ending(passes, _) = symbol else continue
@@ -184,7 +175,7 @@ fn Reader.finish_repeat(edit self, take body: List<Symbol>, start: Size) -> Symb
     fail @input.error_at(start, "this repeat is played x{times}, but has an ending {highest}")
   }
 
-  if not always_plays(body) and numbered.size < times {
+  if not body.any(symbol => symbol.always_plays()) and numbered.size < times {
     fail @input.error_at(start, "this repeat has a pass with no sections")
   }
 
@@ -226,11 +217,15 @@ fn Reader.mark(edit self, start: Size, earlier: [Symbol]) -> Symbol {
 pub fn read_line(take input: Scanner) -> List<Symbol> {
   start = input.offset()
   var reader = Reader { input, keys: KeyTracker() }
-  symbols = reader.symbols(:line, start) catch TooDeep(_) {
-    fail reader.input.error("the repeats are nested too deeply")
+  symbols = reader.symbols(:line, start) catch failure {
+    fail match failure {
+      ParseError(mistake) => mistake
+      Slip(slip) => reader.input.error_at(slip.place, slip.message)
+      TooDeep(_) => reader.input.error("the repeats are nested too deeply")
+    }
   }
 
-  if not always_plays(symbols) {
+  if not symbols.any(symbol => symbol.always_plays()) {
     fail reader.input.error_at(start, "the form has no sections")
   }
 

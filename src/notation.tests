@@ -1,4 +1,5 @@
 import ./form
+import ./slips { doubled_ending, lost_at_jump, lost_at_repeat }
 
 fn played(line: Str) -> Text {
   form.unfold(read_form(scan.new(line))).order.map(playing => "{playing}").join(" ")
@@ -86,4 +87,11 @@ test "a mistake is reported with its column" {
   expect mistake("A (coda) B") == "3: (coda) goes right after a jump al coda"
   expect mistake("|: A (D.C.) :|") == "6: a jump can't be inside a repeat"
   expect mistake("|:".repeat(600)).ends_with("the repeats are nested too deeply")
+}
+
+test "of two mistakes, the one that's met first is reported" {
+  expect mistake("|: A [1 B] [1 (oops)] :|") == "12: {doubled_ending}"
+  expect mistake("|: A (key +2) :|x0") == "6: {lost_at_repeat}"
+  expect mistake("|: A (key +2) (D.C.) :|") == "15: a jump can't be inside a repeat"
+  expect mistake("|: A (key +2) ]") == "1: this repeat isn't closed with :|"
 }

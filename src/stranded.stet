@@ -44,7 +44,7 @@ fn Survey.follow(edit self, symbols: [Symbol]) -> Size {
     }
 
     @keys.move_past(symbol)
-    if symbol is :section(_, _) | :repeat(_, _) | :ending(_, _) | :jump(_) { first = @zones.size }
+    if not symbol.is_silent() { first = @zones.size }
   }
 
   first

@@ -18,10 +18,11 @@ pub type Symbol =
   | coda
   | key(KeyMark)
 
-// Whether the symbols play something on every pass.
-pub fn always_plays(symbols: [Symbol]) -> Bool {
-  symbols.any(symbol => symbol is :section(_, _) | :repeat(_, _))
-}
+// Whether it plays something on every pass of the repeat that it's in.
+pub fn Symbol.always_plays(self) -> Bool { self is :section(_, _) | :repeat(_, _) }
+
+// Whether it's a mark that has no music of its own, and doesn't send the band back.
+pub fn Symbol.is_silent(self) -> Bool { self is :sign(_) | :coda | :key(_) }
 
 pub fn form_of(symbols: [Symbol]) -> List<Item> {
   symbols.filter_map(symbol => match symbol {
