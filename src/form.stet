@@ -89,9 +89,6 @@ pub data Performance { order: List<Playing> = [], spare_passes: List<Pass> = [] 
 
 pub spec fn Performance.spares(self, pass: Pass) -> Bool { @spare_passes.has(pass) }
 
-// Whether the items play something on every pass.
-fn always_plays(items: [Item]) -> Bool { items.any(item => item is :section(_) | :repeat(_, _)) }
-
 fn Performance.extend(edit self, playings: [Playing], purpose: Purpose) {
   if @order.size + playings.size > purpose.max_sections { fail TooLong { purpose } }
   @order.extend(playings)
@@ -280,7 +277,8 @@ pub fn unfold(form: [Item], purpose: Purpose = :play) -> Performance {
     if item is :jump(jump) {
       performance.extend(way_back.go_back(jump), purpose)
       rest = form[at + 1..]
-      if jump.until is :coda and not always_plays(rest) { fail Problem.no_coda }
+      is_music_over = rest.all(later => later is :sign(_) | :jump(_))
+      if jump.until is :coda and is_music_over { fail Problem.no_coda }
       if jump.until is :fine and not rest.is_empty() { fail Problem.after_fine }
     } else {
       performance.play(item, 1, purpose)

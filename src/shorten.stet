@@ -128,7 +128,9 @@ pub fn line_after(line: [Symbol], performance: Performance, fates: [Fate]) -> Ne
   claim result.is_folded == (fold.line_for.calls.size > 0)
 
   // An edited line has every jump and sign that was written, and no repeat that wasn't.
-  claim before syntax.text_of(printed) { keeps_road_map(printed, line) }
+  claim result.is_folded or any printed: List<Symbol> {
+    result.text == syntax.text_of(printed) and keeps_road_map(printed, line)
+  }
 
   order = plan.carry_out(performance.order, fates)
   if fates.all(fate => fate is :played | :pass(_)) {

@@ -1,6 +1,6 @@
-// Writes a form as one line, which notation.stet reads back.
+// Chooses the counts, suffixes and key marks for a folded form, which syntax.stet then writes.
 import ./form { Count, Item, signed }
-import ./syntax { key_mark, numbers }
+import ./syntax { KeyMark, Repeat, Symbol }
 
 // A key gets a mark of its own if this many written sections in a row are in it.
 const sections_for_key_mark = 3
@@ -14,20 +14,20 @@ fn keys_of(item: Item) -> List<Int> {
   }
 }
 
-fn written_run(items: [Item], key: Int) -> Text { items.map(item => written(item, key)).join(" ") }
-
 // `key` is the one that the last key mark set.
-fn written(item: Item, key: Int) -> Text {
+fn symbol_for(item: Item, key: Int) -> Symbol {
   match item {
-    :section(playing) if playing.key == key => playing.section
-    :section(playing) => "{playing.section}{signed(playing.key)}"
-    :repeat(2, body) => "|: {written_run(body, key)} :|"
-    :repeat(times, body) => "|: {written_run(body, key)} :|x{times}"
-    :ending(passes, body) => "[{numbers(passes)} {written_run(body, key)}]"
-    :sign(sign) => "({sign.mark})"
-    :jump(jump) => "({jump.mark()})"
+    :section(playing) =>
+      :section(playing, if playing.key == key { "" } else { signed(playing.key) })
+    :repeat(times, body) =>
+      :repeat(Repeat { times, shows_count: times != 2 }, symbols_for(body, key))
+    :ending(passes, body) => :ending(passes, symbols_for(body, key))
+    :sign(sign) => :sign(sign)
+    :jump(jump) => :jump(jump)
   }
 }
+
+fn symbols_for(items: [Item], key: Int) -> List<Symbol> { items.map(item => symbol_for(item, key)) }
 
 // The key to mark before the sections that have these keys, if that's clearer than suffixes.
 fn key_to_mark(upcoming: [Int]) -> Int? {
@@ -38,17 +38,17 @@ fn key_to_mark(upcoming: [Int]) -> Int? {
 
 pub fn line(form: [Item]) -> Text {
   keys = form.flat_map(item => keys_of(item))
-  var words = List<Text>(), key = 0, done = 0
+  var symbols = List<Symbol>(), key = 0, done = 0
   for item in form {
     sections = keys_of(item).size
     if sections > 0 and key_to_mark(keys[done..]) is some(next) and next != key {
       key = next
-      words.push(key_mark(key))
+      symbols.push(:key(KeyMark { key }))
     }
 
-    words.push(written(item, key))
+    symbols.push(symbol_for(item, key))
     done += sections
   }
 
-  words.join(" ")
+  syntax.text_of(symbols)
 }

@@ -1,12 +1,11 @@
-// A line just as the arranger wrote it. A form's items have only what decides the playing order.
+// A line just as it's written. A form's items have only what decides the playing order.
 part proofs/syntax
 
 import ./form { Count, Item, Jump, Playing, Sign, signed }
 
-// `place` is where its `|:` was read, which tells it from the line's other repeats.
-pub data Repeat { place: Size, times: Count, shows_count: Bool }
-
-// `place` is where it was read, which tells it from the line's other key marks.
+// In these two, `place` is where it was read, which tells it from the others in its line. A folded
+// line is only written, and so needs no places.
+pub data Repeat { place: Size = 0, times: Count, shows_count: Bool }
 pub data KeyMark { place: Size = 0, key: Int }
 
 pub type Symbol =
@@ -35,11 +34,11 @@ pub fn form_of(symbols: [Symbol]) -> List<Item> {
   })
 }
 
-pub fn key_mark(key: Int) -> Text {
+fn key_mark(key: Int) -> Text {
   if key == 0 { "(key 0)" } else { "(key {signed(key)})" }
 }
 
-pub fn numbers(passes: [Count]) -> Text { passes.map(pass => "{pass}").join(",") }
+fn numbers(passes: [Count]) -> Text { passes.map(pass => "{pass}").join(",") }
 
 // Adds each symbol to the text, after a space.
 fn write(edit text: Text, symbols: [Symbol]) {
@@ -65,7 +64,7 @@ fn write(edit text: Text, symbols: [Symbol]) {
   }
 }
 
-// The spacing and the spelling of marks are those of a folded line.
+// Writes any line, edited or folded, with tidy spacing. notation.stet reads it back.
 pub fn text_of(symbols: [Symbol]) -> Text {
   var text = ""
   write(edit text, symbols)
