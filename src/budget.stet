@@ -53,12 +53,19 @@ pub data Load { ways: Int = 0, new_drops: Int = 0, all_drops: Int = 0 }
 pub type Budget {
   time: Int,            // what's left to spend
   bytes: Int,           // the most that a search may hold at once
-  words: Int = 1,       // in each of the piece's times
+  words: Int,           // in each of the piece's times
   list_bytes: Int = 0,  // for the search's lists, apart from their ways
   load: Load = Load {},
 }
 
-pub fn Budget.new(time: Int = max_time, bytes: Int = max_bytes) -> Budget { Budget { time, bytes } }
+// Pays for timing an order of this size, and leaves the rest for its search.
+pub fn Budget.new(playings: Size, sections: Map<Text, Section>) -> Budget {
+  words = timing.ticks_per_tenth_for(sections).limbs.size
+  timeline_bytes = timelines * times_per_playing * bytes_per_word * words * playings
+  var budget = Budget { time: max_time, bytes: max_bytes - timeline_bytes, words }
+  budget.spend(time_per_timed_word * words * playings)
+  budget
+}
 
 // A shortcut's time isn't taken from the search, so that it can't get a quick cut refused.
 pub fn Budget.for_shortcut(self) -> Budget { Budget { ..self, time: @time / shortcut_parts } }
@@ -72,12 +79,6 @@ fn Budget.spend(edit self, time: Int, bytes: Int = 0) {
   drops = min(@load.new_drops, @load.all_drops)
   held = @list_bytes + @load.ways * @way_bytes() + drops * bytes_per_drop
   if @time < 0 or held + bytes > @bytes { fail TooManyChoices {} }
-}
-
-pub fn Budget.lay_out(edit self, playings: Size, sections: Map<Text, Section>) {
-  @words = timing.ticks_per_tenth_for(sections).limbs.size
-  @bytes -= timelines * times_per_playing * bytes_per_word * @words * playings
-  @spend(time_per_timed_word * @words * playings)
 }
 
 // A search begins with one way, and all that an earlier one held has been freed.

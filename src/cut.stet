@@ -11,8 +11,33 @@ import ./remainder { Remainder }
 import ./search
 import ./timing { Tenths, Timeline }
 
+// A piece that's ready to be cut: it has been timed, and `budget` is what that left for the search.
+pub type Uncut {
+  pub readonly performance: read Performance,
+  pub readonly sections: read Map<Text, Section>,
+  pub readonly timeline: Frozen<Timeline>,
+  budget: Budget,
+}
+  claim @timeline.is_for(@performance.order, @sections)
+  claim @timeline.ticks_per_tenth == timing.ticks_per_tenth_for(@sections)
+  claim timing.can_lay_out(@performance.order, @sections)
+
+pub fn Uncut.new(performance: Performance, sections: Map<Text, Section>) -> Uncut {
+  claim if succeeds {
+    result.performance == performance and result.sections == sections
+  }
+
+  // A piece that can be played at all is only refused if timing it would outgrow the budget.
+  claim if timing.can_lay_out(performance.order, sections) { succeeds or fails TooManyChoices }
+  claim terminates
+
+  budget = Budget(performance.order.size, sections)
+  timeline = Frozen.of(timing.lay_out(performance.order, sections))
+  Uncut { performance, sections, timeline, budget }
+}
+
 // There's a fate for each row of `before`, and `order` is what's left.
-pub data Cut { before: Timeline, fates: List<Fate>, order: List<Playing>, after: Timeline }
+pub data Cut { before: Frozen<Timeline>, fates: List<Fate>, order: List<Playing>, after: Timeline }
 
 pub type Refusal = never_played(essential: Text) | too_long(shortest: Timeline, is_steered: Bool)
 
@@ -104,13 +129,10 @@ fn choose(
   if is_plain_as_long { plain } else { offered }
 }
 
-pub fn suggest(
-  performance: Performance,
-  sections: Map<Text, Section>,
-  limit: Tenths,
-  wishes: Wishes = Wishes {},
-  allowed: Budget = Budget(),
-) -> Cut {
+pub fn suggest(uncut: Uncut, limit: Tenths, wishes: Wishes = Wishes {}) -> Cut {
+  spec performance = uncut.performance
+  spec sections = uncut.sections
+
   // What's left meets the limit, by its sections' own bars, beats and tempos.
   claim if succeeds {
     ticks_per_tenth = result.after.ticks_per_tenth.value()
@@ -194,35 +216,32 @@ pub fn suggest(
 
   claim if fails DropsTooMuch.whole_piece { undropped(performance.order, wishes.drop) == [] }
 
-  // There's no other way to go without an answer, if the piece can be played at all, but for the
-  // search to outgrow its budget.
-  claim if timing.can_lay_out(performance.order, sections) {
-    succeeds or fails Refusal or fails DropsTooMuch or fails TooManyChoices
-  }
+  // There's no other way to go without an answer, but for the search to outgrow its budget.
+  claim succeeds or fails Refusal or fails DropsTooMuch or fails TooManyChoices
 
   claim terminates
 
-  before = timing.lay_out(performance.order, sections)
-  rest = Remainder(performance, wishes)
-  needs = needs_of(performance.order, rest.order, sections)
+  before = uncut.timeline
+  rest = Remainder(uncut.performance, wishes)
+  needs = needs_of(uncut.performance.order, rest.order, uncut.sections)
 
   spec ticks = before.ticks_per_tenth.value()
   proof drops_only_take_away(performance.order, wishes.drop, sections, ticks)
-  remaining = timing.lay_out(rest.order, sections)
+  remaining = timing.lay_out(rest.order, uncut.sections)
   var chosen = List<Stretch>()
   if remaining.excess_over(limit) is some(excess) {
-    var budget = allowed
+    var budget = uncut.budget
     chosen = choose(rest, remaining, needs, excess, edit budget)
   }
 
   fates = rest.plan_for(chosen)
-  order = plan.carry_out(performance.order, fates)
+  order = plan.carry_out(uncut.performance.order, fates)
   proof remainder.plan_is_allowed(rest, performance, wishes, fates, chosen)
   proof meets_the_needs(order, needs, sections)
   prove may_cut(fates, performance, sections, wishes)
 
   proof only_takes_away(rest.order, chosen, sections)
-  after = timing.lay_out(order, sections)
+  after = timing.lay_out(order, uncut.sections)
   prove after.ticks_per_tenth == before.ticks_per_tenth == remaining.ticks_per_tenth
   proof saves_its_stretches(
     remaining,

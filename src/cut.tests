@@ -1,5 +1,6 @@
 import random
 import scan
+import ./budget { budget_of }
 import ./notation
 import ./player { Reading }
 import ./report
@@ -17,7 +18,7 @@ fn cut_to(seconds: Int, line: Str, essential: Str = "", wishes: Wishes = Wishes 
     ("{name}", Section { bars, beats: 2, tempo: 120, is_essential: essential.contains(name) })
   })
 
-  cut = suggest(performance_of(line), sections, seconds * 10, wishes)
+  cut = suggest(Uncut(performance_of(line), sections), seconds * 10, wishes)
   cut.order.map(playing => "{playing}").join(" ")
 }
 
@@ -39,7 +40,7 @@ test "a tie goes to fewer drops, even if other repeats are almost as long as one
   tune =
     piece.read("Slow 2 4 119\nFast 2 4 121\nMid 2 4 120\nLong 7 4 120\nRiff 3 4 120\nTag 1 4 110")
   performance = performance_of("|: Slow :| |: Fast :| |: Mid :| |: Long :| |: Riff :|x4 Tag")
-  cut = suggest(performance, tune.sections, 602)
+  cut = suggest(Uncut(performance, tune.sections), 602)
   expect drop_count(cut.fates) == 2 and cut.after.clock(cut.after.length()) == "1:00.2"
 }
 
@@ -81,13 +82,9 @@ test "an earlier pass stays if I dropped all the rest" {
 }
 
 test "if my drops leave two passes and an offer with the same bars, the inner pass is named" {
+  sections = piece.read("A 1 2 120\nB 1 2 120").sections
   wishes = Wishes { drop: [span(1, 4)], offer: [span(0, 4)] }
-  cut = suggest(
-    performance_of("|: |: A :| B :|"),
-    piece.read("A 1 2 120\nB 1 2 120").sections,
-    20,
-    wishes,
-  )
+  cut = suggest(Uncut(performance_of("|: |: A :| B :|"), sections), 20, wishes)
   expect cut.fates[0] == :pass(form.Pass { start: 0, end: 1, number: 1, times: 2 })
 }
 
@@ -96,14 +93,14 @@ test "the search leaves the shortest section, if all are spare and none fits" {
   order = performance_of("A B A").order
   timeline = timing.lay_out(order, tune.sections)
   spare = List.filled_by(3, at => Stretch { start: at, end: at + 1 })
-  var allowed = Budget()
+  var budget = Budget(order.size, tune.sections)
   expect search.stretches_to_drop(
     order,
     spare,
     timeline,
     [:anything],
     timeline.length(),
-    edit allowed,
+    edit budget,
   ) == [spare[0], spare[2]]
 }
 
@@ -216,7 +213,7 @@ fn cut_without_offers(
   wishes: Wishes,
 ) -> Cut? {
   if wishes.offer.is_empty() { return none }
-  suggest(performance, sections, limit, Wishes { ..wishes, offer: [] }) catch Refusal(_) {
+  suggest(Uncut(performance, sections), limit, Wishes { ..wishes, offer: [] }) catch Refusal(_) {
     return none
   }
 }
@@ -229,7 +226,11 @@ fn expect_best_of(
   wishes: Wishes = Wishes {},
 ) {
   best = cuts.map(each => each.length).filter(length => length <= limit * model_tenth).max()
-  cut = suggest(performance, sections, limit, wishes) catch Refusal.too_long(shortest, is_steered) {
+  cut = suggest(
+    Uncut(performance, sections),
+    limit,
+    wishes,
+  ) catch Refusal.too_long(shortest, is_steered) {
     expect best is none
     least = cuts.map(each => each.length).min()
     expect model_length(shortest.rows.map(row => row.playing), sections) == least
@@ -292,7 +293,7 @@ fn Trial.expect_best_cuts(self, edit rng: random.Rng, wishes: Wishes) {
   cuts = model_cuts(@reading, @sections, wishes)
   shortest = cuts.map(each => each.length).min() else {
     expect not wishes.drop.is_empty()
-    expect suggest(@performance, @sections, 1, wishes) fails DropsTooMuch(_)
+    expect suggest(Uncut(@performance, @sections), 1, wishes) fails DropsTooMuch(_)
     return
   }
 
@@ -380,8 +381,9 @@ test "a medley of about ten essential sections, all of them offered, is cut as w
 }
 
 // The plan of the cut, or none if no cut fits.
-fn Trial.plan(self, limit: Tenths, allowed: Budget) -> List<Fate>? {
-  cut = suggest(@performance, @sections, limit, Wishes {}, allowed) catch Refusal(_) { return none }
+fn Trial.plan(self, limit: Tenths, budget: Budget) -> List<Fate>? {
+  uncut = Uncut { ..Uncut(@performance, @sections), budget }
+  cut = suggest(uncut, limit) catch Refusal(_) { return none }
   cut.fates
 }
 
@@ -390,31 +392,32 @@ test "a search that's short of time or memory gives the same answer, or else non
   trial = Trial.new(edit rng, 1, 9)
   for _ in 0..5 {
     limit = 1 + rng.below(model_length(trial.reading.order, trial.sections) / model_tenth + 1)
-    small = Budget(time: rng.below(50_000), bytes: rng.below(5000))
+    small = budget_of(time: rng.below(50_000), bytes: rng.below(5000))
     answer = trial.plan(limit, small) catch TooManyChoices(_) { continue }
-    expect answer == trial.plan(limit, Budget())
+    expect answer == trial.plan(limit, budget_of())
   }
 }
 
-fn drops_within(allowed: Budget, limit: Tenths, line: Str, wishes: Wishes = Wishes {}) -> Int {
+fn drops_within(budget: Budget, limit: Tenths, line: Str, wishes: Wishes = Wishes {}) -> Int {
   sections = piece.read("A 1 4 120").sections
-  drop_count(suggest(performance_of(line), sections, limit, wishes, allowed).fates)
+  performance = performance_of(line)
+  drop_count(suggest(Uncut { ..Uncut(performance, sections), budget }, limit, wishes).fates)
 }
 
 test "a search stops when it's out of time or memory, but a piece that fits needs neither" {
   line = "|: A :|x200"
-  expect drops_within(Budget(time: 10_000_000, bytes: 1_000_000), 2000, line) == 100
-  expect drops_within(Budget(time: 1_000_000), 2000, line) fails TooManyChoices(_)
-  expect drops_within(Budget(bytes: 100_000), 2000, line) fails TooManyChoices(_)
-  expect drops_within(Budget(time: 0, bytes: 0), 4000, line) == 0
+  expect drops_within(budget_of(time: 10_000_000, bytes: 1_000_000), 2000, line) == 100
+  expect drops_within(budget_of(time: 1_000_000), 2000, line) fails TooManyChoices(_)
+  expect drops_within(budget_of(bytes: 100_000), 2000, line) fails TooManyChoices(_)
+  expect drops_within(budget_of(time: 0, bytes: 0), 4000, line) == 0
 }
 
 test "memory that a search has freed is no longer counted" {
-  expect drops_within(Budget(bytes: 20_000), 39_980, "|: A :|x2000") == 1
+  expect drops_within(budget_of(bytes: 20_000), 39_980, "|: A :|x2000") == 1
 }
 
 test "the searches with and without my offers share their time" {
   (line, wishes) = ("|: A :|x200", Wishes { offer: [span(199, 200)] })
-  expect drops_within(Budget(time: 6_000_000), 2001, line) == 100
-  expect drops_within(Budget(time: 6_000_000), 2001, line, wishes) fails TooManyChoices(_)
+  expect drops_within(budget_of(time: 6_000_000), 2001, line) == 100
+  expect drops_within(budget_of(time: 6_000_000), 2001, line, wishes) fails TooManyChoices(_)
 }

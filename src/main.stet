@@ -3,7 +3,7 @@ import cli
 import io
 import scan
 import system
-import ./budget { Budget }
+import ./budget
 import ./cut
 import ./fold
 import ./form
@@ -50,7 +50,7 @@ Cut is cli.Cli {
 }
 
 // A cut's work grows much faster than its order, so it's never given more than this.
-claim before cut.suggest(performance, _, _, _, _) { performance.order.size <= 10_000 }
+claim before cut.suggest(uncut, _, _) { uncut.performance.order.size <= 10_000 }
 
 type BadInput { message: Text }
 
@@ -96,15 +96,9 @@ fn run_cut(file: cli.FileOrDash, options: Cut) -> Output {
   tune = read_piece(file)
   line = chosen_line(tune, options.form)
   performance = form.unfold(syntax.form_of(line), :cut)
-  var allowed = Budget()
-  allowed.lay_out(performance.order.size, tune.sections)
-  wishes = lists.read(
-    options.keep,
-    options.drop,
-    options.offer,
-    timing.lay_out(performance.order, tune.sections),
-  )
-  found = cut.suggest(performance, tune.sections, limit, wishes, allowed)
+  uncut = cut.Uncut(performance, tune.sections)
+  wishes = lists.read(options.keep, options.drop, options.offer, uncut.timeline)
+  found = cut.suggest(uncut, limit, wishes)
   report.suggestion(found, limit, () => shorten.line_after(line, performance, found.fates))
 }
 

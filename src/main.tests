@@ -737,9 +737,9 @@ test "a damaged form is refused, or else can be played, folded and cut" (seed: u
     // Each section lasts a second, so this limit takes one drop if there's a pass to spare.
     limit = max(performance.order.size * 10 - 1, 1)
     if performance.spare_passes.is_empty() {
-      expect cut.suggest(performance, sections, limit) fails cut.Refusal.too_long(_, _)
+      expect cut.suggest(cut.Uncut(performance, sections), limit) fails cut.Refusal.too_long(_, _)
     } else {
-      expect plan.dropped_runs(cut.suggest(performance, sections, limit).fates).size == 1
+      expect plan.dropped_runs(cut.suggest(cut.Uncut(performance, sections), limit).fates).size == 1
     }
   }
 }
@@ -928,7 +928,7 @@ test "cut reads bars as the playings that have them, and prints their cut" (seed
   with_tool(() => {
     answer =
       run_command("cut - --limit {shown(tenths * sample_tenth)}{options}", input: sample.text)
-    found = cut.suggest(performance, sample.sections, tenths, wishes) catch failure {
+    found = cut.suggest(cut.Uncut(performance, sample.sections), tenths, wishes) catch failure {
       expect answer.stdout == ""
       expect answer.exit_code == if failure is cut.Refusal(_) { 1 } else { 2 }
       return
