@@ -362,36 +362,68 @@ pub spec fn is_answer(
   }
 }
 
+// Finds the answer that leaves in all that's `owed`.
 fn full_search(
   order: [Playing],
   spare: [Stretch],
   timeline: Timeline,
-  needs: [Need],
+  owed: Owed,
   excess: Nat,
   edit budget: Budget,
 ) -> List<Stretch> {
   proved require timeline.rows.size == order.size
-  proved require every need in needs { plays(order, need) }
+  proved require every need in owed { plays(order, need) }
   claim if succeeds {
-    is_answer(result, order, spare, timeline, needs, excess.value())
+    is_answer(result, order, spare, timeline, owed, excess.value())
   }
 
-  search = Search.new(order, spare, timeline, at_risk(order, spare, needs), excess)
+  search = Search.new(order, spare, timeline, owed, excess)
   ways = thinned(search.finished_ways(edit budget), search.aim)
-  stretches = stretches_of(ways[ways.size - 1].drops)
-  prove every need in needs { plays(less(order, stretches), need) } by {
-    safe_is_kept(need, order, spare, stretches)
-  }
-
-  stretches
+  stretches_of(ways[ways.size - 1].drops)
 }
 
 // The spare stretches that don't have the last playing of any of these sections.
 fn keeping_last(order: [Playing], spare: [Stretch], sections: [Need]) -> List<Stretch> {
+  proved require every need in sections { plays(order, need) }
   claim every stretch in result { spare.has(stretch) }
+  claim every need in sections { is_safe(need, order, result) }
 
   kept = sections.filter_map(need => order.find_last_where(playing => need.is_met_by(playing)))
   spare.filter(stretch => not kept.any(at => stretch.start <= at < stretch.end))
+}
+
+// If many sections are owed, tries keeping the last playing of each, which leaves nothing owed. If
+// that cut's printed time is the limit, no other's is longer, though one may have fewer drops.
+fn shortcut(
+  order: [Playing],
+  spare: [Stretch],
+  timeline: Timeline,
+  owed: Owed,
+  excess: Nat,
+  budget: Budget,
+) -> List<Stretch>? {
+  proved require timeline.rows.size == order.size
+  proved require every need in owed { plays(order, need) }
+  claim if result is some(quick) {
+    is_answer(quick, order, spare, timeline, owed, excess.value())
+  }
+
+  sections = owed.filter(need => need is :section(_))
+  if sections.size <= few_at_risk { return none }
+
+  fewer = keeping_last(order, spare, sections)
+  var share = budget.for_shortcut()
+  quick = full_search(order, fewer, timeline, [], excess, edit share) catch TooManyChoices(_) {
+    return none
+  }
+
+  proof choice.is_still_a_choice(quick, fewer, spare, order.size)
+  prove is_safe(sections[0], order, fewer)
+  prove every need in owed { plays(less(order, quick), need) } by {
+    safe_is_kept(need, order, fewer, quick)
+  }
+
+  if timeline.tenths_under(quick, excess) == Nat.zero() { quick } else { none }
 }
 
 // Returns the stretches that save the least time that's at least `excess`, to within a tenth of a
@@ -410,19 +442,12 @@ pub fn stretches_to_drop(
     is_answer(result, order, spare, timeline, needs, excess.value())
   }
 
-  sections = at_risk(order, spare, needs).filter(need => need is :section(_))
-  if sections.size > few_at_risk {
-    // With one playing of each kept, none is at risk. If that cut's printed time is the limit, no
-    // other's is longer, though one may have fewer drops.
-    fewer = keeping_last(order, spare, sections)
-    var share = budget.for_shortcut()
-    quick = full_search(order, fewer, timeline, needs, excess, edit share) catch TooManyChoices(_) {
-      return full_search(order, spare, timeline, needs, excess, edit budget)
-    }
-
-    proof choice.is_still_a_choice(quick, fewer, spare, order.size)
-    if timeline.tenths_under(quick, excess) == Nat.zero() { return quick }
+  owed = at_risk(order, spare, needs)
+  stretches = shortcut(order, spare, timeline, owed, excess, budget)
+    else full_search(order, spare, timeline, owed, excess, edit budget)
+  prove every need in needs { plays(less(order, stretches), need) } by {
+    safe_is_kept(need, order, spare, stretches)
   }
 
-  full_search(order, spare, timeline, needs, excess, edit budget)
+  stretches
 }
