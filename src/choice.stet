@@ -1,4 +1,6 @@
 // What it means to drop stretches from an order. Most of this is only for the claims on a cut.
+//
+// A stretch is *droppable* if a cut may choose it: it's a spare pass or an offer.
 import ./form { Playing, Stretch }
 
 // Something that a cut has to leave in: an essential section, or any section at all.
@@ -11,12 +13,13 @@ pub fn Need.is_met_by(self, playing: Playing) -> Bool {
   }
 }
 
-// Whether these are spare stretches, in playing order and with no overlap, that are over by `end`.
-pub spec fn is_choice(stretches: [Stretch], spare: [Stretch], end: Int) -> Bool {
+// Whether these are droppable stretches, in playing order and with no overlap, that are over by
+// `end`.
+pub spec fn is_choice(stretches: [Stretch], droppable: [Stretch], end: Int) -> Bool {
   last = stretches.last() else return true
-  spare.has(last)
+  droppable.has(last)
     and last.end <= end
-    and is_choice(stretches[..stretches.size - 1], spare, last.start)
+    and is_choice(stretches[..stretches.size - 1], droppable, last.start)
 }
 
 // The order less a choice of stretches.
@@ -30,35 +33,40 @@ pub spec fn plays(order: [Playing], need: Need) -> Bool {
   any playing in order { need.is_met_by(playing) }
 }
 
-// Whether these are a choice of spare stretches that leaves in all that's needed.
+// Whether these are a choice of droppable stretches that leaves in all that's needed.
 pub spec fn is_cut(
   stretches: [Stretch],
   order: [Playing],
-  spare: [Stretch],
+  droppable: [Stretch],
   needs: [Need],
 ) -> Bool {
-  is_choice(stretches, spare, order.size)
+  is_choice(stretches, droppable, order.size)
     and every need in needs { plays(less(order, stretches), need) }
 }
 
-// A choice among some of the spare stretches is a choice among them all.
-pub proof fn is_still_a_choice(stretches: [Stretch], few: [Stretch], spare: [Stretch], end: Int) {
-  require is_choice(stretches, few, end), every stretch in few { spare.has(stretch) }
-  claim is_choice(stretches, spare, end)
+// A choice among some of the droppable stretches is a choice among them all.
+pub proof fn is_still_a_choice(
+  stretches: [Stretch],
+  few: [Stretch],
+  droppable: [Stretch],
+  end: Int,
+) {
+  require is_choice(stretches, few, end), every stretch in few { droppable.has(stretch) }
+  claim is_choice(stretches, droppable, end)
 
   if stretches.last() is some(last) {
-    is_still_a_choice(stretches[..stretches.size - 1], few, spare, last.start)
+    is_still_a_choice(stretches[..stretches.size - 1], few, droppable, last.start)
   }
 }
 
-// No choice loses a playing that's outside every spare stretch.
-pub proof fn keeps_the_rest(order: [Playing], stretches: [Stretch], spare: [Stretch], at: Int) {
-  require is_choice(stretches, spare, order.size), 0 <= at < order.size
-  require every stretch in spare { not (stretch.start <= at < stretch.end) }
+// No choice loses a playing that's outside every droppable stretch.
+pub proof fn keeps_the_rest(order: [Playing], stretches: [Stretch], droppable: [Stretch], at: Int) {
+  require is_choice(stretches, droppable, order.size), 0 <= at < order.size
+  require every stretch in droppable { not (stretch.start <= at < stretch.end) }
   claim less(order, stretches).has(order[at])
 
   if stretches.last() is some(last) and at < last.start {
-    keeps_the_rest(order[..last.start], stretches[..stretches.size - 1], spare, at)
+    keeps_the_rest(order[..last.start], stretches[..stretches.size - 1], droppable, at)
   }
 }
 
@@ -66,15 +74,15 @@ pub proof fn keeps_the_rest(order: [Playing], stretches: [Stretch], spare: [Stre
 pub proof fn leaves_what_is_outside(
   order: [Playing],
   stretches: [Stretch],
-  spare: [Stretch],
+  droppable: [Stretch],
   end: Int,
 ) {
-  require is_choice(stretches, spare, end), 0 <= end <= order.size
+  require is_choice(stretches, droppable, end), 0 <= end <= order.size
   claim less(order[..end], stretches) == outside(order, stretches, end)
 
   if stretches.last() is some(last) {
-    leaves_what_is_outside(order, stretches[..stretches.size - 1], spare, last.start)
-    ends_by(stretches[..stretches.size - 1], spare, last.start)
+    leaves_what_is_outside(order, stretches[..stretches.size - 1], droppable, last.start)
+    ends_by(stretches[..stretches.size - 1], droppable, last.start)
     one_more_stretch(order, stretches[..stretches.size - 1], last, end)
   } else {
     prove every n in 0..=order.size { outside(order, [], n) == order[..n] }
@@ -88,22 +96,24 @@ pub spec fn outside(order: [Playing], stretches: [Stretch], end: Int) -> [Playin
   outside(order, stretches, at) + if is_dropped { [] } else { [playing] }
 }
 
-pub proof fn ends_by(stretches: [Stretch], spare: [Stretch], end: Int) {
-  require is_choice(stretches, spare, end)
+pub proof fn ends_by(stretches: [Stretch], droppable: [Stretch], end: Int) {
+  require is_choice(stretches, droppable, end)
   claim every stretch in stretches { stretch.end <= end }
 
-  if stretches.last() is some(last) { ends_by(stretches[..stretches.size - 1], spare, last.start) }
+  if stretches.last() is some(last) {
+    ends_by(stretches[..stretches.size - 1], droppable, last.start)
+  }
 }
 
-pub proof fn are_apart(stretches: [Stretch], spare: [Stretch], end: Int) {
-  require is_choice(stretches, spare, end)
-  claim every stretch in stretches { spare.has(stretch) }
+pub proof fn are_apart(stretches: [Stretch], droppable: [Stretch], end: Int) {
+  require is_choice(stretches, droppable, end)
+  claim every stretch in stretches { droppable.has(stretch) }
   claim every j in 0..stretches.size {
     every i in 0..j { stretches[i].end <= stretches[j].start }
   }
 
   if stretches.last() is some(last) {
-    are_apart(stretches[..stretches.size - 1], spare, last.start)
+    are_apart(stretches[..stretches.size - 1], droppable, last.start)
   }
 }
 

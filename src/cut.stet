@@ -48,8 +48,8 @@ spec fn has_essentials(order: [Playing], sections: Map<Text, Section>) -> Bool {
   every name, section in sections { not section.is_essential or plays(order, :section(name)) }
 }
 
-// Whether an arranger could make this cut: it's allowed, and leaves at least one section and all
-// the essential ones.
+// Whether an arranger could make this cut: its plan is valid, and leaves at least one section and
+// all the essential ones.
 spec fn may_cut(
   fates: [Fate],
   performance: Performance,
@@ -57,7 +57,7 @@ spec fn may_cut(
   wishes: Wishes,
 ) -> Bool {
   left = heard(performance.order, fates)
-  plan.is_allowed(fates, performance, wishes) and left.size > 0 and has_essentials(left, sections)
+  plan.is_valid(fates, performance, wishes) and left.size > 0 and has_essentials(left, sections)
 }
 
 spec fn none_is_shorter(
@@ -112,17 +112,17 @@ fn choose(
   proved require remaining.rows.size == rest.order.size
   proved require every need in needs { plays(rest.order, need) }
   claim if succeeds {
-    search.is_answer(result, rest.order, rest.spare.keys(), remaining, needs, excess.value())
+    search.is_answer(result, rest.order, rest.droppable.keys(), remaining, needs, excess.value())
   }
 
-  spare = rest.spare.keys()
-  passes = spare.filter(stretch => rest.spare[stretch] is :pass(_))
+  droppable = rest.droppable.keys()
+  passes = droppable.filter(stretch => rest.droppable[stretch] is :pass(_))
   plain = search.stretches_to_drop(rest.order, passes, remaining, needs, excess, edit budget)
-  proof choice.is_still_a_choice(plain, passes, spare, rest.order.size)
+  proof choice.is_still_a_choice(plain, passes, droppable, rest.order.size)
   plain_under = remaining.tenths_under(plain, excess)
-  if passes == spare or plain_under == Nat.zero() { return plain }
+  if passes == droppable or plain_under == Nat.zero() { return plain }
 
-  offered = search.stretches_to_drop(rest.order, spare, remaining, needs, excess, edit budget)
+  offered = search.stretches_to_drop(rest.order, droppable, remaining, needs, excess, edit budget)
   is_plain_as_long = plain_under is some(under)
     and remaining.tenths_under(offered, excess) is some(offered_under)
     and under.compare(offered_under) <= 0
@@ -150,7 +150,7 @@ pub fn suggest(uncut: Uncut, limit: Tenths, wishes: Wishes = Wishes {}) -> Cut {
     }
   }
 
-  // It's the uncut order less what the plan takes, which is only what it's allowed to.
+  // It's the uncut order less what the plan takes, which is only what a cut may.
   claim if succeeds {
     may_cut(result.fates, performance, sections, wishes)
       and result.order == heard(performance.order, result.fates)
@@ -236,7 +236,7 @@ pub fn suggest(uncut: Uncut, limit: Tenths, wishes: Wishes = Wishes {}) -> Cut {
 
   fates = rest.plan_for(chosen)
   order = plan.carry_out(uncut.performance.order, fates)
-  proof remainder.plan_is_allowed(rest, performance, wishes, fates, chosen)
+  proof remainder.plan_is_valid(rest, performance, wishes, fates, chosen)
   proof meets_the_needs(order, needs, sections)
   prove may_cut(fates, performance, sections, wishes)
 
@@ -246,7 +246,7 @@ pub fn suggest(uncut: Uncut, limit: Tenths, wishes: Wishes = Wishes {}) -> Cut {
   proof saves_its_stretches(
     remaining,
     rest.order,
-    rest.spare.keys(),
+    rest.droppable.keys(),
     sections,
     chosen,
     rest.order.size,

@@ -88,20 +88,20 @@ test "if my drops leave two passes and an offer with the same bars, the inner pa
   expect cut.fates[0] == :pass(form.Pass { start: 0, end: 1, number: 1, times: 2 })
 }
 
-test "the search leaves the shortest section, if all are spare and none fits" {
+test "the search leaves the shortest section, if all are droppable and none fits" {
   tune = piece.read("A 2 4 120\nB 1 4 120")
   order = performance_of("A B A").order
   timeline = timing.lay_out(order, tune.sections)
-  spare = List.filled_by(3, at => Stretch { start: at, end: at + 1 })
+  droppable = List.filled_by(3, at => Stretch { start: at, end: at + 1 })
   var budget = Budget(order.size, tune.sections)
   expect search.stretches_to_drop(
     order,
-    spare,
+    droppable,
     timeline,
     [:anything],
     timeline.length(),
     edit budget,
-  ) == [spare[0], spare[2]]
+  ) == [droppable[0], droppable[2]]
 }
 
 // In the model, a second has this many ticks, so that a beat at each tempo is a whole number.

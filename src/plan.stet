@@ -39,7 +39,7 @@ pub spec fn goes_whole(fates: [Fate], at: Int, stretch: Stretch) -> Bool {
 // Whether the plan plays all that's kept and nothing that's dropped, and takes nothing else but
 // spare passes and offers, each all or nothing. A playing has just one fate, so two that still
 // share it can't both go.
-pub spec fn is_allowed(fates: [Fate], performance: Performance, wishes: Wishes) -> Bool {
+pub spec fn is_valid(fates: [Fate], performance: Performance, wishes: Wishes) -> Bool {
   fates.size == performance.order.size and every at, fate in fates {
     (fate is :played or not covers(wishes.keep, at))
       and (fate is :asked) == covers(wishes.drop, at)

@@ -11,7 +11,8 @@ import ./plan { Fate, Wishes, covers, heard }
 pub type Remainder {
   pub readonly order: List<Playing>,
   places: List<Size>,  // how much of `order` comes before each uncut playing, and before the end
-  pub readonly spare: Map<Stretch, Fate>,  // each stretch of `order` that may go, and as what
+  // Each stretch of `order` that may go, and whether as a spare pass or as an offer.
+  pub readonly droppable: Map<Stretch, Fate>,
 }
 
 // What remains of an uncut stretch, if anything does.
@@ -21,7 +22,7 @@ fn rest_of(stretch: Stretch, places: [Size]) -> Stretch? {
 }
 
 // Where two are left with the same playings, the first gives the stretch its fate.
-fn spare_stretches(candidates: [Fate], keep: [Stretch], places: [Size]) -> Map<Stretch, Fate> {
+fn droppable_stretches(candidates: [Fate], keep: [Stretch], places: [Size]) -> Map<Stretch, Fate> {
   claim every rest, fate in result {
     candidates.has(fate) and is_rest_of(rest, fate, keep, places)
   }
@@ -30,14 +31,14 @@ fn spare_stretches(candidates: [Fate], keep: [Stretch], places: [Size]) -> Map<S
     every rest: Stretch { result.has(rest) or not is_rest_of(rest, fate, keep, places) }
   }
 
-  var spare = Map<Stretch, Fate>()
+  var droppable = Map<Stretch, Fate>()
   for fate in candidates {
     whole = fate.stretch() else panic("a candidate has a stretch")
     if keep.any(kept => kept.overlaps(whole)) { continue }
-    if rest_of(whole, places) is some(rest) and not spare.has(rest) { spare[rest] = fate }
+    if rest_of(whole, places) is some(rest) and not droppable.has(rest) { droppable[rest] = fate }
   }
 
-  spare
+  droppable
 }
 
 pub fn Remainder.new(performance: Performance, wishes: Wishes) -> Remainder {
@@ -54,20 +55,20 @@ pub fn Remainder.new(performance: Performance, wishes: Wishes) -> Remainder {
 
   candidates = performance.spare_passes.map(pass => Fate.pass(pass))
     + wishes.offer.map(offer => Fate.offered(offer))
-  Remainder { order, spare: spare_stretches(candidates, wishes.keep, places), places }
+  Remainder { order, droppable: droppable_stretches(candidates, wishes.keep, places), places }
 }
 
-// The plan for the uncut order that takes the arranger's drops and these spare stretches.
+// The plan for the uncut order that takes the arranger's drops and these droppable stretches.
 pub fn Remainder.plan_for(self, chosen: [Stretch]) -> List<Fate> {
-  proved require is_choice(chosen, @spare.keys(), @order.size)
+  proved require is_choice(chosen, @droppable.keys(), @order.size)
   claim @is_plan_for(result, chosen)
 
-  proof choice.are_apart(chosen, @spare.keys(), @order.size)
+  proof choice.are_apart(chosen, @droppable.keys(), @order.size)
   var fates = List.filled(@order.size, Fate.played)
   for done, stretch in chosen {
     invariant every place, fate in fates { @gives(chosen[..done], place, fate) }
 
-    for at in stretch.start..stretch.end { fates[at] = @spare[stretch] }
+    for at in stretch.start..stretch.end { fates[at] = @droppable[stretch] }
   }
 
   List.filled_by(@places.size - 1, at => {

@@ -55,10 +55,10 @@ fn names_in(timeline: Timeline) -> Set<Text> {
 // `new_line` is only asked for if something is cut.
 pub fn suggestion(found: Cut, limit: Tenths, new_line: fn() -> NewLine) -> Output {
   before = found.before
-  allowed = before.clock(before.ticks_in(limit))
+  limit_text = before.clock(before.ticks_in(limit))
   runs = plan.dropped_runs(found.fates)
   if runs.is_empty() {
-    return Output { text: "{total(before)}: that fits {allowed}, so nothing needs cutting.\n" }
+    return Output { text: "{total(before)}: that fits {limit_text}, so nothing needs cutting.\n" }
   }
 
   var rows: List<List<Text>> = [["Drop bars", "At", "Saves", "Pass", "Sections"]]
@@ -70,7 +70,7 @@ pub fn suggestion(found: Cut, limit: Tenths, new_line: fn() -> NewLine) -> Outpu
     "that fits"
   }
 
-  var text = "{total(before)}: {verdict} {allowed}.\n\n"
+  var text = "{total(before)}: {verdict} {limit_text}.\n\n"
   text.add(unicode.format_table(rows, [:right, :right, :right, :left, :left]))
   text.add("\nThat leaves {total(found.after)}.\n")
 

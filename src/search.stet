@@ -32,17 +32,17 @@ type Place = Map<Owed, List<Way>>
 // What stays the same throughout a search.
 type Search {
   order: [Playing],
-  spare: [Stretch],
+  droppable: [Stretch],
   timeline: read Timeline,
   aim: Aim,
   at_risk: Owed,
-  starting: List<List<Stretch>>,  // the spare stretches that start at each place
+  starting: List<List<Stretch>>,  // the droppable stretches that start at each place
   last_chance: Map<Need, Int>,    // where each need is last met
 }
   claim @starting.size == @order.size and @timeline.rows.size == @order.size
   claim every at, stretches in @starting {
     every stretch: Stretch {
-      stretches.has(stretch) == (@spare.has(stretch) and stretch.start == at)
+      stretches.has(stretch) == (@droppable.has(stretch) and stretch.start == at)
     }
   }
   claim every at, playing in @order {
@@ -79,7 +79,7 @@ fn Aim.is_met_by(self, way: Way) -> Bool { way.saved.compare(@excess) >= 0 }
 
 // Whether the way between two others can be left out. Both have to stay, or the error would add up
 // from one repeat to the next. Neither may have more drops, or a later tie could go to more drops.
-fn Aim.can_spare(self, below: Way, between: Way, above: Way) -> Bool {
+fn Aim.can_thin_out(self, below: Way, between: Way, above: Way) -> Bool {
   between.count() >= max(below.count(), above.count())
     and above.saved.compare(below.saved.add(@slack)) <= 0
 }
@@ -114,7 +114,7 @@ fn thinned(take ways: List<Way>, aim: Aim) -> List<Way> {
       }
     }
 
-    while kept.size >= 2 and aim.can_spare(kept[kept.size - 2], kept[kept.size - 1], way) {
+    while kept.size >= 2 and aim.can_thin_out(kept[kept.size - 2], kept[kept.size - 1], way) {
       _ = kept.pop()
     }
 
@@ -125,25 +125,25 @@ fn thinned(take ways: List<Way>, aim: Aim) -> List<Way> {
 }
 
 // Leaves out the needs that are met somewhere that no cut can reach.
-fn at_risk(order: [Playing], spare: [Stretch], needs: [Need]) -> Owed {
+fn at_risk(order: [Playing], droppable: [Stretch], needs: [Need]) -> Owed {
   claim every need in result { needs.has(need) }
-  claim every need in needs { result.has(need) or is_safe(need, order, spare) }
+  claim every need in needs { result.has(need) or is_safe(need, order, droppable) }
 
-  var spare_until = List.filled(order.size, 0)
-  for done, stretch in spare {
-    invariant every each in spare[..done] {
-      each.start < spare_until.size and spare_until[each.start] >= each.end
+  var droppable_until = List.filled(order.size, 0)
+  for done, stretch in droppable {
+    invariant every each in droppable[..done] {
+      each.start < droppable_until.size and droppable_until[each.start] >= each.end
     }
 
-    spare_until[stretch.start] = max(spare_until[stretch.start], stretch.end)
+    droppable_until[stretch.start] = max(droppable_until[stretch.start], stretch.end)
   }
 
   var safe = Set<Need>(), reach = 0
   for at, playing in order {
-    invariant every stretch in spare { stretch.start >= at or stretch.end <= reach }
-    invariant every need in safe { is_safe(need, order, spare) }
+    invariant every stretch in droppable { stretch.start >= at or stretch.end <= reach }
+    invariant every need in safe { is_safe(need, order, droppable) }
 
-    reach = max(reach, spare_until[at])
+    reach = max(reach, droppable_until[at])
     if at >= reach {
       safe.add(:section(playing.section))
       safe.add(:anything)
@@ -169,7 +169,7 @@ fn stretches_of(drops: Frozen<Drops>) -> List<Stretch> {
 
 fn Search.new(
   order: [Playing],
-  spare: [Stretch],
+  droppable: [Stretch],
   timeline: Timeline,
   take owed: Owed,
   excess: Nat,
@@ -182,10 +182,10 @@ fn Search.new(
     last_chance[:anything] = at
   }
 
-  for stretch in spare { starting[stretch.start].push(stretch) }
+  for stretch in droppable { starting[stretch.start].push(stretch) }
 
   aim = Aim { excess, slack: timeline.ticks_per_tenth }
-  Search { order, spare, timeline, aim, at_risk: owed, starting, last_chance }
+  Search { order, droppable, timeline, aim, at_risk: owed, starting, last_chance }
 }
 
 // Leaves out the ways that have already played more than the limit. The one that saves most always
@@ -240,7 +240,7 @@ fn Search.drop(
 ) {
   proved require @are_real(places)
     and @are_real_ways(ways, owed, stretch.start)
-    and @spare.has(stretch)
+    and @droppable.has(stretch)
   claim if succeeds { @are_real(places) and @loses_nothing(old places, places, 0) }
   claim if succeeds { @has_dropped(places, owed, most(ways), stretch) }
 
@@ -316,7 +316,7 @@ fn Search.finished_ways(self, edit budget: Budget) -> List<Way> {
   claim if succeeds { @are_real_ways(result, [], @order.size) }
   claim if succeeds {
     every stretches: List<Stretch> {
-      if is_choice(stretches, @spare, @order.size) and @owed_at(stretches, @order.size) == [] {
+      if is_choice(stretches, @droppable, @order.size) and @owed_at(stretches, @order.size) == [] {
         most(result) >= min(@timeline.saved_by(stretches), @aim.excess.value())
       }
     }
@@ -345,18 +345,18 @@ fn Search.finished_ways(self, edit budget: Budget) -> List<Way> {
   places[@order.size].swap_remove(List<Need>()) else panic("the uncut order is always a way")
 }
 
-// Whether these are whole spare stretches that leave in all that's needed. They also have to save
-// enough if any such stretches do, and otherwise no others may save more.
+// Whether these are whole droppable stretches that leave in all that's needed. They also have to
+// save enough if any such stretches do, and otherwise no others may save more.
 pub spec fn is_answer(
   stretches: [Stretch],
   order: [Playing],
-  spare: [Stretch],
+  droppable: [Stretch],
   timeline: Timeline,
   needs: [Need],
   excess: Int,
 ) -> Bool {
-  is_cut(stretches, order, spare, needs) and every other: List<Stretch> {
-    if is_cut(other, order, spare, needs) {
+  is_cut(stretches, order, droppable, needs) and every other: List<Stretch> {
+    if is_cut(other, order, droppable, needs) {
       timeline.saved_by(stretches) >= min(timeline.saved_by(other), excess)
     }
   }
@@ -365,7 +365,7 @@ pub spec fn is_answer(
 // Finds the answer that leaves in all that's `owed`.
 fn full_search(
   order: [Playing],
-  spare: [Stretch],
+  droppable: [Stretch],
   timeline: Timeline,
   owed: Owed,
   excess: Nat,
@@ -374,29 +374,29 @@ fn full_search(
   proved require timeline.rows.size == order.size
   proved require every need in owed { plays(order, need) }
   claim if succeeds {
-    is_answer(result, order, spare, timeline, owed, excess.value())
+    is_answer(result, order, droppable, timeline, owed, excess.value())
   }
 
-  search = Search.new(order, spare, timeline, owed, excess)
+  search = Search.new(order, droppable, timeline, owed, excess)
   ways = thinned(search.finished_ways(edit budget), search.aim)
   stretches_of(ways[ways.size - 1].drops)
 }
 
-// The spare stretches that don't have the last playing of any of these sections.
-fn keeping_last(order: [Playing], spare: [Stretch], sections: [Need]) -> List<Stretch> {
+// The droppable stretches that don't have the last playing of any of these sections.
+fn keeping_last(order: [Playing], droppable: [Stretch], sections: [Need]) -> List<Stretch> {
   proved require every need in sections { plays(order, need) }
-  claim every stretch in result { spare.has(stretch) }
+  claim every stretch in result { droppable.has(stretch) }
   claim every need in sections { is_safe(need, order, result) }
 
   kept = sections.filter_map(need => order.find_last_where(playing => need.is_met_by(playing)))
-  spare.filter(stretch => not kept.any(at => stretch.start <= at < stretch.end))
+  droppable.filter(stretch => not kept.any(at => stretch.start <= at < stretch.end))
 }
 
 // If many sections are owed, tries keeping the last playing of each, which leaves nothing owed. If
 // that cut's printed time is the limit, no other's is longer, though one may have fewer drops.
 fn shortcut(
   order: [Playing],
-  spare: [Stretch],
+  droppable: [Stretch],
   timeline: Timeline,
   owed: Owed,
   excess: Nat,
@@ -405,19 +405,19 @@ fn shortcut(
   proved require timeline.rows.size == order.size
   proved require every need in owed { plays(order, need) }
   claim if result is some(quick) {
-    is_answer(quick, order, spare, timeline, owed, excess.value())
+    is_answer(quick, order, droppable, timeline, owed, excess.value())
   }
 
   sections = owed.filter(need => need is :section(_))
   if sections.size <= few_at_risk { return none }
 
-  fewer = keeping_last(order, spare, sections)
+  fewer = keeping_last(order, droppable, sections)
   var share = budget.for_shortcut()
   quick = full_search(order, fewer, timeline, [], excess, edit share) catch TooManyChoices(_) {
     return none
   }
 
-  proof choice.is_still_a_choice(quick, fewer, spare, order.size)
+  proof choice.is_still_a_choice(quick, fewer, droppable, order.size)
   prove is_safe(sections[0], order, fewer)
   prove every need in owed { plays(less(order, quick), need) } by {
     safe_is_kept(need, order, fewer, quick)
@@ -430,7 +430,7 @@ fn shortcut(
 // second. If no choice saves that much, returns the one that saves most.
 pub fn stretches_to_drop(
   order: [Playing],
-  spare: [Stretch],
+  droppable: [Stretch],
   timeline: Timeline,
   needs: [Need],
   excess: Nat,
@@ -439,14 +439,14 @@ pub fn stretches_to_drop(
   proved require timeline.rows.size == order.size
   proved require every need in needs { plays(order, need) }
   claim if succeeds {
-    is_answer(result, order, spare, timeline, needs, excess.value())
+    is_answer(result, order, droppable, timeline, needs, excess.value())
   }
 
-  owed = at_risk(order, spare, needs)
-  stretches = shortcut(order, spare, timeline, owed, excess, budget)
-    else full_search(order, spare, timeline, owed, excess, edit budget)
+  owed = at_risk(order, droppable, needs)
+  stretches = shortcut(order, droppable, timeline, owed, excess, budget)
+    else full_search(order, droppable, timeline, owed, excess, edit budget)
   prove every need in needs { plays(less(order, stretches), need) } by {
-    safe_is_kept(need, order, spare, stretches)
+    safe_is_kept(need, order, droppable, stretches)
   }
 
   stretches

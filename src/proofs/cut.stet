@@ -4,13 +4,13 @@ part of cut
 proof fn saves_its_stretches(
   timeline: Timeline,
   order: [Playing],
-  spare: [Stretch],
+  droppable: [Stretch],
   sections: Map<Text, Section>,
   stretches: [Stretch],
   end: Int,
 ) {
   require timeline.is_for(order, sections), 0 <= end <= order.size
-  require is_choice(stretches, spare, end)
+  require is_choice(stretches, droppable, end)
 
   spec ticks = timeline.ticks_per_tenth.value()
   claim timing.ticks_to_play(less(order[..end], stretches), sections, ticks)
@@ -20,7 +20,7 @@ proof fn saves_its_stretches(
     saves_its_stretches(
       timeline,
       order,
-      spare,
+      droppable,
       sections,
       stretches[..stretches.size - 1],
       last.start,
@@ -91,12 +91,20 @@ proof fn cut_is_a_choice(
 
   spec ticks = remaining.ticks_per_tenth.value()
   spec chosen = rest.choice_in(fates, fates.size)
-  claim chosen.size <= fates.size and choice.is_cut(chosen, rest.order, rest.spare.keys(), needs)
+  claim chosen.size <= fates.size
+    and choice.is_cut(chosen, rest.order, rest.droppable.keys(), needs)
   claim timing.ticks_to_play(heard(performance.order, fates), sections, ticks)
     == timing.ticks_to_play(rest.order, sections, ticks) - remaining.saved_by(chosen)
 
   remainder.choice_is_found(rest, performance, wishes, fates)
-  saves_its_stretches(remaining, rest.order, rest.spare.keys(), sections, chosen, rest.order.size)
+  saves_its_stretches(
+    remaining,
+    rest.order,
+    rest.droppable.keys(),
+    sections,
+    chosen,
+    rest.order.size,
+  )
 }
 
 // A choice that saves most in the remainder is as short as any cut of the uncut order.
@@ -112,7 +120,7 @@ proof fn saving_most_is_shortest(
   require rest.is_for(performance, wishes), remaining.is_for(rest.order, sections)
   require are_needs(needs, sections)
   require every other: List<Stretch> {
-    if choice.is_cut(other, rest.order, rest.spare.keys(), needs) {
+    if choice.is_cut(other, rest.order, rest.droppable.keys(), needs) {
       remaining.saved_by(other) <= remaining.saved_by(chosen)
     }
   }

@@ -1,6 +1,6 @@
 // Why searching the remainder is as good as searching the uncut order:
-// - Each choice of its spare stretches gives an allowed plan (`plan_is_allowed`).
-// - Each allowed plan is heard just as some choice is (`choice_is_found`), so none is missed.
+// - Each choice of its droppable stretches gives a valid plan (`plan_is_valid`).
+// - Each valid plan is heard just as some choice is (`choice_is_found`), so none is missed.
 part of remainder
 
 spec fn is_rest_of(rest: Stretch, fate: Fate, keep: [Stretch], places: [Size]) -> Bool {
@@ -29,14 +29,14 @@ spec fn Remainder.has_places_for(self, uncut: [Playing], drop: [Stretch]) -> Boo
 
 pub spec fn Remainder.is_for(self, performance: Performance, wishes: Wishes) -> Bool {
   @has_places_for(performance.order, wishes.drop)
-    and (every rest, fate in @spare {
+    and (every rest, fate in @droppable {
       is_candidate(fate, performance, wishes) and is_rest_of(rest, fate, wishes.keep, @places)
     })
     and every fate: Fate {
       every rest: Stretch {
         if is_candidate(fate, performance, wishes)
             and is_rest_of(rest, fate, wishes.keep, @places) {
-          @spare.has(rest)
+          @droppable.has(rest)
         }
       }
     }
@@ -53,7 +53,7 @@ spec fn is_candidate(fate: Fate, performance: Performance, wishes: Wishes) -> Bo
 // Whether the chosen stretches give this fate to the playing at `place` in the remainder.
 spec fn Remainder.gives(self, chosen: [Stretch], place: Int, fate: Fate) -> Bool {
   (covers(chosen, place) or fate is :played) and every stretch in chosen {
-    if stretch.start <= place < stretch.end { @spare.get(stretch) == fate }
+    if stretch.start <= place < stretch.end { @droppable.get(stretch) == fate }
   }
 }
 
@@ -84,7 +84,7 @@ proof fn hears_the_same(
   if end > 0 { hears_the_same(rest, uncut, drop, fates, chosen, end - 1) }
 }
 
-pub proof fn plan_is_allowed(
+pub proof fn plan_is_valid(
   rest: Remainder,
   performance: Performance,
   wishes: Wishes,
@@ -92,13 +92,13 @@ pub proof fn plan_is_allowed(
   chosen: [Stretch],
 ) {
   require rest.is_for(performance, wishes), rest.is_plan_for(fates, chosen)
-  require is_choice(chosen, rest.spare.keys(), rest.order.size)
-  claim plan.is_allowed(fates, performance, wishes)
+  require is_choice(chosen, rest.droppable.keys(), rest.order.size)
+  claim plan.is_valid(fates, performance, wishes)
   claim heard(performance.order, fates) == less(rest.order, chosen)
 
-  choice.are_apart(chosen, rest.spare.keys(), rest.order.size)
+  choice.are_apart(chosen, rest.droppable.keys(), rest.order.size)
   hears_the_same(rest, performance.order, wishes.drop, fates, chosen, fates.size)
-  choice.leaves_what_is_outside(rest.order, chosen, rest.spare.keys(), rest.order.size)
+  choice.leaves_what_is_outside(rest.order, chosen, rest.droppable.keys(), rest.order.size)
 }
 
 // The stretches of the remainder that a plan takes, up to `end` in the uncut order.
@@ -150,7 +150,7 @@ proof fn starts_at_a_break(
   whole: Stretch,
 ) {
   require rest.has_places_for(performance.order, wishes.drop),
-    plan.is_allowed(fates, performance, wishes)
+    plan.is_valid(fates, performance, wishes)
   require 0 <= at < fates.size, fates[at].stretch() == whole
   claim rest.is_break(fates, whole.start)
 
@@ -167,7 +167,7 @@ proof fn starts_at_a_break(
   }
 }
 
-proof fn taken_is_spare(
+proof fn taken_is_droppable(
   rest: Remainder,
   performance: Performance,
   wishes: Wishes,
@@ -175,12 +175,12 @@ proof fn taken_is_spare(
   at: Int,
   whole: Stretch,
 ) {
-  require rest.is_for(performance, wishes), plan.is_allowed(fates, performance, wishes)
+  require rest.is_for(performance, wishes), plan.is_valid(fates, performance, wishes)
   require 0 <= at < fates.size, fates[at].stretch() == whole, plan.goes_whole(fates, at, whole)
 
   spec start = rest.places[whole.start]
   spec end = rest.places[whole.end]
-  claim start < end and rest.spare.has(Stretch { start, end })
+  claim start < end and rest.droppable.has(Stretch { start, end })
 
   prove every kept in wishes.keep { not kept.overlaps(whole) } by {
     first = max(kept.start, whole.start)
@@ -197,26 +197,26 @@ proof fn choice_agrees(
   fates: [Fate],
   end: Int,
 ) {
-  require rest.is_for(performance, wishes), plan.is_allowed(fates, performance, wishes)
+  require rest.is_for(performance, wishes), plan.is_valid(fates, performance, wishes)
   require rest.is_break(fates, end)
-  claim is_choice(rest.choice_in(fates, end), rest.spare.keys(), rest.places[end])
+  claim is_choice(rest.choice_in(fates, end), rest.droppable.keys(), rest.places[end])
   claim rest.agrees(fates, rest.choice_in(fates, end), end)
   decreases end
 
   if end > 0 {
     if fates[end - 1].stretch() is some(whole) {
       prove plan.goes_whole(fates, end - 1, whole)
-      taken_is_spare(rest, performance, wishes, fates, end - 1, whole)
+      taken_is_droppable(rest, performance, wishes, fates, end - 1, whole)
       starts_at_a_break(rest, performance, wishes, fates, end - 1, whole)
       choice_agrees(rest, performance, wishes, fates, whole.start)
       choice.ends_by(
         rest.choice_in(fates, whole.start),
-        rest.spare.keys(),
+        rest.droppable.keys(),
         rest.places[whole.start],
       )
     } else {
       choice_agrees(rest, performance, wishes, fates, end - 1)
-      choice.ends_by(rest.choice_in(fates, end - 1), rest.spare.keys(), rest.places[end - 1])
+      choice.ends_by(rest.choice_in(fates, end - 1), rest.droppable.keys(), rest.places[end - 1])
     }
   }
 }
@@ -227,13 +227,13 @@ pub proof fn choice_is_found(
   wishes: Wishes,
   fates: [Fate],
 ) {
-  require rest.is_for(performance, wishes), plan.is_allowed(fates, performance, wishes)
+  require rest.is_for(performance, wishes), plan.is_valid(fates, performance, wishes)
 
   spec chosen = rest.choice_in(fates, fates.size)
-  claim is_choice(chosen, rest.spare.keys(), rest.order.size)
+  claim is_choice(chosen, rest.droppable.keys(), rest.order.size)
   claim heard(performance.order, fates) == less(rest.order, chosen)
 
   choice_agrees(rest, performance, wishes, fates, fates.size)
   hears_the_same(rest, performance.order, wishes.drop, fates, chosen, fates.size)
-  choice.leaves_what_is_outside(rest.order, chosen, rest.spare.keys(), rest.order.size)
+  choice.leaves_what_is_outside(rest.order, chosen, rest.droppable.keys(), rest.order.size)
 }

@@ -22,7 +22,7 @@ spec fn Search.owed_at(self, stretches: [Stretch], at: Int) -> [Need] {
 
 spec fn Search.is_real(self, way: Way, owed: [Need], at: Int) -> Bool {
   stretches = listed(way.drops)
-  is_choice(stretches, @spare, at)
+  is_choice(stretches, @droppable, at)
     and way.saved.value() == @timeline.saved_by(stretches)
     and owed == @owed_at(stretches, at)
 }
@@ -84,14 +84,14 @@ spec fn Search.has_gone_on(self, places: [Place], at: Int, owed: Owed, saved: In
   playing = @order.get(at) else return false
   @best(places, at + 1, owed.filter(need => not need.is_met_by(playing)))
       >= min(saved, @aim.excess.value())
-    and every stretch in @spare {
+    and every stretch in @droppable {
       stretch.start != at or @has_dropped(places, owed, saved, stretch)
     }
 }
 
 // Whether a way is as good as this choice, if all its stretches start before `at`.
 spec fn Search.matches(self, places: [Place], at: Int, stretches: [Stretch]) -> Bool {
-  if not is_choice(stretches, @spare, @order.size) { return true }
+  if not is_choice(stretches, @droppable, @order.size) { return true }
   if stretches.last() is some(last) and last.start >= at { return true }
   place = if stretches.last() is some(last) { max(at, Int(last.end)) } else { at }
   owed = @owed_at(stretches, place)
@@ -100,7 +100,7 @@ spec fn Search.matches(self, places: [Place], at: Int, stretches: [Stretch]) -> 
 }
 
 proof fn playing_pays(search: Search, stretches: [Stretch], at: Int) {
-  require 0 <= at < search.order.size, is_choice(stretches, search.spare, at)
+  require 0 <= at < search.order.size, is_choice(stretches, search.droppable, at)
   claim search.owed_at(stretches, at + 1)
     == search.owed_at(stretches, at).filter(need => not need.is_met_by(search.order[at]))
 
@@ -137,33 +137,34 @@ proof fn still_matches(
 
   claim search.matches(places, at + 1, stretches)
 
-  if is_choice(stretches, search.spare, search.order.size) {
+  if is_choice(stretches, search.droppable, search.order.size) {
     if stretches.last() is some(last) and last.start == at {
       prove search.matches(earlier, at, stretches[..stretches.size - 1])
       dropping_pays_nothing(search, stretches[..stretches.size - 1], last)
     } else {
       prove search.matches(earlier, at, stretches)
-      if is_choice(stretches, search.spare, at) { playing_pays(search, stretches, at) }
+      if is_choice(stretches, search.droppable, at) { playing_pays(search, stretches, at) }
     }
   }
 }
 
 // Whether the section is played somewhere that no cut can reach.
-spec fn is_safe(need: Need, order: [Playing], spare: [Stretch]) -> Bool {
+spec fn is_safe(need: Need, order: [Playing], droppable: [Stretch]) -> Bool {
   any at, playing in order {
-    need.is_met_by(playing) and every stretch in spare { not (stretch.start <= at < stretch.end) }
+    need.is_met_by(playing)
+      and every stretch in droppable { not (stretch.start <= at < stretch.end) }
   }
 }
 
-proof fn safe_is_kept(need: Need, order: [Playing], spare: [Stretch], stretches: [Stretch]) {
-  require is_choice(stretches, spare, order.size)
-  claim if is_safe(need, order, spare) { plays(less(order, stretches), need) }
+proof fn safe_is_kept(need: Need, order: [Playing], droppable: [Stretch], stretches: [Stretch]) {
+  require is_choice(stretches, droppable, order.size)
+  claim if is_safe(need, order, droppable) { plays(less(order, stretches), need) }
 
   prove every at, playing in order {
-    if every stretch in spare { not (stretch.start <= at < stretch.end) } {
+    if every stretch in droppable { not (stretch.start <= at < stretch.end) } {
       less(order, stretches).has(playing)
     }
   } by {
-    choice.keeps_the_rest(order, stretches, spare, at)
+    choice.keeps_the_rest(order, stretches, droppable, at)
   }
 }
