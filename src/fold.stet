@@ -2,7 +2,7 @@
 import scan
 import ./form { Count, Item, Jump, Playing, Sign, WayBack }
 import ./notation
-import ./repeats { Stretches, section_cost }
+import ./repeats { BestLines, section_cost }
 import ./shorthand
 
 // A longer order is folded this many sections at a time and gets no jump, which keeps it quick.
@@ -66,14 +66,14 @@ fn longest_return(order: [Playing], at: Int, way_back: [Playing]) -> Return {
 }
 
 // Finds the jump that shortens the line most, if any does.
-fn best_return(order: [Playing], stretches: Stretches) -> Return? {
-  var best: Return? = none, lowest_cost = stretches.cost(0, order.size)
+fn best_return(order: [Playing], lines: BestLines) -> Return? {
+  var best: Return? = none, lowest_cost = lines.cost(0, order.size)
   for at in 1..order.size {
-    longest = longest_return(order, at, way_back_through(stretches.items(0, at)))
+    longest = longest_return(order, at, way_back_through(lines.items(0, at)))
 
     // A shorter run may be better, if it leaves a repeat in the coda whole.
     for size in reverse 1..longest.size + 1 {
-      cost = stretches.cost(0, at) + jump_cost + stretches.cost(at + size, order.size)
+      cost = lines.cost(0, at) + jump_cost + lines.cost(at + size, order.size)
       if cost < lowest_cost {
         best = Return { ..longest, size }
         lowest_cost = cost
@@ -85,10 +85,10 @@ fn best_return(order: [Playing], stretches: Stretches) -> Return? {
 }
 
 fn shortest_form(order: [Playing]) -> List<Item> {
-  stretches = Stretches.new(order)
-  found = best_return(order, stretches) else return stretches.items(0, order.size)
-  var items = stretches.items(0, found.at)
-  coda = stretches.items(found.at + found.size, order.size)
+  lines = BestLines.new(order)
+  found = best_return(order, lines) else return lines.items(0, order.size)
+  var items = lines.items(0, found.at)
+  coda = lines.items(found.at + found.size, order.size)
   end = found.offset + found.size
 
   var jump = Jump { from: :start, until: :onward }
@@ -107,7 +107,7 @@ fn shortest_form(order: [Playing]) -> List<Item> {
 
 fn form_in_windows(order: [Playing]) -> List<Item> {
   var items = List<Item>()
-  for part in order.chunks(window) { items.append(Stretches.new(part).items(0, part.size)) }
+  for part in order.chunks(window) { items.append(BestLines.new(part).items(0, part.size)) }
   items
 }
 

@@ -74,6 +74,8 @@ pub table Problem | message: Str {
 // The playings `order[start..end]`.
 pub data Stretch { start: Size, end: Size } where start < end
 
+pub fn Stretch.size(self) -> Size { @end - @start }
+
 pub fn Stretch.overlaps(self, other: Stretch) -> Bool { @start < other.end and other.start < @end }
 
 // Pass `number` of a repeat that's played `times` times. It's `order[start..end]`. The notation

@@ -1,27 +1,24 @@
 // Finds the shortest way to write each stretch of a playing order with repeats and endings.
-import ./form { Count, Item, Playing }
+import ./form { Count, Item, Playing, Stretch }
 
 // What each thing adds to a line's length. Marks are cheap, so one saved section pays for a repeat.
 pub const section_cost = 4
 const repeat_cost = 1
 const ending_cost = 1  // for each pass that has an ending
 
-data Span { start: Int, end: Int }
-
-fn Span.size(self) -> Int { @end - @start }
-
 // How the shortest line for a stretch begins. It's a single section if `passes` is 1, and otherwise
 // a repeat, whose passes all begin with the same `body_size` sections. That item ends at `end`.
 data Opening { cost: Int, end: Int, body_size: Int = 1, passes: Count = 1 }
 
-pub type Stretches {
+// The shortest line that was found for each stretch of an order.
+pub type BestLines {
   order: List<Playing>,
   matching: List<List<Int>>,  // [a][b] is for how many sections the order is the same from a and b
   best: List<List<Opening>>,  // [start][end], where start <= end
 }
 
 // This takes time in proportion to the cube of the order's size, and memory to its square.
-pub fn Stretches.new(order: [Playing]) -> Stretches {
+pub fn BestLines.new(order: [Playing]) -> BestLines {
   size = order.size
   var matching = List.filled(size + 1, List.filled(size + 1, 0))
   for a in reverse 0..size {
@@ -31,60 +28,71 @@ pub fn Stretches.new(order: [Playing]) -> Stretches {
   }
 
   best = List.filled_by(size + 1, start => List.filled(size + 1, Opening { cost: 0, end: start }))
-  var stretches = Stretches { order, matching, best }
-  for start in reverse 0..size { stretches.solve_from(start) }
-  stretches
+  var lines = BestLines { order, matching, best }
+  for start in reverse 0..size { lines.solve_from(start) }
+  lines
 }
 
-pub fn Stretches.cost(self, start: Int, end: Int) -> Int { @best[start][end].cost }
+pub fn BestLines.cost(self, start: Int, end: Int) -> Int { @best[start][end].cost }
 
-// Whether the span's sections are played again from `at`.
-fn Stretches.recurs(self, span: Span, at: Int) -> Bool { @matching[span.start][at] >= span.size() }
+// Whether the stretch's sections are played again from `at`.
+fn BestLines.recurs(self, stretch: Stretch, at: Int) -> Bool {
+  @matching[stretch.start][at] >= stretch.size()
+}
 
-fn Stretches.are_same(self, a: Span, b: Span) -> Bool {
+fn BestLines.are_same(self, a: Stretch, b: Stretch) -> Bool {
   a.size() == b.size() and @recurs(a, b.start)
 }
 
-// What's played between the body and each time that it comes round again, which may be nothing.
+// The passes of a repeat that opens with `body`, each up to where the body comes round again.
 // Anything much longer than the body wouldn't be heard as an ending, and stops the repeat.
-fn Stretches.gaps_after(self, body: Span) -> List<Span> {
-  var gaps = List<Span>(), start = body.end, end = body.end
-  while end < @order.size and end - start <= body.size() + 1 {
+fn BestLines.earlier_passes(self, body: Stretch) -> List<Stretch> {
+  var passes = List<Stretch>(), start = body.start, end = body.end
+  while end < @order.size and end - start <= 2 * body.size() + 1 {
     if @recurs(body, end) {
-      gaps.push(Span { start, end })
-      start = end + body.size()
-      end = start
+      passes.push(Stretch { start, end })
+      start = end
+      end += body.size()
     } else {
       end += 1
     }
   }
 
-  gaps
+  passes
+}
+
+// What a pass plays after the body, if anything.
+fn ending_of(pass: Stretch, body: Stretch) -> Stretch? {
+  if pass.size() <= body.size() { return none }
+  Stretch { start: pass.start + body.size(), end: pass.end }
 }
 
 // Solves the stretches that begin at `start`. Those that begin later have to be solved already.
-fn Stretches.solve_from(edit self, start: Int) {
+fn BestLines.solve_from(edit self, start: Int) {
   for end in start + 1..=@order.size {
     @best[start][end] = Opening { cost: section_cost + @cost(start + 1, end), end: start + 1 }
   }
 
   // Short bodies go first, since they may be repeats inside the longer ones.
   for body_size in 1..=(@order.size - start) / 2 {
-    var cost = repeat_cost + @cost(start, start + body_size), endings = List<Span>()
-    for index, gap in @gaps_after(Span { start, end: start + body_size }) {
-      if gap.size() > 0 { cost += ending_cost }
-      if gap.size() > 0 and not endings.any(ending => @are_same(ending, gap)) {
-        endings.push(gap)
-        cost += @cost(gap.start, gap.end)
+    body = Stretch { start, end: start + body_size }
+    var cost = repeat_cost + @cost(body.start, body.end), endings = List<Stretch>()
+    for index, pass in @earlier_passes(body) {
+      if ending_of(pass, body) is some(ending) {
+        cost += ending_cost
+        if not endings.any(earlier => @are_same(earlier, ending)) {
+          endings.push(ending)
+          cost += @cost(ending.start, ending.end)
+        }
       }
 
-      repeat = Opening { cost, end: gap.end + body_size, body_size, passes: index + 2 }
-      @offer(start, repeat)
+      repeat = Opening { cost, end: pass.end + body_size, body_size, passes: index + 2 }
+      @try_repeat(start, repeat)
 
       // The last pass can share an earlier pass's ending.
       for ending in endings {
         if @recurs(ending, repeat.end) {
-          @offer(start, Opening {
+          @try_repeat(start, Opening {
             ..repeat,
             cost: cost + ending_cost,
             end: repeat.end + ending.size(),
@@ -96,7 +104,7 @@ fn Stretches.solve_from(edit self, start: Int) {
 }
 
 // Opens each stretch from `start` with this repeat, if that makes its line shorter.
-fn Stretches.offer(edit self, start: Int, repeat: Opening) {
+fn BestLines.try_repeat(edit self, start: Int, repeat: Opening) {
   if repeat.cost >= @cost(start, repeat.end) { return }
   for end in repeat.end..=@order.size {
     cost = repeat.cost + @cost(repeat.end, end)
@@ -105,7 +113,7 @@ fn Stretches.offer(edit self, start: Int, repeat: Opening) {
 }
 
 // The shortest form that was found for a stretch.
-pub fn Stretches.items(self, start: Int, end: Int) -> List<Item> {
+pub fn BestLines.items(self, start: Int, end: Int) -> List<Item> {
   var items = List<Item>(), at = start
   while at < end {
     opening = @best[at][end]
@@ -115,32 +123,34 @@ pub fn Stretches.items(self, start: Int, end: Int) -> List<Item> {
       continue
     }
 
-    body = Span { start: at, end: at + opening.body_size }
-    gaps = @gaps_after(body)[..opening.passes - 1]
-    var last = Span { start: gaps[gaps.size - 1].end + body.size(), end: opening.end }
+    body = Stretch { start: at, end: at + opening.body_size }
+    earlier = @earlier_passes(body)[..opening.passes - 1]
+    var last = Stretch { start: earlier[earlier.size - 1].end, end: opening.end }
 
     // Players expect a last ending after the earlier ones, so the next section becomes one.
-    needs_last_ending = last.size() == 0 and gaps.any(gap => gap.size() > 0)
+    needs_last_ending =
+      ending_of(last, body) is none and earlier.any(pass => ending_of(pass, body) is not none)
     if needs_last_ending and last.end < end and @best[last.end][end].passes == 1 { last.end += 1 }
 
-    items.push(:repeat(opening.passes, @items(body.start, body.end) + @endings(gaps + [last])))
+    endings = @endings(earlier + [last], body)
+    items.push(:repeat(opening.passes, @items(body.start, body.end) + endings))
     at = last.end
   }
 
   items
 }
 
-// Writes each pass's gap as an ending, which passes with the same gap share.
-fn Stretches.endings(self, gaps: [Span]) -> List<Item> {
-  var endings = List<(Span, List<Count>)>()
-  for index, gap in gaps {
-    if gap.size() == 0 { continue }
-    if endings.find_where(((span, _)) => @are_same(span, gap)) is some(shared) {
+// Writes the endings of a repeat's passes. Passes that end in the same way share one.
+fn BestLines.endings(self, passes: [Stretch], body: Stretch) -> List<Item> {
+  var endings = List<(Stretch, List<Count>)>()
+  for index, pass in passes {
+    ending = ending_of(pass, body) else continue
+    if endings.find_where(((earlier, _)) => @are_same(earlier, ending)) is some(shared) {
       endings[shared].1.push(index + 1)
     } else {
-      endings.push((gap, [index + 1]))
+      endings.push((ending, [index + 1]))
     }
   }
 
-  endings.map(((span, passes)) => Item.ending(passes, @items(span.start, span.end)))
+  endings.map(((ending, numbers)) => Item.ending(numbers, @items(ending.start, ending.end)))
 }
