@@ -68,17 +68,17 @@ fn read_piece(file: cli.FileOrDash) -> Piece {
   piece.read(text) catch e { fail mistake_in(file.text(), e) }
 }
 
-fn chosen_line(tune: Piece, other_line: Text?) -> List<Symbol> {
+fn chosen_line(take own_line: List<Symbol>?, other_line: Text?) -> List<Symbol> {
   if other_line is some(line) {
     return notation.read_line(scan.new(line)) catch e { fail mistake_in("--form", e) }
   }
 
-  tune.form else fail BadInput { message: "the piece has no line that begins with form:" }
+  own_line else fail BadInput { message: "the piece has no line that begins with form:" }
 }
 
 fn run_play(file: cli.FileOrDash, options: Play) -> Text {
   tune = read_piece(file)
-  played = form.unfold(syntax.form_of(chosen_line(tune, options.form))).order
+  played = form.unfold(syntax.form_of(chosen_line(take tune.form, options.form))).order
   report.road_map(timing.lay_out(played, tune.sections))
 }
 
@@ -94,7 +94,7 @@ fn run_cut(file: cli.FileOrDash, options: Cut) -> Output {
   limit = timing.read_time(options.limit)
     else fail BadInput { message: "--limit must be a time above zero, such as 8:00 or 7:45.5" }
   tune = read_piece(file)
-  line = chosen_line(tune, options.form)
+  line = chosen_line(take tune.form, options.form)
   performance = form.unfold(syntax.form_of(line), :cut)
   uncut = cut.Uncut(performance, tune.sections)
   wishes = lists.read(options.keep, options.drop, options.offer, uncut.timeline)
