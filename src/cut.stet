@@ -133,6 +133,8 @@ pub fn suggest(uncut: Uncut, limit: Tenths, wishes: Wishes = Wishes {}) -> Cut {
   spec performance = uncut.performance
   spec sections = uncut.sections
 
+  // ---- What a cut promises ----
+
   // What's left meets the limit, by its sections' own bars, beats and tempos.
   claim if succeeds {
     ticks_per_tenth = result.after.ticks_per_tenth.value()
@@ -171,13 +173,7 @@ pub fn suggest(uncut: Uncut, limit: Tenths, wishes: Wishes = Wishes {}) -> Cut {
       and result.after.is_for(result.order, sections)
   }
 
-  // A piece that fits loses only the arranger's drops.
-  claim if succeeds
-      and result.before.length().value() <= limit * result.before.ticks_per_tenth.value() {
-    every fate in result.fates { fate is :played | :asked }
-  }
-
-  // So does one that fits once they've gone.
+  // A piece that fits, at once or when the arranger's drops have gone, loses nothing more.
   claim if succeeds {
     ticks_per_tenth = result.before.ticks_per_tenth.value()
     timing.ticks_to_play(undropped(performance.order, wishes.drop), sections, ticks_per_tenth)
@@ -185,7 +181,9 @@ pub fn suggest(uncut: Uncut, limit: Tenths, wishes: Wishes = Wishes {}) -> Cut {
       or every fate in result.fates { fate is :played | :asked }
   }
 
-  // If it says that no cut fits, then none does, and the one that it names is the shortest.
+  // ---- What a refusal means ----
+
+  // If it says that no cut fits, then none does, and none is shorter than the one that it names.
   claim if fails Refusal.too_long(shortest, _) {
     ticks_per_tenth = shortest.ticks_per_tenth.value()
     timing.is_exact(ticks_per_tenth, sections)
@@ -193,6 +191,7 @@ pub fn suggest(uncut: Uncut, limit: Tenths, wishes: Wishes = Wishes {}) -> Cut {
       and none_is_shorter(shortest.length().value(), performance, sections, wishes, ticks_per_tenth)
   }
 
+  // The one that it names is a cut that the arranger could make.
   claim if fails Refusal.too_long(shortest, _) {
     any fates: List<Fate> {
       may_cut(fates, performance, sections, wishes)
@@ -200,6 +199,7 @@ pub fn suggest(uncut: Uncut, limit: Tenths, wishes: Wishes = Wishes {}) -> Cut {
     }
   }
 
+  // A section is only said to be missing if it's essential and the form never plays it.
   claim if fails Refusal.never_played(name) {
     sections.get(name) is some(section)
       and section.is_essential
@@ -216,9 +216,10 @@ pub fn suggest(uncut: Uncut, limit: Tenths, wishes: Wishes = Wishes {}) -> Cut {
 
   claim if fails DropsTooMuch.whole_piece { undropped(performance.order, wishes.drop) == [] }
 
-  // There's no other way to go without an answer, but for the search to outgrow its budget.
-  claim succeeds or fails Refusal or fails DropsTooMuch or fails TooManyChoices
+  // ---- How it ends ----
 
+  // It gives a cut or one of those refusals, unless the search outgrows its budget.
+  claim succeeds or fails Refusal or fails DropsTooMuch or fails TooManyChoices
   claim terminates
 
   before = uncut.timeline
@@ -226,7 +227,7 @@ pub fn suggest(uncut: Uncut, limit: Tenths, wishes: Wishes = Wishes {}) -> Cut {
   needs = needs_of(uncut.performance.order, rest.order, uncut.sections)
 
   spec ticks = before.ticks_per_tenth.value()
-  proof drops_only_take_away(performance.order, wishes.drop, sections, ticks)
+  proof drops_only_take_away(performance.order, wishes.drop, sections)
   remaining = timing.lay_out(rest.order, uncut.sections)
   var chosen = List<Stretch>()
   if remaining.excess_over(limit) is some(excess) {

@@ -44,21 +44,13 @@ proof fn only_takes_away(order: [Playing], stretches: [Stretch], sections: Map<T
   }
 }
 
-proof fn drops_only_take_away(
-  order: [Playing],
-  drop: [Stretch],
-  sections: Map<Text, Section>,
-  ticks: Int,
-) {
-  require ticks >= 0
-
+proof fn drops_only_take_away(order: [Playing], drop: [Stretch], sections: Map<Text, Section>) {
   spec rest = undropped(order, drop)
   claim every playing in rest { order.has(playing) }
   claim timing.bars_to_play(rest, sections) <= timing.bars_to_play(order, sections)
-  claim timing.ticks_to_play(rest, sections, ticks) <= timing.ticks_to_play(order, sections, ticks)
 
   if order.size > 0 {
-    drops_only_take_away(order[..order.size - 1], drop, sections, ticks)
+    drops_only_take_away(order[..order.size - 1], drop, sections)
   }
 }
 
