@@ -1,12 +1,9 @@
 import random
-import scan
 import ./budget { budget_of }
-import ./notation
 import ./player { Reading }
 import ./report
 import ./samples
-
-fn performance_of(line: Str) -> Performance { form.unfold(notation.read_form(scan.new(line))) }
+import ./unfolding { order_of, performance_of }
 
 fn drop_count(fates: [Fate]) -> Int {
   Set.of(fates.filter(fate => fate is :pass(_) | :offered(_))).size
@@ -57,40 +54,42 @@ test "an essential section is left in at least once, in any key" {
   expect cut_to(99, "A", essential: "D") fails Refusal.never_played("D")
 }
 
-fn span(start: Size, end: Size) -> Stretch { Stretch { start, end } }
+fn stretch(start: Size, end: Size) -> Stretch { Stretch { start, end } }
 
 test "what's offered stays if it's also kept, or if it's the last of an essential section" {
-  offer: List<Stretch> = [span(0, 1), span(1, 2)]
+  offer: List<Stretch> = [stretch(0, 1), stretch(1, 2)]
   expect cut_to(12, "A B C", wishes: Wishes { offer }) == "A C"
-  expect cut_to(12, "A B C", wishes: Wishes { offer, keep: [span(1, 2)] }) == "B C"
+  expect cut_to(12, "A B C", wishes: Wishes { offer, keep: [stretch(1, 2)] }) == "B C"
   expect cut_to(12, "A B C", essential: "B", wishes: Wishes { offer }) == "B C"
 }
 
 test "two offers that share a playing only both go if I dropped it" {
-  offer: List<Stretch> = [span(0, 2), span(1, 3)]
+  offer: List<Stretch> = [stretch(0, 2), stretch(1, 3)]
   expect cut_to(1, "A B C D", wishes: Wishes { offer }) fails Refusal.too_long(_, true)
-  expect cut_to(1, "A B C D", wishes: Wishes { offer, drop: [span(1, 2)] }) == "D"
+  expect cut_to(1, "A B C D", wishes: Wishes { offer, drop: [stretch(1, 2)] }) == "D"
 }
 
 test "a pass that my drops split in three still counts as one drop" {
-  wishes = Wishes { drop: [span(1, 2), span(3, 4)] }
+  wishes = Wishes { drop: [stretch(1, 2), stretch(3, 4)] }
   expect cut_to(26, "|: D A D A C :| |: C :|x3", wishes: wishes) == "D A D A C C C C"
 }
 
 test "an earlier pass stays if I dropped all the rest" {
-  expect cut_to(7, "|: A :|", wishes: Wishes { drop: [span(1, 2)] }) fails Refusal.too_long(_, true)
+  expect cut_to(7, "|: A :|", wishes: Wishes { drop: [stretch(1, 2)] }) fails Refusal.too_long(
+    _, true,
+  )
 }
 
 test "if my drops leave two passes and an offer with the same bars, the inner pass is named" {
   sections = piece.read("A 1 2 120\nB 1 2 120").sections
-  wishes = Wishes { drop: [span(1, 4)], offer: [span(0, 4)] }
+  wishes = Wishes { drop: [stretch(1, 4)], offer: [stretch(0, 4)] }
   cut = suggest(Uncut(performance_of("|: |: A :| B :|"), sections), 20, wishes)
   expect cut.fates[0] == :pass(form.Pass { start: 0, end: 1, number: 1, times: 2 })
 }
 
 test "the search leaves the shortest section, if all are droppable and none fits" {
   tune = piece.read("A 2 4 120\nB 1 4 120")
-  order = performance_of("A B A").order
+  order = order_of("A B A")
   timeline = timing.lay_out(order, tune.sections)
   droppable = List.filled_by(3, at => Stretch { start: at, end: at + 1 })
   var budget = Budget(order.size, tune.sections)
@@ -325,34 +324,29 @@ test "so is a cut with keeps, drops and offers" (seed: u64, has_essentials: Bool
   }
 }
 
-// Lengths are in sixtieths of a second here, so many cuts tie, and many more are thinned out.
-test "among cuts that are very close in length, a tie still goes to fewer drops" (seed: u64) {
+// Cuts a row of very short repeats to every limit. Their lengths are in sixtieths of a second, so
+// many cuts tie, and many more are thinned out.
+fn expect_best_of_close_cuts(seed: u64, repeats: Int, wishes: Wishes) {
   var rng = random.new(seed), words = List<Text>(), sections = Map<Text, Section>()
-  for number in 0..7 {
+  for number in 0..repeats {
     sections["S{number}"] = Section { bars: 1 + rng.below(15), beats: 1, tempo: 3600 }
     words += ["|:", "S{number}", ":|"]
   }
 
-  cuts = model_cuts(player.sight_read(words) else panic("the form is valid"), sections)
-  performance = performance_of(words.join(" "))
-  for limit in 1..=cuts[0].length / model_tenth + 1 {
-    expect_best_of(cuts, performance, sections, limit)
-  }
-}
-
-test "an offer is only taken if it gains a printed tenth, even among cuts that close" (seed: u64) {
-  var rng = random.new(seed), words = List<Text>(), sections = Map<Text, Section>()
-  for number in 0..4 {
-    sections["S{number}"] = Section { bars: 1 + rng.below(15), beats: 1, tempo: 3600 }
-    words += ["|:", "S{number}", ":|"]
-  }
-
-  wishes = Wishes { offer: [span(1, 2), span(3, 5), span(6, 8)] }
   cuts = model_cuts(player.sight_read(words) else panic("the form is valid"), sections, wishes)
   performance = performance_of(words.join(" "))
   for limit in 1..=cuts[0].length / model_tenth + 1 {
     expect_best_of(cuts, performance, sections, limit, wishes)
   }
+}
+
+test "among cuts that are very close in length, a tie still goes to fewer drops" (seed: u64) {
+  expect_best_of_close_cuts(seed, 7, Wishes {})
+}
+
+test "among cuts that are very close in length, an offer has to gain a printed tenth" (seed: u64) {
+  offer: List<Stretch> = [stretch(1, 2), stretch(3, 5), stretch(6, 8)]
+  expect_best_of_close_cuts(seed, 4, Wishes { offer })
 }
 
 test "a medley of about ten essential sections, all of them offered, is cut as well" (seed: u64) {
@@ -371,7 +365,7 @@ test "a medley of about ten essential sections, all of them offered, is cut as w
   var offer = List<Stretch>()
   for start in 0..3 * count by count {
     middle = start + 1 + rng.below(count - 1)
-    offer += [span(start, middle), span(middle, start + count)]
+    offer += [stretch(start, middle), stretch(middle, start + count)]
   }
 
   words: List<Text> = ["|:"] + sections.keys() + [":|x3"]
@@ -417,7 +411,7 @@ test "memory that a search has freed is no longer counted" {
 }
 
 test "the searches with and without my offers share their time" {
-  (line, wishes) = ("|: A :|x200", Wishes { offer: [span(199, 200)] })
+  (line, wishes) = ("|: A :|x200", Wishes { offer: [stretch(199, 200)] })
   expect drops_within(budget_of(time: 6_000_000), 2001, line) == 100
   expect drops_within(budget_of(time: 6_000_000), 2001, line, wishes) fails TooManyChoices(_)
 }

@@ -1,8 +1,7 @@
 import random
 import ./player
 import ./samples
-
-fn order_of(line: Str) -> List<Playing> { form.unfold(notation.read_form(scan.new(line))).order }
+import ./unfolding { order_of }
 
 fn folded(line: Str) -> Text { line_for(order_of(line)) }
 

@@ -3,10 +3,7 @@ import scan
 import ./notation
 import ./player { Reading }
 import ./samples
-
-fn played(line: Str) -> Text {
-  unfold(notation.read_form(scan.new(line))).order.map(playing => "{playing}").join(" ")
-}
+import ./unfolding { performance_of, played }
 
 test "each kind of jump is taken once" {
   expect played("A B (D.C.)") == "A B A B"
@@ -59,7 +56,7 @@ test "an order may be as long as the limit, and no longer" {
 }
 
 test "every pass but a repeat's last is spare, and none on the way back" {
-  performance = unfold(notation.read_form(scan.new("A |: |: B :| [1 C] :| (D.C.)")))
+  performance = performance_of("A |: |: B :| [1 C] :| (D.C.)")
   expect performance.spare_passes.map(pass => (pass.start, pass.end)) == [(1, 2), (1, 4), (4, 5)]
 }
 

@@ -4,6 +4,7 @@ import server/scenarios { CommandResult, run_command, start_command }
 import ./plan
 import ./player
 import ./samples
+import ./unfolding { order_of, performance_of }
 
 const tune = """
   Intro  4 4 120 essential
@@ -725,14 +726,14 @@ test "a damaged form is refused, or else can be played, folded and cut" (seed: u
       if rng.below(2) == 0 { _ = words.remove(rng.below(words.size)) }
     }
 
-    performance = form.unfold(notation.read_form(scan.new(words.join(" ")))) catch _ { continue }
+    performance = performance_of(words.join(" ")) catch _ { continue }
     timeline = timing.lay_out(performance.order, sections) catch timing.UnknownSection(_) {
       continue
     }
 
     expect order.read(report.road_map(timeline)) == performance.order
     line = fold.line_for(performance.order)
-    expect form.unfold(notation.read_form(scan.new(line))).order == performance.order
+    expect order_of(line) == performance.order
 
     // Each section lasts a second, so this limit takes one drop if there's a pass to spare.
     limit = max(performance.order.size * 10 - 1, 1)

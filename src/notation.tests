@@ -1,9 +1,5 @@
-import ./form
 import ./slips { doubled_ending, lost_at_jump, lost_at_repeat }
-
-fn played(line: Str) -> Text {
-  form.unfold(read_form(scan.new(line))).order.map(playing => "{playing}").join(" ")
-}
+import ./unfolding { played }
 
 // The column and the message of the line's mistake.
 fn mistake(line: Str) -> Text {
