@@ -311,7 +311,10 @@ test "the cut is as good as the best of every choice, and is refused only if non
   trial.expect_best_cuts(edit rng, Wishes {})
 }
 
-test "so is a cut with keeps, drops and offers" (seed: u64, has_essentials: Bool) {
+test "a cut with keeps, drops and offers is as good as the best of every choice" (
+  seed: u64,
+  has_essentials: Bool,
+) {
   var rng = random.new(seed)
   var trial = Trial.new(edit rng, 0, 5)
   for _, edit section in trial.sections {
@@ -349,7 +352,7 @@ test "among cuts that are very close in length, an offer has to gain a printed t
   expect_best_of_close_cuts(seed, 4, Wishes { offer })
 }
 
-test "a medley of about ten essential sections, all of them offered, is cut as well" (seed: u64) {
+test "a medley of about ten offered essential sections gets the best of every choice" (seed: u64) {
   var rng = random.new(seed), sections = Map<Text, Section>()
   count = 10 + rng.below(3)
   for number in 0..count {

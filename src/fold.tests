@@ -94,7 +94,7 @@ test "every pattern of up to eight sections gets a line that a player can follow
   fold_every_pattern(edit order, 1, 7)
 }
 
-test "an order gets such a line after stretches are copied, deleted or transposed" (seed: u64) {
+test "a player can follow the line after stretches are copied, deleted or transposed" (seed: u64) {
   var rng = random.new(seed)
   var order = order_of(samples.form_words(edit rng, 1).join(" "))
   for _ in 0..4 {
@@ -109,7 +109,7 @@ test "an order gets such a line after stretches are copied, deleted or transpose
   }
 }
 
-test "a return to any stretch of the music gets such a line, wherever its signs have to go" {
+test "a player can follow a return to any stretch of the music, wherever its signs have to go" {
   music = "A |: B C [1 D] [2 E |: F G :| H] :| |: I+2 J+2 [1,3 K+2 L] [2 M] :| N"
   once = order_of(music)
   way_back = order_of("{music} (D.C.)")[once.size..]

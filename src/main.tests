@@ -566,7 +566,7 @@ test "a cut with an asked row gets a folded line" with scenarios {
   })
 }
 
-test "so does a cut with an offered row, but not one where the offer is a pass" with scenarios {
+test "a cut that takes an offer gets a folded line, unless the offer is a pass" with scenarios {
   with_tool(() => {
     line = "B B |: A :|x3"
     expect cut_abcd(line, "--limit 0:12 --keep 5-6 --offer 7-7").stdout

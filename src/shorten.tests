@@ -264,7 +264,7 @@ fn crowded_words(edit rng: random.Rng, depth: Int) -> List<Text> {
   words
 }
 
-test "so is a short line that's crowded with key marks" (seed: u64) {
+test "a short line that's crowded with key marks is edited as it would be by hand" (seed: u64) {
   var rng = random.new(seed)
   for _ in 0..10 {
     var words = crowded_words(edit rng, 1 + rng.below(2)) + ["(segno)"] + crowded_words(edit rng, 1)

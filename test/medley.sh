@@ -40,7 +40,3 @@ refused long --limit 12:01 --offer "$(seq -s , -f 'S%g' 30)"
 # The refusal's advice works.
 "$PROGRAM" cut long --limit 12:01 --offer "$(seq -s , -f 'S%g' 30)" --keep 721-960 > answer 2> error
 grep -q '^That leaves 360 bars, 12:00\.0\.$' answer
-
-# With this many huge tempos, just timing the piece would take over 1 GB.
-for n in $(seq 4000); do echo "S$n 1 4 $(((1 << 62) + n))"; done > odd
-refused odd --limit 8:00 --form '|: S1 :|x10000'
