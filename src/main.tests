@@ -1,21 +1,11 @@
 // These tests run the real main on a simulated machine.
 import random
 import server/scenarios { CommandResult, run_command, start_command }
+import ./end_to_end/pieces { abcd, cut_abcd, cut_panorama, tune }
 import ./plan
 import ./player
 import ./samples
 import ./unfolding { order_of, performance_of }
-
-const tune = """
-  Intro  4 4 120 essential
-  Verse  8 4 120
-  Turn   2 4 120
-  Lift   2 3 90
-  form: Intro |: Verse [1 Turn] [2 Lift] :| Verse+2
-  """
-
-// A piece whose form is on its fourth line. A, B and C last 2, 4 and 6 seconds.
-fn abc(line: Str) -> Text { "A 1 4 120\nB 2 4 120 essential\nC 3 4 120\nform: {line}\n" }
 
 fn with_tool(scene: fn()) {
   scenarios.run(main, autostart: false, files: [("tune", tune)], scene)
@@ -203,28 +193,13 @@ test "cut exits with 1 if no cut will do" with scenarios {
 
 test "a refused cut says that it only tried dropping earlier passes" with scenarios {
   with_tool(() => {
-    expect run_command("cut - --limit 0:06", input: abc("|: A [1 B] :|")) == CommandResult {
+    expect cut_abcd("|: A [1 B] :|", "--limit 0:06", essential: "B") == CommandResult {
       exit_code: 1,
       stderr: "roadmap: no cut fits: dropping only the earlier passes of repeats, "
         + "the shortest that keeps every essential section is 4 bars, 0:08.0\n",
     }
   })
 }
-
-const panorama = """
-  Intro   16 4 112 essential
-  Verse   32 4 120 essential
-  Turn     4 4 120
-  Lift     4 4 120
-  Chorus  16 4 120 essential
-  Minor   24 4 116 essential
-  Jam      8 4 126
-  Break    2 3 126
-  Tail    12 4 132 essential
-  form: Intro |: Verse [1 Turn] [2 Lift] :| (segno) |: Chorus :| Chorus+2 (to coda) |: Minor :| |: Jam :|x4 Break (D.S. al coda) Tail
-  """
-
-fn cut_panorama(options: Str) -> CommandResult { run_command("cut - {options}", input: panorama) }
 
 fn no_choice_fits(total: Str) -> CommandResult {
   CommandResult {
@@ -267,9 +242,8 @@ test "my drops go even if the piece fits, and an unbroken run of them is one row
 }
 
 test "a pass that my drops split has a row for each run" with scenarios {
-  input = "A 1 4 120\nB 2 4 120\nC 4 4 120\nD 8 4 120\nform: |: A B C :| D\n"
   with_tool(() => {
-    expect run_command("cut - --limit 0:30 --drop 2-3", input: input) == prints_folded("""
+    expect cut_abcd("|: A B C :| D", "--limit 0:30 --drop 2-3") == prints_folded("""
       22 bars, 0:44.0: that's 0:14.0 over 0:30.0.
 
       Drop bars      At   Saves  Pass    Sections
@@ -307,9 +281,9 @@ test "the sample is cut to 5:00 by offering its D.S., as README.md shows" with s
 }
 
 test "an offer of just an earlier pass's bars is shown as that pass" with scenarios {
-  input = "A 1 4 120\nB 2 4 120\nC 4 4 120 essential\nD 8 4 120\nform: |: A :| C B B+2 D\n"
+  line = "|: A :| C B B+2 D"
   with_tool(() => {
-    expect run_command("cut - --limit 0:30 --offer B+2,C,1-1", input: input) == prints_folded("""
+    expect cut_abcd(line, "--limit 0:30 --offer B+2,C,1-1", essential: "C") == prints_folded("""
       18 bars, 0:36.0: that's 0:06.0 over 0:30.0.
 
       Drop bars      At   Saves  Pass     Sections
@@ -323,10 +297,8 @@ test "an offer of just an earlier pass's bars is shown as that pass" with scenar
 }
 
 test "a cut leaves a section even if I offer them all" with scenarios {
-  input = "A 1 4 120\nB 2 4 120\nC 4 4 120\nD 8 4 120\nform: B C\n"
   with_tool(() => {
-    expect run_command("cut - --limit 0:03 --offer B,C", input: input)
-      == no_choice_fits("2 bars, 0:04.0")
+    expect cut_abcd("B C", "--limit 0:03 --offer B,C") == no_choice_fits("2 bars, 0:04.0")
   })
 }
 
@@ -403,13 +375,6 @@ test "my line is the one from --form, with its key marks and its (coda)" with sc
       form: Intro Verse Lift (segno) |: Chorus :| (to coda) (key +2) |: Minor :| |: Jam :|x4 Break (D.S. al coda) (coda) (key 0) Tail
       """)
   })
-}
-
-// A, B, C and D last 2, 4, 8 and 16 seconds.
-fn abcd(line: Str) -> Text { "A 1 4 120\nB 2 4 120\nC 4 4 120\nD 8 4 120\nform: {line}\n" }
-
-fn cut_abcd(line: Str, options: Str) -> CommandResult {
-  run_command("cut - {options}", input: abcd(line))
 }
 
 test "my endings are renumbered for the passes that remain" with scenarios {
@@ -609,9 +574,9 @@ test "input that can't be used is refused with the reason" with scenarios {
 // Both commands have to refuse the line, as the piece's form and as --form.
 fn expect_mistake(line: Str, column: Int, message: Str) {
   for command in ["play -", "cut - --limit 8:00"] {
-    expect run_command(command, input: abc(line))
-      == refuses("-:4:{"form: ".size + column}: {message}")
-    expect run_command("{command} --form '{line}'", input: abc("A B"))
+    expect run_command(command, input: abcd(line, essential: "B"))
+      == refuses("-:5:{"form: ".size + column}: {message}")
+    expect run_command("{command} --form '{line}'", input: abcd("A B", essential: "B"))
       == refuses("--form:1:{column}: {message}")
   }
 }
@@ -625,7 +590,7 @@ test "a key change at the end of a repeat is refused, with what to write instead
 test "a key mark may restore a repeat's key, or close an ending" with scenarios {
   line = "(key +2) |: A (key +5) B (key +2) :| |: A [1 B] [2 C (key +4)] :| A"
   with_tool(() => {
-    expect run_command("play -", input: abc(line)) == prints("""
+    expect run_command("play -", input: abcd(line)) == prints("""
       # Section   Bars   Start     End
       A+2          1-1  0:00.0  0:02.0
       B+5          2-3  0:02.0  0:06.0
@@ -634,9 +599,9 @@ test "a key mark may restore a repeat's key, or close an ending" with scenarios 
       A+2          7-7  0:12.0  0:14.0
       B+2          8-9  0:14.0  0:18.0
       A+2        10-10  0:18.0  0:20.0
-      C+2        11-13  0:20.0  0:26.0
-      A+4        14-14  0:26.0  0:28.0
-      # 14 bars, 0:28.0
+      C+2        11-14  0:20.0  0:28.0
+      A+4        15-15  0:28.0  0:30.0
+      # 15 bars, 0:30.0
       """)
   })
 }
@@ -675,15 +640,15 @@ test "an ending for the same passes as an earlier one beside it is refused" with
 
 test "endings may share some passes, or all of them across a section" with scenarios {
   with_tool(() => {
-    expect run_command("play -", input: abc("|: [1 C] A [1,2 B] [1 C] :|")) == prints("""
+    expect run_command("play -", input: abcd("|: [1 C] A [1,2 B] [1 C] :|")) == prints("""
       # Section   Bars   Start     End
-      C            1-3  0:00.0  0:06.0
-      A            4-4  0:06.0  0:08.0
-      B            5-6  0:08.0  0:12.0
-      C            7-9  0:12.0  0:18.0
-      A          10-10  0:18.0  0:20.0
-      B          11-12  0:20.0  0:24.0
-      # 12 bars, 0:24.0
+      C            1-4  0:00.0  0:08.0
+      A            5-5  0:08.0  0:10.0
+      B            6-7  0:10.0  0:14.0
+      C           8-11  0:14.0  0:22.0
+      A          12-12  0:22.0  0:24.0
+      B          13-14  0:24.0  0:28.0
+      # 14 bars, 0:28.0
       """)
   })
 }
