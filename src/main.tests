@@ -1,19 +1,14 @@
 // These tests run the real main on a simulated machine.
-import random
 import server/scenarios { CommandResult, run_command, start_command }
 import ./end_to_end/pieces { abcd, cut_abcd, cut_panorama, tune }
-import ./plan
-import ./player
-import ./samples
-import ./unfolding { order_of, performance_of }
 
-fn with_tool(scene: fn()) {
+pub fn with_tool(scene: fn()) {
   scenarios.run(main, autostart: false, files: [("tune", tune)], scene)
 }
 
-fn prints(lines: Str) -> CommandResult { CommandResult { stdout: "{lines}\n" } }
+pub fn prints(lines: Str) -> CommandResult { CommandResult { stdout: "{lines}\n" } }
 
-const fold_warning: Text =
+pub const fold_warning: Text =
   "roadmap: the new line is folded afresh, so your repeats, jumps and signs may have changed\n"
 
 fn prints_folded(lines: Str) -> CommandResult {
@@ -673,260 +668,5 @@ test "a reader that goes away ends the tool with 141" with scenarios {
     process = start_command("play tune")
     process.close_output()
     expect process.wait_for_exit(1m) == 141
-  })
-}
-
-const stray_words: List<Text> = [
-  "|:", ":|", ":|x1", "[1", "[2,3", "]", "(segno)", "(to coda)", "(coda)", "(fine)", "(D.C.)",
-  "(D.S.)", "(D.S. al coda)", "(D.C. al fine)", "(key -1)", "(", "A-", "B-9223372036854775808", "é",
-]
-
-test "a damaged form is refused, or else can be played, folded and cut" (seed: u64) {
-  var rng = random.new(seed)
-  sections = Map.of(samples.names, name => (name, piece.Section { bars: 1, beats: 4, tempo: 240 }))
-  for _ in 0..10 {
-    var words = samples.form_words(edit rng, 1)
-    for _ in 0..=rng.below(3) {
-      words.insert(rng.below(words.size + 1), stray_words[rng.below(stray_words.size)])
-      if rng.below(2) == 0 { _ = words.remove(rng.below(words.size)) }
-    }
-
-    performance = performance_of(words.join(" ")) catch _ { continue }
-    timeline = timing.lay_out(performance.order, sections) catch timing.UnknownSection(_) {
-      continue
-    }
-
-    expect order.read(report.road_map(timeline)) == performance.order
-    line = fold.line_for(performance.order)
-    expect order_of(line) == performance.order
-
-    // Each section lasts a second, so this limit takes one drop if there's a pass to spare.
-    limit = max(performance.order.size * 10 - 1, 1)
-    if performance.spare_passes.is_empty() {
-      expect cut.suggest(cut.Uncut(performance, sections), limit) fails cut.Refusal.too_long(_, _)
-    } else {
-      expect plan.dropped_runs(cut.suggest(cut.Uncut(performance, sections), limit).fates).size == 1
-    }
-  }
-}
-
-// A random piece, as its file and as the model player reads it. Its sums are the tests' own.
-data Sample { text: Text, sections: Map<Text, piece.Section>, reading: player.Reading }
-
-const sample_tempos = [77, 91, 120, 143]
-
-// A beat at each of those tempos is a whole number of these ticks.
-const sample_tenth = 7 * 11 * 13
-
-fn Sample.new(edit rng: random.Rng) -> Sample {
-  words = samples.form_words(edit rng, 2)
-  reading = player.sight_read(words) else panic("the form is valid")
-  var text = "form: {words.join(" ")}", sections = Map<Text, piece.Section>()
-  for name in samples.names {
-    (bars, beats, tempo) = (1 + rng.below(8), 1 + rng.below(5), sample_tempos[rng.below(4)])
-    is_essential = rng.below(2) == 0 and reading.order.any(playing => playing.section == name)
-    sections[name] = piece.Section { bars, beats, tempo, is_essential }
-    text += "\n{name} {bars} {beats} {tempo}" + if is_essential { " essential" } else { "" }
-  }
-
-  Sample { text, sections, reading }
-}
-
-fn Sample.bars(self, played: [form.Playing]) -> Int {
-  played.sum(playing => Int(@sections[playing.section].bars))
-}
-
-fn Sample.ticks(self, played: [form.Playing]) -> Int {
-  played.sum(playing => {
-    section = @sections[playing.section]
-    section.bars * section.beats * 600 * sample_tenth / section.tempo
-  })
-}
-
-fn shown(ticks: Int) -> Text {
-  tenths = ticks.ceil_div(sample_tenth)
-  "{tenths / 600}:{tenths / 100 % 6}{tenths / 10 % 10}.{tenths % 10}"
-}
-
-fn Sample.total(self, played: [form.Playing]) -> Text {
-  "{@bars(played).with_noun("bar", "bars")}, {shown(@ticks(played))}"
-}
-
-// The bars of a stretch of the order, and the time when it starts.
-fn Sample.place(self, start: Int, end: Int) -> Text {
-  played = @reading.order
-  "{@bars(played[..start]) + 1}-{@bars(played[..end])} {shown(@ticks(played[..start]))}"
-}
-
-// Leaves out the padding between columns.
-fn lines_of(output: Str) -> List<Text> { output.lines().map(line => line.words().list().join(" ")) }
-
-test "play prints the player's order, bars and times" (seed: u64) with scenarios {
-  var rng = random.new(seed)
-  sample = Sample.new(edit rng)
-  played = sample.reading.order
-  var expected: List<Text> = ["# Section Bars Start End"]
-  for at, playing in played {
-    name = playing.section + if playing.key > 0 { "+" } else { "" }
-    key = if playing.key == 0 { "" } else { "{playing.key}" }
-    expected.push("{name}{key} {sample.place(at, at + 1)} {shown(sample.ticks(played[..at + 1]))}")
-  }
-
-  expected.push("# {sample.total(played)}")
-  with_tool(() => {
-    expect lines_of(run_command("play -", input: sample.text).stdout) == expected
-  })
-}
-
-fn Sample.row_for(self, pass: form.Pass) -> Text {
-  dropped = @reading.order[pass.start..pass.end]
-  names = dropped.map(playing => "{playing}").join(" ")
-  "{@place(pass.start, pass.end)} {shown(@ticks(dropped))} {pass.number} of {pass.times} {names}"
-}
-
-// Does what an arranger would: strikes out the passes in the table, and adds up what's left.
-fn Sample.expect_sound_cut(self, lines: [Text], limit: Int) {
-  played = @reading.order
-  excess = shown(@ticks(played) - limit)
-  expect lines[..3] == [
-    "{@total(played)}: that's {excess} over {shown(limit)}.",
-    "",
-    "Drop bars At Saves Pass Sections",
-  ]
-
-  var left = List<form.Playing>(), at = 0, row = 3
-  while lines[row] != "" {
-    pass = @reading.spare_passes.first_where(spare => @row_for(spare) == lines[row])
-      else panic("no spare pass has the row {lines[row]}")
-    expect at <= pass.start
-    left.extend(played[at..pass.start])
-    at = pass.end
-    row += 1
-  }
-
-  left.extend(played[at..])
-  expect @ticks(left) <= limit
-
-  var lost = List<Text>(), closing: List<Text> = ["That leaves {@total(left)}."]
-  for playing in played {
-    if not left.any(kept => kept.section == playing.section) { lost.push_unique(playing.section) }
-  }
-
-  expect not lost.any(name => @sections[name].is_essential)
-  if not lost.is_empty() { closing.push("No longer heard: {lost.join(", ")}") }
-  expect lines[row + 1..lines.size - 1] == closing
-  expect piece.read(lines[lines.size - 1]).form is some(line)
-    and form.unfold(syntax.form_of(line)).order == left
-}
-
-test "striking out the bars that cut lists leaves its total and its line" (seed: u64)
-    with scenarios {
-  var rng = random.new(seed)
-  var sample = Sample.new(edit rng)
-  while sample.reading.spare_passes.size < 3 { sample = Sample.new(edit rng) }
-  length = sample.ticks(sample.reading.order)
-
-  with_tool(() => {
-    // The time in a refusal has to be the lowest limit that gets an answer.
-    refusal = run_command("cut - --limit 0:00.1", input: sample.text).stderr
-    shortest = timing.read_time(refusal.words().last() else "") else panic("no time in {refusal}")
-    too_short = shown((shortest - 1) * sample_tenth)
-    expect run_command("cut - --limit {too_short}", input: sample.text)
-      == CommandResult { exit_code: 1, stderr: refusal }
-
-    whole = length.ceil_div(sample_tenth)
-    for tenths in [shortest, (shortest + whole) / 2, max(shortest, whole - 1), whole] {
-      limit = tenths * sample_tenth
-      answer = run_command("cut - --limit {shown(limit)}", input: sample.text)
-      if length <= limit {
-        total = sample.total(sample.reading.order)
-        expect answer == prints("{total}: that fits {shown(limit)}, so nothing needs cutting.")
-      } else {
-        expect answer.exit_code == 0
-        sample.expect_sound_cut(lines_of(answer.stdout), limit)
-      }
-    }
-  })
-}
-
-// Writes an option once for each stretch, by the sample's own bars.
-fn Sample.option(self, name: Str, stretches: [form.Stretch]) -> Text {
-  played = @reading.order
-  stretches
-    .map(each => " --{name} {@bars(played[..each.start]) + 1}-{@bars(played[..each.end])}")
-    .join("")
-}
-
-// The table's row for each unbroken run that goes for one reason.
-fn Sample.rows_for(self, fates: [plan.Fate]) -> List<Text> {
-  var rows = List<Text>()
-  for start, fate in fates {
-    if start > 0 and fates[start - 1] == fate { continue }
-    mark = match fate {
-      :played => continue
-      :asked => "asked"
-      :pass(pass) => "{pass.number} of {pass.times}"
-      :offered(_) => "offered"
-    }
-
-    var end: Int = start
-    while fates.get(end) == fate { end += 1 }
-    dropped = @reading.order[start..end]
-    names = dropped.map(playing => "{playing}").join(" ")
-    rows.push("{@place(start, end)} {shown(@ticks(dropped))} {mark} {names}")
-  }
-
-  rows
-}
-
-test "cut reads bars as the playings that have them, and prints their cut" (seed: u64)
-    with scenarios {
-  var rng = random.new(seed)
-  sample = Sample.new(edit rng)
-  played = sample.reading.order
-  performance = form.Performance { order: played, spare_passes: sample.reading.spare_passes }
-  wishes = samples.wishes(edit rng, played.size)
-  options = sample.option("keep", wishes.keep)
-    + sample.option("drop", wishes.drop)
-    + sample.option("offer", wishes.offer)
-  tenths = max(sample.ticks(played) / sample_tenth * (5 + rng.below(5)) / 10, 1)
-
-  with_tool(() => {
-    answer =
-      run_command("cut - --limit {shown(tenths * sample_tenth)}{options}", input: sample.text)
-    found = cut.suggest(cut.Uncut(performance, sample.sections), tenths, wishes) catch failure {
-      expect answer.stdout == ""
-      expect answer.exit_code == if failure is cut.Refusal(_) { 1 } else { 2 }
-      return
-    }
-
-    lines = lines_of(answer.stdout)
-    rows = sample.rows_for(found.fates) + ["", "That leaves {sample.total(found.order)}."]
-    expect lines[3..3 + rows.size] == rows
-    expect piece.read(lines[lines.size - 1]).form is some(line)
-      and form.unfold(syntax.form_of(line)).order == found.order
-  })
-}
-
-// Only the arranger's own line has this mark, since a folded one never ends with a key change.
-const signature = "(key +7)"
-
-test "I'm warned just when the line after a cut isn't mine" (seed: u64, is_steered: Bool)
-    with scenarios {
-  var rng = random.new(seed)
-  sample = Sample.new(edit rng)
-  text = sample.text.lines()[0] + " {signature}\n" + sample.text.lines()[1..].join("\n")
-  wishes = samples.wishes(edit rng, sample.reading.order.size)
-  options = sample.option("drop", wishes.drop) + sample.option("offer", wishes.offer)
-
-  with_tool(() => {
-    for tenths in [6, 8, 9, 11] {
-      limit = shown(sample.ticks(sample.reading.order) * tenths / 10)
-      answer =
-        run_command("cut - --limit {limit}{if is_steered { options } else { "" }}", input: text)
-      if answer.exit_code != 0 { continue }
-      is_folded = answer.stdout.contains("form: ") and not answer.stdout.contains(signature)
-      expect answer.stderr == if is_folded { fold_warning } else { "" }
-    }
   })
 }
