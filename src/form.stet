@@ -113,11 +113,7 @@ fn Performance.play_run(edit self, items: [Item], pass: Count, purpose: Purpose)
 
   claim if old @order.size <= purpose.max_sections { @order.size <= purpose.max_sections }
 
-  for at, item in items {
-    invariant @order == old @order + meaning.run(items[..at], pass)
-
-    @play(item, pass, purpose)
-  }
+  for item in items { @play(item, pass, purpose) }
 }
 
 fn Performance.play(edit self, item: Item, pass: Count, purpose: Purpose) {

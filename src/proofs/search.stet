@@ -140,8 +140,11 @@ proof fn still_matches(
   if is_choice(stretches, search.droppable, search.order.size) {
     if stretches.last() is some(last) and last.start == at {
       prove search.matches(earlier, at, stretches[..stretches.size - 1])
+
+      // The choice drops a stretch here, so it owes what it did before.
       dropping_pays_nothing(search, stretches[..stretches.size - 1], last)
     } else {
+      // The choice drops nothing new, so a way already matched it.
       prove search.matches(earlier, at, stretches)
       if is_choice(stretches, search.droppable, at) { playing_pays(search, stretches, at) }
     }
@@ -160,6 +163,7 @@ proof fn safe_is_kept(need: Need, order: [Playing], droppable: [Stretch], stretc
   require is_choice(stretches, droppable, order.size)
   claim if is_safe(need, order, droppable) { plays(less(order, stretches), need) }
 
+  // A playing that no stretch has is left by any choice.
   prove every at, playing in order {
     if every stretch in droppable { not (stretch.start <= at < stretch.end) } {
       less(order, stretches).has(playing)
